@@ -1,0 +1,2 @@
+# ramp
+A Stet package that chooses how many more subjects may receive a change. SPEC.md describes it.
