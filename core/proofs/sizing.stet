@@ -1,0 +1,150 @@
+// Why a stage fits the allowance, and why failures can only shrink it.
+
+part of sizing
+
+// The headcount of one segment, without the loop.
+spec fn headcount_at(
+  tallies: [Tally],
+  at: Int,
+  budget: i128,
+  confidence: Confidence,
+  turn: Size,
+) -> Int {
+  if not (0 <= at < tallies.size and has_room(tallies[at]) and budget >= 0) { return 0 }
+  seats = tallies.count(has_room)
+  seat = seat_at(tallies[..at].count(has_room), seats, turn)
+  min(share_at(budget, seats, seat) / tallies[at].rate(confidence), tallies[at].room())
+}
+
+spec fn seat_at(rank: Int, seats: Int, turn: Int) -> Int {
+  if seats <= 0 { return 0 }
+  if rank >= turn % seats { rank - turn % seats } else { rank - turn % seats + seats }
+}
+
+spec fn share_at(budget: Int, seats: Int, seat: Int) -> Int {
+  if seats <= 0 { return 0 }
+  budget / (seats * one) * one + min(max(budget % (seats * one) - seat * one, 0), one)
+}
+
+// The total of the shares of the seats before this one.
+spec fn dealt(budget: Int, seats: Int, seat: Int) -> Int {
+  if seats <= 0 { return 0 }
+  budget / (seats * one) * one * seat + min(budget % (seats * one), seat * one)
+}
+
+// The total of the shares of the first `rank` segments that have room, wherever they sit.
+spec fn dealt_by_rank(budget: Int, seats: Int, rank: Int, turn: Int) -> Int {
+  if seats <= 0 { return 0 }
+  first = turn % seats
+  dealt(budget, seats, seats - first + min(rank, first))
+    - dealt(budget, seats, seats - first)
+    + dealt(budget, seats, max(rank - first, 0))
+}
+
+proof fn one_more_seat(budget: Int, seats: Int, seat: Int) {
+  require budget >= 0, 0 <= seat < seats
+
+  claim dealt(budget, seats, seat + 1) == dealt(budget, seats, seat) + share_at(budget, seats, seat)
+}
+
+proof fn one_more_share(budget: Int, seats: Int, rank: Int, turn: Size) {
+  require budget >= 0, 0 <= rank < seats
+
+  claim dealt_by_rank(budget, seats, rank + 1, turn)
+    == dealt_by_rank(budget, seats, rank, turn)
+      + share_at(budget, seats, seat_at(rank, seats, turn))
+
+  one_more_seat(budget, seats, seat_at(rank, seats, turn))
+}
+
+proof fn the_deal_ends_with_the_budget(budget: Int, seats: Int, turn: Size) {
+  require budget >= 0
+
+  claim dealt_by_rank(budget, seats, seats, turn) <= budget
+}
+
+proof fn one_more_headcount(
+  counts: [Count],
+  count: Count,
+  tallies: [Tally],
+  confidence: Confidence,
+) {
+  require counts.size < tallies.size
+
+  claim harm(counts + [count], tallies, confidence)
+    == harm(counts, tallies, confidence) + count * tallies[counts.size].rate(confidence)
+}
+
+proof fn worse_tally_costs_more(tally: Tally, worse: Tally, confidence: Confidence) {
+  require is_no_better(worse, tally)
+
+  claim worse.rate(confidence) >= tally.rate(confidence)
+  claim worse.charge(confidence) >= tally.charge(confidence)
+
+  worse_results_never_lower_the_rate(
+    tally.successes, tally.failures, worse.successes, worse.failures, confidence,
+  )
+  mul_monotonic(tally.rate(confidence), worse.rate(confidence), worse.unsettled())
+  mul_monotonic(tally.rate(confidence), one, worse.failures - tally.failures)
+  mul_nonnegative(tally.rate(confidence), tally.successes - worse.successes)
+}
+
+proof fn worse_tallies_cost_more(tallies: [Tally], worse: [Tally], confidence: Confidence) {
+  require worse.size == tallies.size, every i, tally in tallies { is_no_better(worse[i], tally) }
+
+  claim worse.sum(tally => tally.charge(confidence))
+    >= tallies.sum(tally => tally.charge(confidence))
+
+  prove every i, tally in tallies { worse[i].charge(confidence) >= tally.charge(confidence) } by {
+    worse_tally_costs_more(tally, worse[i], confidence)
+  }
+}
+
+proof fn same_seats(tallies: [Tally], worse: [Tally]) {
+  require worse.size == tallies.size, every i, tally in tallies { is_no_better(worse[i], tally) }
+
+  claim worse.count(has_room) == tallies.count(has_room)
+}
+
+proof fn less_budget_less_share(budget: Int, less: Int, seats: Int, seat: Int) {
+  require 0 <= less <= budget
+
+  claim 0 <= share_at(less, seats, seat) <= share_at(budget, seats, seat)
+
+  if seats > 0 { prove less / (seats * one) <= budget / (seats * one) }
+}
+
+proof fn worse_headcount(
+  tallies: [Tally],
+  worse: [Tally],
+  at: Int,
+  budget: i128,
+  less: i128,
+  confidence: Confidence,
+  turn: Size,
+) {
+  require worse.size == tallies.size, every i, tally in tallies { is_no_better(worse[i], tally) }
+  require 0 <= at < tallies.size, 0 <= less <= budget
+
+  claim headcount_at(worse, at, less, confidence, turn)
+    <= headcount_at(tallies, at, budget, confidence, turn)
+
+  spec seats = tallies.count(has_room)
+  spec seat = seat_at(tallies[..at].count(has_room), seats, turn)
+  same_seats(tallies, worse)
+  same_seats(tallies[..at], worse[..at])
+  worse_tally_costs_more(tallies[at], worse[at], confidence)
+  less_budget_less_share(budget, less, seats, seat)
+  quotient_shrinks(
+    share_at(budget, seats, seat),
+    share_at(less, seats, seat),
+    tallies[at].rate(confidence),
+    worse[at].rate(confidence),
+  )
+}
+
+proof fn quotient_shrinks(amount: Int, less: Int, price: Int, higher: Int) {
+  require 0 <= less <= amount, 0 < price <= higher
+
+  claim less / higher <= amount / price
+}

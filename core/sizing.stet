@@ -1,0 +1,148 @@
+// Sizes a stage from each segment's totals. It knows nothing of time or of names.
+
+import ./bound { Confidence, Count, Rate, failure_rate, one, worse_results_never_lower_the_rate }
+
+part proofs/sizing
+
+// A segment's totals at one moment. `committed` counts everybody who has the change or has been
+// granted it, and `successes` only those whose waiting period has ended.
+pub data Tally { population: Count, committed: Count, successes: Count, failures: Count }
+  where successes + failures <= committed
+
+pub fn Tally.rate(self, confidence: Confidence) -> Rate {
+  failure_rate(@successes, @failures, confidence)
+}
+
+// How many subjects are still to be granted the change.
+pub fn Tally.room(self) -> Count { max(@population - @committed, 0) }
+
+// How many subjects may have the change, and aren't yet known to be a success or a failure.
+pub fn Tally.unsettled(self) -> Count { @committed - @successes - @failures }
+
+// Each failure is charged in full, and each unsettled subject at the pessimistic rate.
+pub fn Tally.charge(self, confidence: Confidence) -> i128 {
+  i128(@failures) * one + i128(@unsettled()) * @rate(confidence)
+}
+
+// What's left of the allowance, in billionths. It's negative if the charges exceed it.
+pub fn remaining(tallies: [Tally], allowance: Count, confidence: Confidence) -> i128 {
+  claim result == allowance * one - tallies.sum(tally => tally.charge(confidence))
+
+  i128(allowance) * one - tallies.sum(tally => tally.charge(confidence))
+}
+
+// The pessimistic harm of a stage, in billionths.
+pub spec fn harm(headcounts: [Count], tallies: [Tally], confidence: Confidence) -> Int {
+  range_list(0, min(headcounts.size, tallies.size))
+    .sum(i => headcounts[i] * tallies[i].rate(confidence))
+}
+
+// Returns each segment's headcount. The segments that have room share what's left of the allowance,
+// and each gets as many subjects as its share pays for. `turn` rotates which is served first.
+//
+// No share may depend on a rate. If what a risky segment can't use went to a safer one, a failure
+// could make the stage larger.
+pub fn headcounts(
+  tallies: [Tally],
+  allowance: Count,
+  confidence: Confidence,
+  turn: Size,
+) -> List<Count> {
+  spec left = remaining(tallies, allowance, confidence)
+
+  claim result.size == tallies.size
+  claim every i, tally in tallies { result[i] <= tally.room() }
+  claim harm(result, tallies, confidence) <= max(left, 0)
+  claim if left >= one and tallies.any(has_room) { result.any(count => count > 0) }
+  claim every i in 0..tallies.size {
+    result[i] == headcount_at(tallies, i, max(left, 0), confidence, turn)
+  }
+
+  budget = max(remaining(tallies, allowance, confidence), 0)
+  seats = tallies.count(has_room)
+  var counts = List<Count>(), rank = 0
+  for at, tally in tallies {
+    invariant counts.size == at and rank == tallies[..at].count(has_room)
+    invariant every i in 0..at {
+      counts[i] == headcount_at(tallies, i, budget, confidence, turn)
+    }
+
+    invariant harm(counts, tallies, confidence) <= dealt_by_rank(budget, seats, rank, turn)
+    invariant if budget >= one and seats > 0 and rank > turn % seats { counts.any(n => n > 0) }
+
+    var count: Count = 0
+    if has_room(tally) {
+      proof one_more_share(budget, seats, rank, turn)
+      count = affordable(tally, share(budget, seats, seat_of(rank, seats, turn)), confidence)
+      rank += 1
+    }
+
+    proof one_more_headcount(counts, count, tallies, confidence)
+    counts.push(count)
+  }
+
+  proof the_deal_ends_with_the_budget(budget, seats, turn)
+  counts
+}
+
+// One more failure, or any number of them, never gives any segment a larger headcount.
+pub proof fn worse_tallies_never_enlarge_a_stage(
+  tallies: [Tally],
+  worse: [Tally],
+  allowance: Count,
+  confidence: Confidence,
+  turn: Size,
+) {
+  require worse.size == tallies.size, every i, tally in tallies { is_no_better(worse[i], tally) }
+
+  claim every i in 0..tallies.size {
+    headcounts(worse, allowance, confidence, turn)[i]
+      <= headcounts(tallies, allowance, confidence, turn)[i]
+  }
+
+  spec budget = max(remaining(tallies, allowance, confidence), 0)
+  spec less = max(remaining(worse, allowance, confidence), 0)
+  worse_tallies_cost_more(tallies, worse, confidence)
+  prove every i in 0..tallies.size {
+    headcount_at(worse, i, less, confidence, turn)
+      <= headcount_at(tallies, i, budget, confidence, turn)
+  } by {
+    worse_headcount(tallies, worse, i, budget, less, confidence, turn)
+  }
+}
+
+// Whether `worse` is about the same subjects, with no fewer failures and no more successes.
+pub spec fn is_no_better(worse: Tally, tally: Tally) -> Bool {
+  worse.population == tally.population
+    and worse.committed == tally.committed
+    and worse.failures >= tally.failures
+    and worse.successes <= tally.successes
+}
+
+fn has_room(tally: Tally) -> Bool { tally.room() > 0 }
+
+// A segment's place in the deal. Each turn, the next segment has the first.
+fn seat_of(rank: Size, seats: Size, turn: Size) -> Size {
+  require rank < seats
+
+  first = turn % seats
+  if rank >= first { rank - first } else { rank - first + seats }
+}
+
+// The budget is dealt like cards, one whole bad outcome at a time. An even split would leave a
+// small allowance in pieces that are each too small to pay for one untried subject.
+fn share(budget: i128, seats: Size, seat: Size) -> i128 {
+  require budget >= 0, seat < seats
+  claim 0 <= result <= budget
+  claim if seat == 0 and budget >= one { result >= one }
+
+  round = i128(seats) * one
+  budget / round * one + (budget % round - i128(seat) * one).clamp(0, one)
+}
+
+fn affordable(tally: Tally, share: i128, confidence: Confidence) -> Count {
+  require share >= 0
+  claim result * tally.rate(confidence) <= share and result <= tally.room()
+
+  Int(min(share / tally.rate(confidence), i128(tally.room())))
+}
