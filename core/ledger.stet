@@ -1,0 +1,103 @@
+// The record of one segment: who was granted the change, who got it and when, and how they fared.
+
+import ./bound { Count, max_count }
+import ./problem { Problem, checked_count }
+import ./sizing { Tally }
+
+// Subjects who got the change at the same time, and the latest totals of their results.
+pub data Batch { exposed_at: Moment, size: Count, successes: Count, failures: Count }
+  where successes + failures <= size
+
+pub fn Batch.has_matured(self, now: Moment, waiting_period: Duration) -> Bool {
+  claim result == (now.micros() >= @exposed_at.micros() + waiting_period.micros())
+
+  // A difference of times is exact, where a sum could be clamped.
+  now - @exposed_at >= waiting_period
+}
+
+pub type Ledger {
+  pub readonly name: Text,
+  pub readonly population: Count,
+  // Subjects who were granted the change, and haven't been reported as exposed.
+  pub readonly reserved: Count,
+  pub readonly exposed: Count,
+  pub readonly batches: List<Batch>,
+} where exposed + reserved <= max_count
+  claim @exposed == @batches.sum(batch => batch.size)
+
+pub fn Ledger.new(name: Str, population: Count) -> Ledger {
+  Ledger { name, population, reserved: 0, exposed: 0, batches: [] }
+}
+
+// A failure counts as soon as it's reported, but a success only once its batch has matured.
+pub fn Ledger.tally(self, now: Moment, waiting_period: Duration) -> Tally {
+  claim result.population == @population and result.committed == @exposed + @reserved
+  claim result.failures == @batches.sum(batch => batch.failures)
+  claim result.successes == @batches.sum(batch => {
+    if batch.has_matured(now, waiting_period) { batch.successes } else { 0 }
+  })
+
+  Tally {
+    population: @population,
+    committed: @exposed + @reserved,
+    successes: @batches.sum(batch => if batch.has_matured(now, waiting_period) {
+      batch.successes
+    } else {
+      0
+    }),
+    failures: @failures(),
+  }
+}
+
+pub fn Ledger.failures(self) -> Count { @batches.sum(batch => batch.failures) }
+
+pub fn Ledger.reserve(edit self, headcount: Count) {
+  require @exposed + @reserved + headcount <= max_count
+
+  @reserved += headcount
+}
+
+// Adds a batch and returns its number. The batch needn't have been granted, since refusing it would
+// only hide subjects who already have the change.
+pub fn Ledger.expose(edit self, count: Int, at: Moment) -> Int {
+  claim fails == (count < 0 or old @exposed + count > max_count)
+  claim if fails { identical(self, old self) }
+  claim if succeeds {
+    result == old @batches.size
+      and @batches
+        == old @batches + [Batch { exposed_at: at, size: count, successes: 0, failures: 0 }]
+      and @reserved == max(old @reserved - count, 0)
+  }
+
+  size = checked_count(count)
+  if @exposed + size > max_count { fail Problem.count_out_of_range(count) }
+  @reserved = max(@reserved - size, 0)
+  @exposed += size
+  @batches.push(Batch { exposed_at: at, size, successes: 0, failures: 0 })
+  @batches.size - 1
+}
+
+// Replaces a batch's totals. Failures can't fall, or a stale report could erase one.
+pub fn Ledger.report(edit self, number: Int, successes: Int, failures: Int) {
+  claim succeeds
+    == (old @batches.get(number) is some(before)
+      and successes >= 0
+      and failures >= before.failures
+      and successes + failures <= before.size)
+  claim if fails { identical(self, old self) }
+  claim if succeeds {
+    @batches == (old @batches).with_item_at(number, Batch {
+      ..(old @batches)[number],
+      successes,
+      failures,
+    })
+  }
+
+  batch = @batches.get(number) else fail Problem.unknown_batch(number)
+  if checked_count(successes) + checked_count(failures) > batch.size {
+    fail Problem.too_many_results(batch.size)
+  }
+
+  if failures < batch.failures { fail Problem.fewer_failures(batch.failures) }
+  @batches[number] = Batch { ..batch, successes, failures }
+}
