@@ -4,14 +4,22 @@ import ./bound { Count, max_count }
 
 pub type Problem =
   | count_out_of_range(Int)
+  | negative_waiting_period
+  | no_segments
+  | duplicate_segment(Text)
+  | unknown_segment(Text)
   | unknown_batch(Int)
-  | too_many_results(batch_size: Count)
-  | fewer_failures(recorded: Count)
+  | too_many_results(batch_size: Int)
+  | fewer_failures(recorded: Int)
 
 pub Problem is Shown {
   fn text(self) -> Text {
     match self {
       :count_out_of_range(count) => "{count} would put a count outside 0 to {max_count}"
+      :negative_waiting_period => "the waiting period is negative"
+      :no_segments => "there are no segments"
+      :duplicate_segment(name) => "two segments are named {name}"
+      :unknown_segment(name) => "no segment is named {name}"
       :unknown_batch(number) => "the segment has no batch {number}"
       :too_many_results(size) => "there are more results than the batch's {size} subjects"
       :fewer_failures(recorded) => "the batch's failures can't fall below the {recorded} recorded"

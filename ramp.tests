@@ -1,0 +1,92 @@
+const start = Moment.from_seconds(1_800_000_000)
+
+fn planner_for(allowance: Int, population: Int = max_count) -> Planner {
+  Planner.new(Policy { allowance, waiting_period: 24h }, [Segment { name: "web", population }])
+}
+
+fn stage_of(headcount: Int) -> Answer { :stage([Grant { segment: "web", headcount }]) }
+
+fn Planner.run_batch(edit self, successes: Int, failures: Int, at: Moment = start) -> BatchId {
+  batch = @record_exposure("web", successes + failures, at)
+  @record_results(batch, Results { successes, failures })
+  batch
+}
+
+test "stages grow as successes mature, until everybody has the change" {
+  var planner = planner_for(10, 1000), now = start
+
+  // Each is 10 / (3 / successes). Rates round up, so the fourth is just short of 620.
+  for headcount in [10, 33, 143, 619, 195] {
+    expect planner.next_stage(now) == stage_of(headcount)
+    _ = planner.run_batch(headcount, 0, now)
+    now += 24h
+    expect planner.next_stage(now - 1us) is :wait
+  }
+
+  expect planner.next_stage(now) == :done
+}
+
+test "asking twice doesn't grant the same allowance twice, and a preview grants nothing" {
+  var planner = planner_for(10)
+  expect planner.preview(start) == stage_of(10)
+  expect planner.next_stage(start) == stage_of(10)
+  expect planner.next_stage(start + 1000h) is :wait
+}
+
+test "a stage can overlap one that hasn't matured, if both fit" {
+  var planner = planner_for(10)
+  _ = planner.run_batch(300, 0)
+  _ = planner.run_batch(400, 0, start + 24h)
+
+  // The rate is 1%, so the 400 are charged as 4 bad outcomes.
+  expect planner.next_stage(start + 25h) == stage_of(600)
+}
+
+test "a late failure shrinks the next stage" {
+  var planner = planner_for(10)
+  batch = planner.run_batch(300, 0)
+  expect planner.preview(start + 48h) == stage_of(1000)
+  planner.record_results(batch, Results { successes: 299, failures: 1 })
+  expect planner.preview(start + 48h) == stage_of(418)
+}
+
+test "each segment has its own rate" {
+  var planner = Planner.new(Policy { allowance: 4, waiting_period: 0s, confidence: :p99 }, [
+    Segment { name: "web" },
+    Segment { name: "phone" },
+  ])
+
+  _ = planner.run_batch(461, 0)
+  expect planner.next_stage(start)
+    == :stage([Grant { segment: "web", headcount: 200 }, Grant { segment: "phone", headcount: 2 }])
+}
+
+test "it halts when the failures reach the allowance" {
+  var planner = planner_for(3)
+  _ = planner.run_batch(1000, 2)
+  expect planner.preview(start + 24h) is :stage(_)
+  _ = planner.run_batch(0, 1)
+  expect planner.next_stage(start + 24h) == :halt(:allowance_spent)
+  expect planner_for(0).preview(start) == :halt(:allowance_spent)
+}
+
+test "a plan that makes no sense is refused" {
+  policy = Policy { allowance: 5, waiting_period: 1h }
+  web = Segment { name: "web" }
+  expect planner_for(each(-1, max_count + 1)) fails :count_out_of_range(_)
+  expect planner_for(5, -1) fails :count_out_of_range(-1)
+  expect Planner.new(Policy { ..policy, waiting_period: -1us }, [
+    web,
+  ]) fails :negative_waiting_period
+  expect Planner.new(policy, []) fails :no_segments
+  expect Planner.new(policy, [web, web]) fails :duplicate_segment("web")
+}
+
+test "a report about an unknown segment is refused" {
+  var planner = planner_for(5)
+  expect planner.record_exposure("Web", 1, start) fails :unknown_segment("Web")
+  expect planner.record_results(
+    BatchId { segment: "tv", number: 0 },
+    Results { successes: 0, failures: 1 },
+  ) fails :unknown_segment("tv")
+}
