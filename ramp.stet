@@ -31,12 +31,22 @@ pub data Segment { name: Text, population: Int = max_count }
 
 pub type Answer =
   | stage(List<Grant>)  // One for each segment, in order. Some headcounts may be 0, but not all.
-  | wait
+  | wait(Wait)
   | halt(Halt)
   | done  // Everybody has the change, and every result is in.
 
 // How many more of a segment's subjects may receive the change.
 pub data Grant { segment: Text, headcount: Int }
+
+// What's holding up the next stage. At least one of the three is there.
+pub data Wait {
+  // When the next waiting period ends, if one is running.
+  until: Moment?,
+  // Batches whose waiting period has ended, and that still need `record_results`.
+  missing_results: List<BatchId>,
+  // Grants that still need `record_exposure` or `release`.
+  unused_grants: List<Grant>,
+}
 
 pub type Halt = allowance_spent
 
@@ -98,7 +108,7 @@ pub fn Planner.preview(self, now: Moment) -> Answer {
   } else if tallies.all(tally => tally.room() == 0 and tally.unsettled() == 0) {
     :done
   } else {
-    :wait
+    :wait(@outstanding(now))
   }
 }
 
@@ -115,6 +125,35 @@ pub fn Planner.record_exposure(edit self, segment: Str, count: Int, at: Moment) 
 pub fn Planner.record_results(edit self, batch: BatchId, results: Results) fails Problem {
   index = @index_of(batch.segment)
   @ledgers[index].report(batch.number, results.successes, results.failures)
+}
+
+// Gives back what a segment was granted and won't use. Report its exposures first.
+pub fn Planner.release(edit self, segment: Str) fails Problem {
+  index = @index_of(segment)
+  @ledgers[index].release()
+}
+
+// Returns what the planner has yet to hear or to see mature, even if a stage could be granted.
+pub fn Planner.outstanding(self, now: Moment) -> Wait {
+  var wait = Wait { until: none, missing_results: [], unused_grants: [] }
+  for ledger in @ledgers {
+    if ledger.reserved > 0 {
+      wait.unused_grants.push(Grant { segment: ledger.name, headcount: ledger.reserved })
+    }
+
+    for number, batch in ledger.batches {
+      if batch.has_matured(now, @waiting_period) {
+        if batch.successes + batch.failures < batch.size {
+          wait.missing_results.push(BatchId { segment: ledger.name, number })
+        }
+      } else if batch.failures < batch.size {
+        end = batch.exposed_at + @waiting_period
+        wait.until = min(wait.until else end, end)
+      }
+    }
+  }
+
+  wait
 }
 
 fn Planner.index_of(self, segment: Str) -> Size {

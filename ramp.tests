@@ -20,7 +20,7 @@ test "stages grow as successes mature, until everybody has the change" {
     expect planner.next_stage(now) == stage_of(headcount)
     _ = planner.run_batch(headcount, 0, now)
     now += 24h
-    expect planner.next_stage(now - 1us) is :wait
+    expect planner.next_stage(now - 1us) is :wait(_)
   }
 
   expect planner.next_stage(now) == :done
@@ -30,7 +30,7 @@ test "asking twice doesn't grant the same allowance twice, and a preview grants 
   var planner = planner_for(10)
   expect planner.preview(start) == stage_of(10)
   expect planner.next_stage(start) == stage_of(10)
-  expect planner.next_stage(start + 1000h) is :wait
+  expect planner.next_stage(start + 1000h) is :wait(_)
 }
 
 test "a stage can overlap one that hasn't matured, if both fit" {
@@ -89,4 +89,30 @@ test "a report about an unknown segment is refused" {
     BatchId { segment: "tv", number: 0 },
     Results { successes: 0, failures: 1 },
   ) fails :unknown_segment("tv")
+}
+
+test "a wait says what it's waiting for" {
+  var planner = planner_for(10)
+  nothing = Wait { until: none, missing_results: [], unused_grants: [] }
+  _ = planner.next_stage(start)
+  expect planner.preview(start)
+    == :wait(Wait { ..nothing, unused_grants: [Grant { segment: "web", headcount: 10 }] })
+
+  // They're reported out of order.
+  later = planner.record_exposure("web", 6, start + 2h)
+  earlier = planner.record_exposure("web", 4, start)
+  expect planner.preview(start + 3h) == :wait(Wait { ..nothing, until: start + 24h })
+  expect planner.preview(start + 24h)
+    == :wait(Wait { ..nothing, until: start + 26h, missing_results: [earlier] })
+  expect planner.preview(start + 99h)
+    == :wait(Wait { ..nothing, missing_results: [later, earlier] })
+}
+
+test "the unused part of a grant can be released" {
+  var planner = planner_for(10)
+  _ = planner.next_stage(start)
+  _ = planner.record_exposure("web", 7, start)
+  planner.release("web")
+  expect planner.next_stage(start) == stage_of(3)
+  expect planner.release("tv") fails :unknown_segment("tv")
 }

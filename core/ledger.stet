@@ -57,6 +57,8 @@ pub fn Ledger.reserve(edit self, headcount: Count) {
   @reserved += headcount
 }
 
+pub fn Ledger.release(edit self) { @reserved = 0 }
+
 // Adds a batch and returns its number. The batch needn't have been granted, since refusing it would
 // only hide subjects who already have the change.
 pub fn Ledger.expose(edit self, count: Int, at: Moment) -> Int {
