@@ -2,7 +2,7 @@
 
 ## Open questions about the spec
 - **What causes a halt?** The spec doesn't say. Here it's the failures reaching the allowance, or the caller asking for one. A failure that only pushes the *estimate* over the allowance gives a wait. Stages are sized to use all that's left, so halting there would halt on nearly every failure that the user called tolerable.
-- **How is a halt cleared, if the allowance is fixed?** A spent allowance would halt again at once. So clearing may add to the allowance, by a number that the caller names. Nothing else changes it.
+- **How is a halt cleared, if the allowance is fixed?** A spent allowance would halt again at once. So the caller may name a new allowance while clearing a halt. Nothing else changes it.
 - **Is silence a success?** Not here. An exposure with no reported result stays charged after its waiting period, so broken monitoring stalls a ramp and never speeds it up.
 - **What's the answer when everybody has the change?** The spec lists three answers. A fourth, `done`, is given only if the caller gave each segment a population.
 

@@ -48,7 +48,9 @@ pub data Wait {
   unused_grants: List<Grant>,
 }
 
-pub type Halt = allowance_spent
+pub type Halt =
+  | allowance_spent          // The failures have reached the allowance.
+  | requested(reason: Text)  // The caller called `halt`.
 
 // Names some subjects who got the change together. Each segment numbers its batches from 0.
 pub data BatchId { segment: Text, number: Int }
@@ -62,6 +64,7 @@ pub type Planner {
   confidence: Confidence,
   ledgers: List<Ledger>,
   stages_granted: Size,
+  requested_halt: Text?,
 }
 
 pub fn Planner.new(policy: Policy, segments: [Segment]) -> Planner fails Problem {
@@ -79,6 +82,7 @@ pub fn Planner.new(policy: Policy, segments: [Segment]) -> Planner fails Problem
     confidence: policy.confidence,
     ledgers: segments.map(segment => Ledger.new(segment.name, checked_count(segment.population))),
     stages_granted: 0,
+    requested_halt: none,
   }
 }
 
@@ -96,7 +100,7 @@ pub fn Planner.next_stage(edit self, now: Moment) -> Answer {
 
 // Returns what `next_stage` would, but grants nothing. It's for showing, and not for acting on.
 pub fn Planner.preview(self, now: Moment) -> Answer {
-  if @is_spent() { return :halt(:allowance_spent) }
+  if @halted() is some(halt) { return :halt(halt) }
 
   tallies = @tallies(now)
   headcounts = sizing.headcounts(tallies, @allowance, @confidence, @stages_granted)
@@ -156,6 +160,35 @@ pub fn Planner.outstanding(self, now: Moment) -> Wait {
   wait
 }
 
+// Returns why the ramp is halted, if it is. A spent allowance needs no flag to keep it halted,
+// since failures never fall and only `clear_halt` changes the allowance.
+pub fn Planner.halted(self) -> Halt? {
+  if @failures() >= @allowance { return :allowance_spent }
+  :requested(try @requested_halt)
+}
+
+// Halts the ramp for a reason of the caller's own. If it's asked twice, the first reason is kept.
+pub fn Planner.halt(edit self, reason: Str) {
+  if @requested_halt is none { @requested_halt = reason }
+}
+
+// Clears a halt of either kind, and forgets no failures. So if the allowance is spent, this needs a
+// `new_allowance`, which is the total for the whole ramp and has to exceed the failures so far.
+pub fn Planner.clear_halt(edit self, new_allowance: Int? = none) fails Problem {
+  if @halted() is none { fail Problem.not_halted }
+  allowance = checked_count(new_allowance else @allowance)
+  if @failures() >= allowance { fail Problem.allowance_still_spent }
+  @allowance = allowance
+  @requested_halt = none
+}
+
+// Changes how many subjects a segment has. With 0, it's granted no more, and its exposures and
+// failures still count.
+pub fn Planner.set_population(edit self, segment: Str, population: Int) fails Problem {
+  index = @index_of(segment)
+  @ledgers[index].set_population(checked_count(population))
+}
+
 fn Planner.index_of(self, segment: Str) -> Size {
   @ledgers.find_where(ledger => ledger.name == segment) else fail Problem.unknown_segment(segment)
 }
@@ -165,5 +198,3 @@ fn Planner.tallies(self, now: Moment) -> List<Tally> {
 }
 
 fn Planner.failures(self) -> i128 { @ledgers.sum(ledger => i128(ledger.failures())) }
-
-fn Planner.is_spent(self) -> Bool { @failures() >= @allowance }

@@ -116,3 +116,43 @@ test "the unused part of a grant can be released" {
   expect planner.next_stage(start) == stage_of(3)
   expect planner.release("tv") fails :unknown_segment("tv")
 }
+
+test "a requested halt outlasts time and good news, until it's cleared" {
+  var planner = planner_for(10)
+  planner.halt("latency")
+  planner.halt("errors")
+  _ = planner.run_batch(300, 0)
+  expect planner.next_stage(start + 1000h) == :halt(:requested("latency"))
+  planner.clear_halt()
+  expect planner.next_stage(start + 1000h) == stage_of(1000)
+}
+
+test "clearing a spent allowance takes a larger one, and the failures still count" {
+  var planner = planner_for(2)
+  _ = planner.run_batch(0, 3)
+  planner.halt("looking into it")
+  expect planner.clear_halt() fails :allowance_still_spent
+  expect planner.clear_halt(new_allowance: 3) fails :allowance_still_spent
+  expect planner.clear_halt(new_allowance: -1) fails :count_out_of_range(-1)
+  expect planner.halted() == :allowance_spent
+  planner.clear_halt(new_allowance: 5)
+  expect planner.next_stage(start) == stage_of(2)
+}
+
+test "the allowance is fixed while there's no halt" {
+  var planner = planner_for(2)
+  expect planner.clear_halt(new_allowance: 50) fails :not_halted
+}
+
+test "a ramp can go on without a segment that went badly" {
+  var planner = Planner.new(Policy { allowance: 10, waiting_period: 24h }, [
+    Segment { name: "web" },
+    Segment { name: "phone" },
+  ])
+
+  _ = planner.run_batch(1, 4)
+  planner.set_population("web", 0)
+  expect planner.next_stage(start + 24h)
+    == :stage([Grant { segment: "web", headcount: 0 }, Grant { segment: "phone", headcount: 6 }])
+  expect planner.set_population("web", -1) fails :count_out_of_range(-1)
+}

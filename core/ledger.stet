@@ -59,6 +59,8 @@ pub fn Ledger.reserve(edit self, headcount: Count) {
 
 pub fn Ledger.release(edit self) { @reserved = 0 }
 
+pub fn Ledger.set_population(edit self, population: Count) { @population = population }
+
 // Adds a batch and returns its number. The batch needn't have been granted, since refusing it would
 // only hide subjects who already have the change.
 pub fn Ledger.expose(edit self, count: Int, at: Moment) -> Int {

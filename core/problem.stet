@@ -11,6 +11,8 @@ pub type Problem =
   | unknown_batch(Int)
   | too_many_results(batch_size: Int)
   | fewer_failures(recorded: Int)
+  | not_halted
+  | allowance_still_spent
 
 pub Problem is Shown {
   fn text(self) -> Text {
@@ -23,6 +25,8 @@ pub Problem is Shown {
       :unknown_batch(number) => "the segment has no batch {number}"
       :too_many_results(size) => "there are more results than the batch's {size} subjects"
       :fewer_failures(recorded) => "the batch's failures can't fall below the {recorded} recorded"
+      :not_halted => "there's no halt to clear"
+      :allowance_still_spent => "clearing the halt takes an allowance above the failures so far"
     }
   }
 }
