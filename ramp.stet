@@ -6,10 +6,14 @@
 
 pub module
 
+must only panic explicitly
+
 import ./core/bound { Count, max_count, one }
-import ./core/ledger { Ledger }
+import ./core/ledger { Batch, Ledger }
 import ./core/problem { checked_count }
 import ./core/sizing { Tally }
+
+part proofs/ramp
 
 // How sure each segment's bound is to be at or above its true failure rate: :p80, :p90, :p95, :p99
 // or :p999.
@@ -66,6 +70,12 @@ pub type Planner {
   stages_granted: Size,
   requested_halt: Text?,
 }
+  // A halt holds, and the allowance is fixed, until the caller clears it.
+  claim every pub method except [clear_halt] {
+    @allowance == old @allowance and if (old self).halted() is not none { @halted() is not none }
+  }
+  // No failure is forgotten.
+  claim every pub method { @failures() >= (old self).failures() }
 
 pub fn Planner.new(policy: Policy, segments: [Segment]) -> Planner fails Problem {
   if policy.waiting_period < 0s { fail Problem.negative_waiting_period }
@@ -89,9 +99,28 @@ pub fn Planner.new(policy: Policy, segments: [Segment]) -> Planner fails Problem
 // Decides what to do next. A stage is charged against the allowance as soon as it's granted, so
 // asking twice can't spend the same allowance twice.
 pub fn Planner.next_stage(edit self, now: Moment) -> Answer {
+  claim result == (old self).preview(now)
+  claim @ledgers.size == old @ledgers.size
+  claim every at, before in old @ledgers {
+    @ledgers[at].reserved == before.reserved + headcount_in(result, at)
+      and @ledgers[at].batches == before.batches
+  }
+
   answer = @preview(now)
   if answer is :stage(grants) {
-    for at, grant in grants { @ledgers[at].reserve(grant.headcount) }
+    for at, grant in grants {
+      invariant @ledgers.size == grants.size
+      invariant every i, before in old @ledgers {
+        @ledgers[i].reserved == before.reserved + (if i < at { grants[i].headcount } else { 0 })
+          and @ledgers[i].batches == before.batches
+          and @ledgers[i].exposed == before.exposed
+      }
+
+      invariant @failures() == (old self).failures()
+
+      @ledgers[at].reserve(grant.headcount)
+    }
+
     @stages_granted += 1
   }
 
@@ -100,18 +129,51 @@ pub fn Planner.next_stage(edit self, now: Moment) -> Answer {
 
 // Returns what `next_stage` would, but grants nothing. It's for showing, and not for acting on.
 pub fn Planner.preview(self, now: Moment) -> Answer {
+  spec totals = @tallies(now)
+
+  claim (result is :halt(_)) == (@halted() is not none)
+
+  // The stage's pessimistic harm fits what's left, and no segment is granted more than it has room
+  // for.
+  claim if result is :stage(grants) {
+    grants.size == @ledgers.size
+      and range_list(0, grants.size).sum(at => grants[at].headcount * totals[at].rate(@confidence))
+        <= sizing.remaining(totals, @allowance, @confidence)
+      and every at, grant in grants {
+        grant.segment == @ledgers[at].name and 0 <= grant.headcount <= totals[at].room()
+      }
+  }
+
+  // It only waits if some subject's result is still to come, and is only done if none is.
+  claim if result is :wait(_) { totals.any(tally => tally.unsettled() > 0) }
+  claim if result is :done {
+    totals.all(tally => tally.room() == 0 and tally.unsettled() == 0)
+  }
+
+  // This ties the answer to `sizing`, whose lemma compares two stages.
+  claim if @halted() is none {
+    every at in 0..@ledgers.size {
+      headcount_in(result, at)
+        == sizing.headcounts(totals, @allowance, @confidence, @stages_granted)[at]
+    }
+  }
+
   if @halted() is some(halt) { return :halt(halt) }
 
   tallies = @tallies(now)
   headcounts = sizing.headcounts(tallies, @allowance, @confidence, @stages_granted)
   if headcounts.any(headcount => headcount > 0) {
-    :stage(List.filled_by(@ledgers.size, at => Grant {
+    grants = List.filled_by(@ledgers.size, at => Grant {
       segment: @ledgers[at].name,
       headcount: headcounts[at],
-    }))
+    })
+
+    proof grants_fit(grants, headcounts, tallies, @confidence)
+    :stage(grants)
   } else if tallies.all(tally => tally.room() == 0 and tally.unsettled() == 0) {
     :done
   } else {
+    proof settled_tallies_leave_an_outcome(self, now)
     :wait(@outstanding(now))
   }
 }
@@ -120,6 +182,14 @@ pub fn Planner.preview(self, now: Moment) -> Answer {
 // they got it over some time, pass the end of that time.
 pub fn Planner.record_exposure(edit self, segment: Str, count: Int, at: Moment) -> BatchId
     fails Problem {
+  claim if fails { identical(self, old self) }
+  claim if succeeds {
+    @batch_at(result) is some(batch)
+      and batch.exposed_at == at
+      and batch.size == count
+      and batch.successes == 0
+  }
+
   index = @index_of(segment)
   BatchId { segment, number: @ledgers[index].expose(count, at) }
 }
@@ -127,8 +197,40 @@ pub fn Planner.record_exposure(edit self, segment: Str, count: Int, at: Moment) 
 // Sets a batch's totals, so a report is safe to repeat. A failure counts at once, and a success
 // once the batch's waiting period has ended. A later report may turn successes into failures.
 pub fn Planner.record_results(edit self, batch: BatchId, results: Results) fails Problem {
+  claim succeeds
+    == ((old self).batch_at(batch) is some(before)
+      and results.successes >= 0
+      and results.failures >= before.failures
+      and results.successes + results.failures <= before.size)
+  claim if fails { identical(self, old self) }
+  claim if succeeds {
+    @batch_at(batch) is some(after)
+      and after.successes == results.successes
+      and after.failures == results.failures
+  }
+
+  // Only a new success that has matured can make a stage larger. A failure can't, nor an early
+  // success.
+  claim every now: Moment {
+    if not (old self).gains_a_success(batch, results, now) {
+      every at in 0..@ledgers.size {
+        headcount_in(@preview(now), at) <= headcount_in((old self).preview(now), at)
+      }
+    }
+  } by {
+    no_better_no_larger(old self, self, now)
+  }
+
   index = @index_of(batch.segment)
   @ledgers[index].report(batch.number, results.successes, results.failures)
+  prove every now: Moment {
+    if not (old self).gains_a_success(batch, results, now) {
+      sizing.is_no_better(
+        @ledgers[index].tally(now, @waiting_period),
+        (old @ledgers)[index].tally(now, @waiting_period),
+      )
+    }
+  }
 }
 
 // Gives back what a segment was granted and won't use. Report its exposures first.
@@ -163,18 +265,24 @@ pub fn Planner.outstanding(self, now: Moment) -> Wait {
 // Returns why the ramp is halted, if it is. A spent allowance needs no flag to keep it halted,
 // since failures never fall and only `clear_halt` changes the allowance.
 pub fn Planner.halted(self) -> Halt? {
+  claim (result == :allowance_spent) == (@ledgers.sum(ledger => ledger.failures()) >= @allowance)
+
   if @failures() >= @allowance { return :allowance_spent }
   :requested(try @requested_halt)
 }
 
 // Halts the ramp for a reason of the caller's own. If it's asked twice, the first reason is kept.
 pub fn Planner.halt(edit self, reason: Str) {
+  claim @halted() is not none
+
   if @requested_halt is none { @requested_halt = reason }
 }
 
 // Clears a halt of either kind, and forgets no failures. So if the allowance is spent, this needs a
 // `new_allowance`, which is the total for the whole ramp and has to exceed the failures so far.
 pub fn Planner.clear_halt(edit self, new_allowance: Int? = none) fails Problem {
+  claim if succeeds { @halted() is none } else { identical(self, old self) }
+
   if @halted() is none { fail Problem.not_halted }
   allowance = checked_count(new_allowance else @allowance)
   if @failures() >= allowance { fail Problem.allowance_still_spent }
@@ -198,3 +306,24 @@ fn Planner.tallies(self, now: Moment) -> List<Tally> {
 }
 
 fn Planner.failures(self) -> i128 { @ledgers.sum(ledger => i128(ledger.failures())) }
+
+// How many subjects an answer grants to the segment at this position.
+pub spec fn headcount_in(answer: Answer, at: Int) -> Int {
+  if answer is :stage(grants) and 0 <= at < grants.size { grants[at].headcount } else { 0 }
+}
+
+spec fn Planner.batch_at(self, id: BatchId) -> Batch? {
+  index = try @ledgers.find_where(ledger => ledger.name == id.segment)
+  if 0 <= id.number < @ledgers[index].batches.size {
+    @ledgers[index].batches[id.number]
+  } else {
+    none
+  }
+}
+
+// Whether these results add a success to a batch whose waiting period has ended.
+spec fn Planner.gains_a_success(self, id: BatchId, results: Results, now: Moment) -> Bool {
+  @batch_at(id) is some(batch)
+    and results.successes > batch.successes
+    and now.micros() >= batch.exposed_at.micros() + @waiting_period.micros()
+}

@@ -37,19 +37,33 @@ pub fn Ledger.tally(self, now: Moment, waiting_period: Duration) -> Tally {
     if batch.has_matured(now, waiting_period) { batch.successes } else { 0 }
   })
 
+  var successes = 0
+  for at, batch in @batches {
+    invariant successes == @batches[..at].sum(done => {
+      if done.has_matured(now, waiting_period) { done.successes } else { 0 }
+    })
+
+    invariant 0
+      <= successes
+      <= @batches[..at].sum(done => done.size) - @batches[..at].sum(done => done.failures)
+
+    if batch.has_matured(now, waiting_period) { successes += batch.successes }
+  }
+
   Tally {
     population: @population,
     committed: @exposed + @reserved,
-    successes: @batches.sum(batch => if batch.has_matured(now, waiting_period) {
-      batch.successes
-    } else {
-      0
-    }),
+    successes,
     failures: @failures(),
   }
 }
 
-pub fn Ledger.failures(self) -> Count { @batches.sum(batch => batch.failures) }
+pub fn Ledger.failures(self) -> Count {
+  claim result == @batches.sum(batch => batch.failures)
+
+  proof sum_le(@batches, batch => batch.failures, batch => batch.size)
+  @batches.sum(batch => batch.failures)
+}
 
 pub fn Ledger.reserve(edit self, headcount: Count) {
   require @exposed + @reserved + headcount <= max_count
