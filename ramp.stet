@@ -8,8 +8,8 @@ pub module
 
 must only panic explicitly
 
-import ./core/bound { Count, max_count, one }
-import ./core/ledger { Batch, Ledger }
+import ./core/bound { max_count, one }
+import ./core/ledger { Ledger }
 import ./core/problem { checked_count }
 import ./core/sizing { Tally }
 
@@ -21,6 +21,12 @@ pub type Confidence = bound.Confidence
 
 // Why a call was refused. A call that's refused changes nothing.
 pub type Problem = problem.Problem
+
+// A number of subjects or outcomes, from 0 to a trillion.
+pub type Count = bound.Count
+
+// Subjects who got the change together: their `exposed_at`, `size`, `successes` and `failures`.
+pub type Batch = ledger.Batch
 
 pub data Policy {
   // How many bad outcomes are tolerable, over the whole ramp and all of its segments.
@@ -56,11 +62,29 @@ pub type Halt =
   | allowance_spent          // The failures have reached the allowance.
   | requested(reason: Text)  // The caller called `halt`.
 
-// Names some subjects who got the change together. Each segment numbers its batches from 0.
+// Names a batch. Each segment numbers its batches from 0.
 pub data BatchId { segment: Text, number: Int }
 
 // A batch's totals so far. Subjects who are in neither count stay charged against the allowance.
 pub data Results { successes: Int, failures: Int }
+
+// The numbers behind an answer, for showing. The planner itself works in whole numbers.
+pub data Status {
+  allowance: Int,
+  // The allowance, less failures and pessimistic charges. It's negative if those exceed it.
+  remaining: F64,
+  segments: List<SegmentStatus>,
+}
+
+pub data SegmentStatus {
+  name: Text,
+  exposed: Int,
+  matured_successes: Int,
+  failures: Int,
+  // Subjects who were granted or given the change and are neither. Each is charged at the rate.
+  unsettled: Int,
+  pessimistic_rate: F64,
+}
 
 pub type Planner {
   allowance: Count,
@@ -184,7 +208,7 @@ pub fn Planner.record_exposure(edit self, segment: Str, count: Int, at: Moment) 
     fails Problem {
   claim if fails { identical(self, old self) }
   claim if succeeds {
-    @batch_at(result) is some(batch)
+    @find_batch(result) is some(batch)
       and batch.exposed_at == at
       and batch.size == count
       and batch.successes == 0
@@ -198,13 +222,13 @@ pub fn Planner.record_exposure(edit self, segment: Str, count: Int, at: Moment) 
 // once the batch's waiting period has ended. A later report may turn successes into failures.
 pub fn Planner.record_results(edit self, batch: BatchId, results: Results) fails Problem {
   claim succeeds
-    == ((old self).batch_at(batch) is some(before)
+    == ((old self).find_batch(batch) is some(before)
       and results.successes >= 0
       and results.failures >= before.failures
       and results.successes + results.failures <= before.size)
   claim if fails { identical(self, old self) }
   claim if succeeds {
-    @batch_at(batch) is some(after)
+    @find_batch(batch) is some(after)
       and after.successes == results.successes
       and after.failures == results.failures
   }
@@ -297,6 +321,28 @@ pub fn Planner.set_population(edit self, segment: Str, population: Int) fails Pr
   @ledgers[index].set_population(checked_count(population))
 }
 
+// Returns a batch as it was last reported, whether or not it has matured.
+pub fn Planner.find_batch(self, id: BatchId) -> Batch? {
+  index = try @ledgers.find_where(ledger => ledger.name == id.segment)
+  try @ledgers[index].batches.get(id.number)
+}
+
+pub fn Planner.status(self, now: Moment) -> Status {
+  tallies = @tallies(now)
+  Status {
+    allowance: @allowance,
+    remaining: F64(sizing.remaining(tallies, @allowance, @confidence)) / F64(one),
+    segments: List.filled_by(tallies.size, at => SegmentStatus {
+      name: @ledgers[at].name,
+      exposed: @ledgers[at].exposed,
+      matured_successes: tallies[at].successes,
+      failures: tallies[at].failures,
+      unsettled: tallies[at].unsettled(),
+      pessimistic_rate: F64(tallies[at].rate(@confidence)) / F64(one),
+    }),
+  }
+}
+
 fn Planner.index_of(self, segment: Str) -> Size {
   @ledgers.find_where(ledger => ledger.name == segment) else fail Problem.unknown_segment(segment)
 }
@@ -312,18 +358,9 @@ pub spec fn headcount_in(answer: Answer, at: Int) -> Int {
   if answer is :stage(grants) and 0 <= at < grants.size { grants[at].headcount } else { 0 }
 }
 
-spec fn Planner.batch_at(self, id: BatchId) -> Batch? {
-  index = try @ledgers.find_where(ledger => ledger.name == id.segment)
-  if 0 <= id.number < @ledgers[index].batches.size {
-    @ledgers[index].batches[id.number]
-  } else {
-    none
-  }
-}
-
 // Whether these results add a success to a batch whose waiting period has ended.
 spec fn Planner.gains_a_success(self, id: BatchId, results: Results, now: Moment) -> Bool {
-  @batch_at(id) is some(batch)
+  @find_batch(id) is some(batch)
     and results.successes > batch.successes
     and now.micros() >= batch.exposed_at.micros() + @waiting_period.micros()
 }

@@ -156,3 +156,22 @@ test "a ramp can go on without a segment that went badly" {
     == :stage([Grant { segment: "web", headcount: 0 }, Grant { segment: "phone", headcount: 6 }])
   expect planner.set_population("web", -1) fails :count_out_of_range(-1)
 }
+
+test "the status shows what's charged, and a batch reads back as it was reported" {
+  var planner = planner_for(10)
+  _ = planner.run_batch(999, 1)
+  batch = planner.run_batch(2000, 0, start + 1h)
+  web = SegmentStatus {
+    name: "web",
+    exposed: 3000,
+    matured_successes: 999,
+    failures: 1,
+    unsettled: 2000,
+    pessimistic_rate: 0.00645,
+  }
+
+  expect planner.status(start + 24h) == Status { allowance: 10, remaining: -3.9, segments: [web] }
+  expect planner.find_batch(batch)
+    == Batch { exposed_at: start + 1h, size: 2000, successes: 2000, failures: 0 }
+  expect planner.find_batch(BatchId { ..batch, number: 2 }) is none
+}
