@@ -8,6 +8,8 @@ pub module
 
 must only panic explicitly
 
+import json { Json }
+import time
 import ./core/bound { max_count, one }
 import ./core/ledger { Ledger }
 import ./core/problem { checked_count }
@@ -88,12 +90,18 @@ pub data SegmentStatus {
 
 pub type Planner {
   allowance: Count,
-  waiting_period: Duration,
+  waiting_period: time.Seconds,
   confidence: Confidence,
   ledgers: List<Ledger>,
   stages_granted: Size,
   requested_halt: Text?,
 }
+  claim @waiting_period >= 0s, "has a negative waiting period"
+  // allow(slow-guard): segments are named by hand, so there are few of them.
+  claim every i in 0..@ledgers.size {
+    every j in 0..i { @ledgers[i].name != @ledgers[j].name }
+  },
+    "has two segments with one name"
   // A halt holds, and the allowance is fixed, until the caller clears it.
   claim every pub method except [clear_halt] {
     @allowance == old @allowance and if (old self).halted() is not none { @halted() is not none }
@@ -101,20 +109,31 @@ pub type Planner {
   // No failure is forgotten.
   claim every pub method { @failures() >= (old self).failures() }
 
+// A ramp outlasts a process, so a planner can be saved whole, with its grants and its halt.
+pub Planner is Json { is_saved = true }
+pub BatchId is Json
+
+pub proof fn a_saved_planner_reads_back(planner: Planner) {
+  claim json.try_decode<Planner>(json.encode(planner)) == planner
+}
+
 pub fn Planner.new(policy: Policy, segments: [Segment]) -> Planner fails Problem {
   if policy.waiting_period < 0s { fail Problem.negative_waiting_period }
   if segments.is_empty() { fail Problem.no_segments }
-  var names = Set<Text>()
+  var ledgers = List<Ledger>()
   for segment in segments {
-    if names.has(segment.name) { fail Problem.duplicate_segment(segment.name) }
-    names.add(segment.name)
+    if ledgers.any(ledger => ledger.name == segment.name) {
+      fail Problem.duplicate_segment(segment.name)
+    }
+
+    ledgers.push(Ledger.new(segment.name, checked_count(segment.population)))
   }
 
   Planner {
     allowance: checked_count(policy.allowance),
     waiting_period: policy.waiting_period,
     confidence: policy.confidence,
-    ledgers: segments.map(segment => Ledger.new(segment.name, checked_count(segment.population))),
+    ledgers,
     stages_granted: 0,
     requested_halt: none,
   }
@@ -138,6 +157,7 @@ pub fn Planner.next_stage(edit self, now: Moment) -> Answer {
         @ledgers[i].reserved == before.reserved + (if i < at { grants[i].headcount } else { 0 })
           and @ledgers[i].batches == before.batches
           and @ledgers[i].exposed == before.exposed
+          and @ledgers[i].name == before.name
       }
 
       invariant @failures() == (old self).failures()

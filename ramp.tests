@@ -175,3 +175,32 @@ test "the status shows what's charged, and a batch reads back as it was reported
     == Batch { exposed_at: start + 1h, size: 2000, successes: 2000, failures: 0 }
   expect planner.find_batch(BatchId { ..batch, number: 2 }) is none
 }
+
+const saved = `{"allowance":10,"waiting_period":86400,"confidence":"p95","ledgers":[`
+  + `{"name":"web","population":500,"reserved":3,"exposed":7,"batches":[`
+  + `{"exposed_at":"2027-01-15T08:00:00.000001Z","size":7,"successes":6,"failures":1}]}],`
+  + `"stages_granted":1,"requested_halt":"latency"}`
+
+test "a saved planner keeps its grants, its results and its halt" {
+  var planner = planner_for(10, 500)
+  _ = planner.next_stage(start)
+  _ = planner.run_batch(6, 1, start + 1us)
+  planner.halt("latency")
+  expect json.encode(planner) == saved
+  expect json.decode<Planner>(saved) == planner
+}
+
+test "a saved planner that doesn't add up is refused" {
+  (from, to) = each(
+    (`"exposed":7`, `"exposed":6`),
+    (`"successes":6`, `"successes":7`),
+    (`"reserved":3`, `"reserved":-3`),
+    (`86400`, `-1`),
+    (
+      `"ledgers":[`,
+      `"ledgers":[{"name":"web","population":1,"reserved":0,"exposed":0,"batches":[]},`,
+    ),
+  )
+
+  expect json.decode<Planner>(saved.replace(from, to)) fails json.Error { .. }
+}

@@ -1,5 +1,6 @@
 // The record of one segment: who was granted the change, who got it and when, and how they fared.
 
+import json { Json }
 import ./bound { Count, max_count }
 import ./problem { Problem, checked_count }
 import ./sizing { Tally }
@@ -24,6 +25,8 @@ pub type Ledger {
   pub readonly batches: List<Batch>,
 } where exposed + reserved <= max_count
   claim @exposed == @batches.sum(batch => batch.size)
+
+pub Ledger is Json
 
 pub fn Ledger.new(name: Str, population: Count) -> Ledger {
   Ledger { name, population, reserved: 0, exposed: 0, batches: [] }
