@@ -204,3 +204,8 @@ test "a saved planner that doesn't add up is refused" {
 
   expect json.decode<Planner>(saved.replace(from, to)) fails json.Error { .. }
 }
+
+test "a refusal says what was wrong" {
+  expect "{Problem.unknown_segment("tv")}" == "no segment is named tv"
+  expect "{Problem.count_out_of_range(-1)}" == "-1 would put a count outside 0 to 1000000000000"
+}
