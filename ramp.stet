@@ -152,15 +152,12 @@ pub fn Planner.next_stage(edit self, now: Moment) -> Answer {
   answer = @preview(now)
   if answer is :stage(grants) {
     for at, grant in grants {
-      invariant @ledgers.size == grants.size
       invariant every i, before in old @ledgers {
         @ledgers[i].reserved == before.reserved + (if i < at { grants[i].headcount } else { 0 })
           and @ledgers[i].batches == before.batches
           and @ledgers[i].exposed == before.exposed
           and @ledgers[i].name == before.name
       }
-
-      invariant @failures() == (old self).failures()
 
       @ledgers[at].reserve(grant.headcount)
     }

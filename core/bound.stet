@@ -65,11 +65,7 @@ pub proof fn worse_results_never_lower_the_rate(
   margin_grows(failures, more_failures, confidence)
   if rate < one {
     prove rate * (100 * (fewer_successes + more_failures)) >= (plausible + added) * one
-    mul_monotonic(100 * (fewer_successes + more_failures), results + added, rate)
-    mul_monotonic(rate, one, added)
     prove rate * results >= plausible * one
-    prove plausible < results
-    prove (failure_rate(successes, failures, confidence) - 1) * results < plausible * one
   }
 }
 

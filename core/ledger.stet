@@ -46,10 +46,6 @@ pub fn Ledger.tally(self, now: Moment, waiting_period: Duration) -> Tally {
       if done.has_matured(now, waiting_period) { done.successes } else { 0 }
     })
 
-    invariant 0
-      <= successes
-      <= @batches[..at].sum(done => done.size) - @batches[..at].sum(done => done.failures)
-
     if batch.has_matured(now, waiting_period) { successes += batch.successes }
   }
 

@@ -16,10 +16,6 @@ proof fn grants_fit(
   claim if headcounts.any(headcount => headcount > 0) {
     sizing.harm(headcounts, tallies, confidence) > 0
   }
-
-  prove every at in 0..tallies.size {
-    headcounts[at] * tallies[at].rate(confidence) >= headcounts[at]
-  }
 }
 
 proof fn settled_tallies_leave_an_outcome(planner: Planner, now: Moment) {

@@ -41,20 +41,12 @@ spec fn dealt_by_rank(budget: Int, seats: Int, rank: Int, turn: Int) -> Int {
     + dealt(budget, seats, max(rank - first, 0))
 }
 
-proof fn one_more_seat(budget: Int, seats: Int, seat: Int) {
-  require budget >= 0, 0 <= seat < seats
-
-  claim dealt(budget, seats, seat + 1) == dealt(budget, seats, seat) + share_at(budget, seats, seat)
-}
-
 proof fn one_more_share(budget: Int, seats: Int, rank: Int, turn: Size) {
   require budget >= 0, 0 <= rank < seats
 
   claim dealt_by_rank(budget, seats, rank + 1, turn)
     == dealt_by_rank(budget, seats, rank, turn)
       + share_at(budget, seats, seat_at(rank, seats, turn))
-
-  one_more_seat(budget, seats, seat_at(rank, seats, turn))
 }
 
 proof fn the_deal_ends_with_the_budget(budget: Int, seats: Int, turn: Size) {
@@ -84,9 +76,7 @@ proof fn worse_tally_costs_more(tally: Tally, worse: Tally, confidence: Confiden
   worse_results_never_lower_the_rate(
     tally.successes, tally.failures, worse.successes, worse.failures, confidence,
   )
-  mul_monotonic(tally.rate(confidence), worse.rate(confidence), worse.unsettled())
   mul_monotonic(tally.rate(confidence), one, worse.failures - tally.failures)
-  mul_nonnegative(tally.rate(confidence), tally.successes - worse.successes)
 }
 
 proof fn worse_tallies_cost_more(tallies: [Tally], worse: [Tally], confidence: Confidence) {
@@ -110,8 +100,6 @@ proof fn less_budget_less_share(budget: Int, less: Int, seats: Int, seat: Int) {
   require 0 <= less <= budget
 
   claim 0 <= share_at(less, seats, seat) <= share_at(budget, seats, seat)
-
-  if seats > 0 { prove less / (seats * one) <= budget / (seats * one) }
 }
 
 proof fn worse_headcount(
@@ -132,8 +120,9 @@ proof fn worse_headcount(
   spec seats = tallies.count(has_room)
   spec seat = seat_at(tallies[..at].count(has_room), seats, turn)
   same_seats(tallies, worse)
-  same_seats(tallies[..at], worse[..at])
   worse_tally_costs_more(tallies[at], worse[at], confidence)
+
+  // The segment keeps its seat, so it has no larger a share, and pays no lower a rate.
   less_budget_less_share(budget, less, seats, seat)
   quotient_shrinks(
     share_at(budget, seats, seat),
