@@ -47,6 +47,18 @@ pub type Answer =
   | halt(Halt)
   | done  // Everybody has the change, and every result is in.
 
+pub Answer is Shown {
+  fn text(self) -> Text {
+    match self {
+      :stage(grants) =>
+        "stage: {grants.map(grant => "{grant.segment} +{grant.headcount}").join(", ")}"
+      :wait(wait) => "wait {wait}"
+      :halt(why) => "halt: {why}"
+      :done => "done"
+    }
+  }
+}
+
 // How many more of a segment's subjects may receive the change.
 pub data Grant { segment: Text, headcount: Int }
 
@@ -60,9 +72,34 @@ pub data Wait {
   unused_grants: List<Grant>,
 }
 
+pub Wait is Shown {
+  fn text(self) -> Text {
+    var parts = List<Text>()
+    if @until is some(end) { parts.push("until {end}") }
+    if not @missing_results.is_empty() {
+      parts.push("for the results of {@missing_results.size.with_noun("batch", "batches")}")
+    }
+
+    for grant in @unused_grants {
+      parts.push("for {grant.headcount} granted in {grant.segment}")
+    }
+
+    parts.join(", and ")
+  }
+}
+
 pub type Halt =
   | allowance_spent          // The failures have reached the allowance.
   | requested(reason: Text)  // The caller called `halt`.
+
+pub Halt is Shown {
+  fn text(self) -> Text {
+    match self {
+      :allowance_spent => "the allowance is spent"
+      :requested(reason) => reason
+    }
+  }
+}
 
 // Names a batch. Each segment numbers its batches from 0.
 pub data BatchId { segment: Text, number: Int }

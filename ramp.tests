@@ -209,3 +209,15 @@ test "a refusal says what was wrong" {
   expect "{Problem.unknown_segment("tv")}" == "no segment is named tv"
   expect "{Problem.count_out_of_range(-1)}" == "-1 would put a count outside 0 to 1000000000000"
 }
+
+test "an answer prints as a line for a log" {
+  var planner = planner_for(10)
+  expect "{planner.next_stage(start)}" == "stage: web +10"
+  _ = planner.record_exposure("web", 3, start)
+  _ = planner.record_exposure("web", 3, start + 24h)
+  expect "{planner.preview(start + 24h)}"
+    == "wait until 2027-01-17T08:00:00.000Z, and for the results of 1 batch, and for 4 granted in web"
+  planner.halt("latency")
+  expect "{planner.preview(start)}" == "halt: latency"
+  expect "{planner_for(1, 0).preview(start)}" == "done"
+}

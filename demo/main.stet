@@ -34,7 +34,7 @@ fn roll_out(change: Change) {
         Console.print("{day} {grant.segment} +{grant.headcount}, {results.failures} failed")
       }
       :wait(wait) => now = wait.until else panic("every grant and result was reported")
-      :halt(why) => return Console.print("{day} halt, {why}")
+      :halt(why) => return Console.print("{day} halt, because {why}")
       :done => return Console.print("{day} done")
     }
   }
