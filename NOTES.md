@@ -1,6 +1,7 @@
 # Notes
 
 ## Open questions about the spec
+- **Is the allowance a hard cap?** Here it limits the estimate, which is the headcount times a pessimistic rate. Luck can take the real failures past it, and README.md says by how much. A hard cap would never let more subjects be unsettled than the allowance has left.
 - **What causes a halt?** The spec doesn't say. Here it's the failures reaching the allowance, or the caller asking for one. A failure that only pushes the *estimate* over the allowance gives a wait. Stages are sized to use all that's left, so halting there would halt on nearly every failure that the user called tolerable.
 - **How is a halt cleared, if the allowance is fixed?** A spent allowance would halt again at once. So the caller may name a new allowance while clearing a halt. Nothing else changes it.
 - **Is silence a success?** Not here. An exposure with no reported result stays charged after its waiting period, so broken monitoring stalls a ramp and never speeds it up.
@@ -14,3 +15,14 @@
 5. A failure that I reported is never forgotten.
 6. The estimate really is pessimistic: it's never below the exact bound for the confidence that I chose.
 7. A ramp that has allowance left, subjects left and nothing outstanding is never stuck.
+
+## Other rules
+- An exposure is recorded even if it wasn't granted, exceeds the population or comes during a halt. It uses up its segment's grant first.
+- Times may come in any order. Each answer uses only the `now` that it's given, and a batch has matured at the very instant that its waiting period ends.
+- A success that's reported early counts when its waiting period ends, with no second report.
+- A failure counts whenever it's reported, even long after the waiting period. One that was reported by mistake can't be taken back.
+- A grant never expires.
+- An allowance of 0 is accepted, and halts at once.
+- A halt comes before `done`, and a spent allowance is reported before a requested halt. One `clear_halt` clears both, and is refused if there's no halt.
+- Segments are fixed when the planner is made. There has to be at least one, and their names are compared exactly.
+- Rates are rounded up to a billionth, so a headcount may be one less than the formula gives, and more than one less where the rate is tiny.

@@ -1,2 +1,64 @@
 # ramp
-A Stet package that chooses how many more subjects may receive a change. SPEC.md describes it.
+A Stet package that chooses how many more subjects may receive a change. You say how many bad outcomes you can tolerate and how long trouble takes to surface, and you report exposures and results by segment. It answers with a headcount for each segment, a wait or a halt. It reads no clock and no files.
+
+## Using it
+Add it with `stet add PATH_TO_THIS_FOLDER my/ramp`. This is a whole program:
+
+```stet
+import my/ramp { Planner, Policy, Results, Segment }
+
+fn main() {
+  var planner = Planner.new(
+    Policy { allowance: 10, waiting_period: 24h },
+    [Segment { name: "web", population: 50_000 }, Segment { name: "phone" }],
+  )
+
+  monday = Clock.now()
+  Console.print("{planner.next_stage(monday)}")  // A stage: 5 on the web, and 5 on phones.
+  web = planner.record_exposure("web", 5, monday)
+  phone = planner.record_exposure("phone", 5, monday)
+  Console.print("{planner.next_stage(monday + 1h)}")  // A wait, until Tuesday.
+
+  planner.record_results(web, Results { successes: 5, failures: 0 })
+  planner.record_results(phone, Results { successes: 4, failures: 1 })
+  Console.print("{planner.next_stage(monday + 24h)}")  // A stage: 6 on the web, and 5 on phones.
+}
+```
+
+demo/main.stet runs two ramps to their ends, and handles every answer. To build it, run `stet build demo/main.stet -o tmp/demo`.
+
+| Call | What it does |
+|-|-|
+| `Planner.new(policy, segments)` | Starts a ramp. The policy's `confidence` is `:p80`, `:p90`, `:p95` (the default), `:p99` or `:p999`. A segment's population is optional. |
+| `next_stage(now)` | Answers `:stage(grants)`, `:wait(wait)`, `:halt(why)` or `:done`. A stage is charged as soon as it's granted. A wait says when to ask again, and which reports are missing. |
+| `record_exposure(segment, count, at)` | Records that subjects got the change, and returns the id of their batch. Each call adds a batch. |
+| `record_results(batch, results)` | Sets a batch's **totals so far**, so it's safe to repeat. A success may later become a failure, but not the reverse. |
+| `release(segment)` | Gives back what was granted and won't be used. A halt or a failure takes no grant back, so stop exposing and call this. |
+| `halt(reason)` | Halts the ramp. It also halts by itself when the failures reach the allowance. |
+| `clear_halt(new_allowance)` | Clears a halt. The new allowance is optional, unless the old one is spent. |
+| `set_population(segment, n)` | Resizes a segment. Use 0 to go on without it. |
+| `preview(now)`, `status(now)`, `outstanding(now)`, `halted()`, `find_batch(id)` | Show the next answer and what's behind it, and change nothing. |
+
+A call that's refused fails with a `Problem`. Counts run from 0 to a trillion. Save a planner with `json.encode(planner)` before you act on a stage, and restore it with `json.decode<Planner>(text)`. A planner is a plain value, and each copy would grant the same allowance, so keep one for each ramp.
+
+## How a stage is sized
+1. Each segment gets a pessimistic failure rate, from its `f` failures and its `n` results: `(f + sqrt(2fL) + L) / n`, where `L` is 3 at 95%. The results are the failures and the *matured* successes. With none, the rate is 100%.
+2. Each failure costs 1. Each subject who was granted or given the change, and is neither a failure nor a matured success, costs the segment's rate.
+3. What's left of the allowance is dealt out, one bad outcome at a time, to the segments that have subjects left. They take turns at going first.
+4. Each segment gets as many subjects as its share pays for. What it can't use is left for the next call.
+
+**The allowance limits an estimate, and isn't a hard cap on failures.** A stage's pessimistic harm is its headcount times the rate, and luck can make the real count higher. In 4,000 simulated ramps of bad changes with an allowance of 20, a quarter went past it. The halt came at 20.4 failures on average, and at 35 in the worst. The confidence is for one segment at one decision, and assumes that its subjects fail independently, and that later ones are like earlier ones.
+
+## What's proved
+For any reports and any times:
+- A success counts only once its waiting period has ended, and reporting one early makes no stage larger before then.
+- A stage's pessimistic harm fits the remaining allowance, after failures, unsettled exposures and earlier grants. No segment is granted more subjects than it has left.
+- Reporting more failures never gives any segment a larger headcount, whether or not they were successes before.
+- A halted planner only answers with a halt. No call but `clear_halt` ends a halt or changes the allowance, and no call lowers the number of failures.
+- The planner only waits if some subject is unsettled, and is only done if everybody has a settled result.
+- A planner reads back from its JSON unchanged, and no index or sum goes out of range, apart from the count of stages, which is checked as it runs.
+
+## What's only tested
+- That the rate is a true confidence bound. It's compared with the exact binomial one, at each confidence. The proofs show only that it's at least the observed rate, and never falls with a failure.
+- That the charges and shares are just as described above, that `Planner.new` keeps the policy it's given, and what a wait lists. These are compared with a model that follows each subject.
+- The numbers in `status`, and the failures that really happen in a simulated ramp.
