@@ -139,6 +139,10 @@ pub type Planner {
     every j in 0..i { @ledgers[i].name != @ledgers[j].name }
   },
     "has two segments with one name"
+  // The waiting period and the confidence stay as they were chosen, even when a halt is cleared.
+  claim every pub method {
+    @waiting_period == old @waiting_period and @confidence == old @confidence
+  }
   // A halt holds, and the allowance is fixed, until the caller clears it.
   claim every pub method except [clear_halt] {
     @allowance == old @allowance and if (old self).halted() is not none { @halted() is not none }
@@ -155,10 +159,30 @@ pub proof fn a_saved_planner_reads_back(planner: Planner) {
 }
 
 pub fn Planner.new(policy: Policy, segments: [Segment]) -> Planner fails Problem {
+  claim succeeds
+    == (is_count(policy.allowance)
+      and policy.waiting_period >= 0s
+      and segments.size > 0
+      and every at, segment in segments {
+        is_count(segment.population) and every i in 0..at { segments[i].name != segment.name }
+      })
+
+  // It has the very policy and segments that it was given, and nothing has happened yet.
+  claim if succeeds {
+    result.allowance == policy.allowance
+      and result.waiting_period == policy.waiting_period
+      and result.confidence == policy.confidence
+      and result.requested_halt is none
+      and result.ledgers.size == segments.size
+      and every at, segment in segments { is_untouched(result.ledgers[at], segment) }
+  }
+
   if policy.waiting_period < 0s { fail Problem.negative_waiting_period }
   if segments.is_empty() { fail Problem.no_segments }
   var ledgers = List<Ledger>()
-  for segment in segments {
+  for at, segment in segments {
+    invariant ledgers.size == at and every i in 0..at { is_untouched(ledgers[i], segments[i]) }
+
     if ledgers.any(ledger => ledger.name == segment.name) {
       fail Problem.duplicate_segment(segment.name)
     }
@@ -417,4 +441,14 @@ spec fn Planner.gains_a_success(self, id: BatchId, results: Results, now: Moment
   @find_batch(id) is some(batch)
     and results.successes > batch.successes
     and now.micros() >= batch.exposed_at.micros() + @waiting_period.micros()
+}
+
+spec fn is_count(number: Int) -> Bool { 0 <= number <= 1_000_000_000_000 }
+
+// Whether this is the segment's ledger, with no grants and no exposures.
+spec fn is_untouched(ledger: Ledger, segment: Segment) -> Bool {
+  ledger.name == segment.name
+    and ledger.population == segment.population
+    and ledger.reserved == 0
+    and ledger.batches.size == 0
 }

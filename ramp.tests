@@ -157,6 +157,42 @@ test "a ramp can go on without a segment that went badly" {
   expect planner.set_population("web", -1) fails :count_out_of_range(-1)
 }
 
+// Makes each call that could disturb the policy, and leaves 1000 successes and no grant.
+fn Planner.use_every_call(edit self) {
+  _ = @next_stage(start)
+  @release("web")
+  @set_population("web", 50_000)
+  @halt("latency")
+  @clear_halt()
+  _ = @run_batch(1000, 0)
+  self = json.decode<Planner>(json.encode(self))
+}
+
+test "the waiting period is the one that was given, to the microsecond, after any call" {
+  waiting_period = each(1us, 90m, 24h + 1us, 400 * 24h)
+  var planner = Planner.new(Policy { allowance: 3, waiting_period }, [Segment { name: "web" }])
+  planner.use_every_call()
+  expect planner.preview(start + waiting_period - 1us) is :wait(_)
+  expect planner.preview(start + waiting_period) == stage_of(1000)
+}
+
+// Each is 10 / (ln(1 / (1 - confidence)) / 1000), with the logarithm rounded up to a hundredth.
+table headcount_after_1000_successes(confidence: Confidence) -> Int {
+  :p80  => 6211
+  :p90  => 4329
+  :p95  => 3333
+  :p99  => 2169
+  :p999 => 1447
+}
+
+test "the confidence is the one that was chosen, after any call" {
+  confidence = each(Confidence.all)
+  policy = Policy { allowance: 10, waiting_period: 0s, confidence }
+  var planner = Planner.new(policy, [Segment { name: "web" }])
+  planner.use_every_call()
+  expect planner.next_stage(start) == stage_of(headcount_after_1000_successes(confidence))
+}
+
 test "the status shows what's charged, and a batch reads back as it was reported" {
   var planner = planner_for(10)
   _ = planner.run_batch(999, 1)
