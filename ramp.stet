@@ -406,6 +406,21 @@ pub fn Planner.find_batch(self, id: BatchId) -> Batch? {
 }
 
 pub fn Planner.status(self, now: Moment) -> Status {
+  spec totals = @tallies(now)
+
+  // It shows the totals, the rates and the remainder that `preview` sizes a stage by.
+  claim result.allowance == @allowance
+  claim identical(result.remaining, as_float(sizing.remaining(totals, @allowance, @confidence)))
+  claim result.segments.size == @ledgers.size
+  claim every at, shown in result.segments {
+    shown.name == @ledgers[at].name
+      and shown.exposed == @ledgers[at].exposed
+      and shown.matured_successes == totals[at].successes
+      and shown.failures == totals[at].failures
+      and shown.unsettled == totals[at].unsettled()
+      and identical(shown.pessimistic_rate, as_float(totals[at].rate(@confidence)))
+  }
+
   tallies = @tallies(now)
   Status {
     allowance: @allowance,
@@ -452,3 +467,5 @@ spec fn is_untouched(ledger: Ledger, segment: Segment) -> Bool {
     and ledger.reserved == 0
     and ledger.batches.size == 0
 }
+
+spec fn as_float(billionths: i128) -> F64 { F64(billionths) / 1_000_000_000.0 }

@@ -212,6 +212,15 @@ test "the status shows what's charged, and a batch reads back as it was reported
   expect planner.find_batch(BatchId { ..batch, number: 2 }) is none
 }
 
+test "the status shows the rate that the next stage is sized by" {
+  policy = Policy { allowance: 10, waiting_period: 0s, confidence: each(Confidence.all) }
+  var planner = Planner.new(policy, [Segment { name: "web" }])
+  _ = planner.run_batch(999, 1)
+  status = planner.status(start)
+  headcount = (status.remaining / status.segments[0].pessimistic_rate).floor()
+  expect planner.preview(start) == stage_of(headcount.to_int_clamped(0, max_count))
+}
+
 const saved = `{"allowance":10,"waiting_period":86400,"confidence":"p95","ledgers":[`
   + `{"name":"web","population":500,"reserved":3,"exposed":7,"batches":[`
   + `{"exposed_at":"2027-01-15T08:00:00.000001Z","size":7,"successes":6,"failures":1}]}],`
