@@ -2,10 +2,9 @@
 // it. The planner is saved and restored along the way.
 
 import json
-import ramp { Answer, BatchId, Grant, Planner, Policy, Results, Segment, Wait }
+import ramp { Answer, BatchId, Confidence, Grant, Planner, Policy, Results, Segment, Status, Wait }
 
 const billion = 1_000_000_000
-const waiting_period = 2h
 const start = Moment.from_seconds(1_800_000_000)
 
 table Area | population: Int {
@@ -15,10 +14,12 @@ table Area | population: Int {
 }
 
 type Outcome = unknown | success | failure
-data Subject { batch: BatchId, exposed_at: Moment, outcome: Outcome }
+data Subject { batch: BatchId, matures_at: Moment, outcome: Outcome }
 
 data Model {
   allowance: Int,
+  waiting_period: Duration,
+  confidence: Confidence,
   subjects: List<Subject> = [],
   granted: List<Int> = [0, 0, 0],
   populations: List<Int> = Area.all.map(area => area.population),
@@ -26,9 +27,7 @@ data Model {
   is_stopped: Bool = false,
 }
 
-fn Subject.is_success(self, now: Moment) -> Bool {
-  @outcome == :success and @exposed_at + waiting_period <= now
-}
+fn Subject.is_success(self, now: Moment) -> Bool { @outcome == :success and @matures_at <= now }
 
 fn Model.failures(self) -> Int { @subjects.count(subject => subject.outcome == :failure) }
 
@@ -40,14 +39,24 @@ fn Model.room(self, area: Area) -> Int {
   max(@populations[Int(area)] - @in_area(area).size - @granted[Int(area)], 0)
 }
 
-// (f + sqrt(6f) + 3) / n in billionths, with the root taken up to the next hundredth.
+// The bound may be wrong one time in this many.
+table odds(confidence: Confidence) -> F64 {
+  :p80  => 5.0
+  :p90  => 10.0
+  :p95  => 20.0
+  :p99  => 100.0
+  :p999 => 1000.0
+}
+
+// (f + sqrt(2fL) + L) / n in billionths, with L and the root taken up to the next hundredth.
 fn Model.rate(self, area: Area, now: Moment) -> Int {
+  caution = (100.0 * odds(@confidence).ln()).ceil().to_int() else panic("it's a small number")
   failures = @in_area(area).count(subject => subject.outcome == :failure)
   results = failures + @in_area(area).count(subject => subject.is_success(now))
   if results == 0 { return billion }
   var root = 0
-  while failures > 0 and root * root <= 60_000 * failures { root += 1 }
-  min(((100 * failures + root + 300) * billion).ceil_div(100 * results), billion)
+  while failures > 0 and root * root <= 200 * caution * failures { root += 1 }
+  min(((100 * failures + root + caution) * billion).ceil_div(100 * results), billion)
 }
 
 fn Model.harm(self, now: Moment) -> Int {
@@ -80,45 +89,88 @@ fn Model.answer(self, now: Moment) -> Answer {
   if @is_stopped { return :halt(:requested("stop")) }
   if @headcounts(now).sum() > 0 { return :stage(grants_of(@headcounts(now))) }
 
+  wait = @outstanding(now)
+  if wait == Wait { until: none, missing_results: [], unused_grants: [] } { return :done }
+  :wait(wait)
+}
+
+fn Model.outstanding(self, now: Moment) -> Wait {
   var ends = List<Moment>(), missing_results = List<BatchId>()
   for area in Area.all {
     for subject in @in_area(area) {
-      end = subject.exposed_at + waiting_period
+      end = subject.matures_at
       if end > now and subject.outcome != :failure { ends.push(end) }
       if end <= now and subject.outcome == :unknown { missing_results.push_unique(subject.batch) }
     }
   }
 
   unused_grants = grants_of(@granted).filter(grant => grant.headcount > 0)
-  if ends.size + missing_results.size + unused_grants.size == 0 { return :done }
-  :wait(Wait { until: ends.min(), missing_results, unused_grants })
+  Wait { until: ends.min(), missing_results, unused_grants }
+}
+
+fn Model.status(self, now: Moment) -> Status {
+  segments = Area.all.map(area => {
+    subjects = @in_area(area)
+    matured_successes = subjects.count(subject => subject.is_success(now))
+    failures = subjects.count(subject => subject.outcome == :failure)
+    ramp.SegmentStatus {
+      name: area.name,
+      exposed: subjects.size,
+      matured_successes,
+      failures,
+      unsettled: @granted[Int(area)] + subjects.size - matured_successes - failures,
+      pessimistic_rate: F64(@rate(area, now)) / F64(billion),
+    }
+  })
+
+  remaining = F64(@allowance * billion - @harm(now)) / F64(billion)
+  Status { allowance: @allowance, remaining, segments }
 }
 
 type Few = Int where 0 <= it <= 12
 
+// The waiting period and the steps count time in one of these.
+table Tick    | length: Duration {
+  microsecond | 1us
+  hour        | 1h
+  month       | 720h
+}
+
+data Setup { allowance: Few, confidence: Confidence, tick: Tick, ticks_to_wait: Few }
+
 type Step =
   | ask
-  | expose(Area, count: Few, hours_ago: Few)
+  | expose(Area, count: Few, ticks_ago: Few)
   | use_grant(Area)
   | succeed(batch: Few)
   | succeed_all
   | fail_one(batch: Few)
   | release(Area)
   | resize(Area, Few)
-  | pass_hours(Few)
+  | pass_ticks(Few)
   | turn_clock_back
   | stop
-  | clear(extra: Few)
+  | clear(extra: Few?)
   | restart
 
-data Pair { planner: Planner, model: Model, batches: List<BatchId> = [], now: Moment = start }
+data Pair {
+  planner: Planner,
+  model: Model,
+  tick: Duration,
+  batches: List<BatchId> = [],
+  now: Moment = start,
+}
 
 fn Pair.expose(edit self, area: Area, count: Int, at: Moment) {
   batch = @planner.record_exposure(area.name, count, at)
   @batches.push(batch)
   @model.granted[Int(area)] = max(@model.granted[Int(area)] - count, 0)
   for _ in 0..count {
-    @model.subjects.push(Subject { batch, exposed_at: at, outcome: :unknown })
+    @model.subjects.push(Subject {
+      batch,
+      matures_at: at + @model.waiting_period,
+      outcome: :unknown,
+    })
   }
 }
 
@@ -148,7 +200,7 @@ fn Pair.take_step(edit self, step: Step) {
       @model.stages += 1
       expect @model.harm(@now) <= @model.allowance * billion
     }
-    :expose(area, count, hours_ago) => @expose(area, count, @now - hours_ago * 1h)
+    :expose(area, count, ticks_ago) => @expose(area, count, @now - ticks_ago * @tick)
     :use_grant(area) => @expose(area, min(@model.granted[Int(area)], 200), @now)
     :succeed(n) => if @pick(n) is some(batch) { @succeed(batch) }
     :succeed_all => for batch in copy @batches { @succeed(batch) }
@@ -166,54 +218,61 @@ fn Pair.take_step(edit self, step: Step) {
       @planner.set_population(area.name, population)
       @model.populations[Int(area)] = population
     }
-    :pass_hours(hours) => @now += hours * 1h
-    :turn_clock_back => @now -= 1h
+    :pass_ticks(ticks) => @now += ticks * @tick
+    :turn_clock_back => @now -= @tick
     :stop => {
       @planner.halt("stop")
       @model.is_stopped = true
     }
     :clear(extra) => {
-      allowance = @model.allowance + extra
+      new_allowance = extra.map(more => @model.allowance + more)
+      allowance = new_allowance else @model.allowance
       if @model.answer(@now) is :halt(_) and allowance > @model.failures() {
-        @planner.clear_halt(allowance)
+        @planner.clear_halt(new_allowance)
         @model.allowance = allowance
         @model.is_stopped = false
       } else {
-        expect @planner.clear_halt(allowance) fails _
+        expect @planner.clear_halt(new_allowance) fails _
       }
     }
     :restart => @planner = json.decode<Planner>(json.encode(@planner))
   }
 
   expect @planner.preview(@now) == @model.answer(@now)
+  expect @planner.status(@now) == @model.status(@now)
+  expect @planner.outstanding(@now) == @model.outstanding(@now)
 }
 
-fn pair_for(allowance: Int) -> Pair {
+fn pair_for(setup: Setup) -> Pair {
+  allowance = setup.allowance
+  confidence = setup.confidence
+  waiting_period = setup.ticks_to_wait * setup.tick.length
   segments = Area.all.map(area => Segment { name: area.name, population: area.population })
   Pair {
-    planner: Planner.new(Policy { allowance, waiting_period }, segments),
-    model: Model { allowance },
+    planner: Planner.new(Policy { allowance, waiting_period, confidence }, segments),
+    model: Model { allowance, waiting_period, confidence },
+    tick: setup.tick.length,
   }
 }
 
-test "the planner agrees with the model" (allowance: Few, steps: List<Step>) {
-  var pair = pair_for(allowance)
+test "the planner agrees with the model" (setup: Setup, steps: List<Step>) {
+  var pair = pair_for(setup)
   for step in steps { pair.take_step(step) }
 }
 
 // Random steps seldom get far into a ramp, so this runs a healthy stage before each one.
 type FewSteps = List<Step> where it.size <= 8
 
-test "they agree well into a ramp" (allowance: Few, steps: FewSteps) {
+test "they agree well into a ramp" (setup: Setup, steps: FewSteps) {
   healthy: List<Step> = [
     :ask,
     :use_grant(:staff),
     :use_grant(:beta),
     :use_grant(:public),
     :succeed_all,
-    :pass_hours(2),
+    :pass_ticks(setup.ticks_to_wait),
   ]
-  var pair = pair_for(allowance)
+  var pair = pair_for(setup)
   for step in steps {
     for usual in healthy { pair.take_step(usual) }
     pair.take_step(step)
