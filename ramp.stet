@@ -149,6 +149,24 @@ pub type Planner {
   }
   // No failure is forgotten.
   claim every pub method { @failures() >= (old self).failures() }
+  // Nor is any segment or batch, and a batch's waiting period is never moved.
+  claim every pub method { @remembers(old self) }
+  // A success, a grant or a population can only be changed by the calls that are meant for it.
+  claim every pub method except [record_exposure, record_results] {
+    every at, before in old @ledgers { @ledgers[at].batches == before.batches }
+  }
+  claim every pub method except [next_stage, record_exposure, release] {
+    every at, before in old @ledgers { @ledgers[at].reserved == before.reserved }
+  }
+  claim every pub method except [set_population] {
+    every at, before in old @ledgers { @ledgers[at].population == before.population }
+  }
+  // The segments' turns only move on with a stage.
+  claim every pub method except [next_stage] { @stages_granted == old @stages_granted }
+  // A call that's refused changes nothing.
+  claim every pub method {
+    if fails { identical(self, old self) }
+  }
 
 // A ramp outlasts a process, so a planner can be saved whole, with its grants and its halt.
 pub Planner is Json { is_saved = true }
@@ -210,6 +228,8 @@ pub fn Planner.next_stage(edit self, now: Moment) -> Answer {
       and @ledgers[at].batches == before.batches
   }
 
+  claim @stages_granted == old @stages_granted + (if result is :stage(_) { 1 } else { 0 })
+
   answer = @preview(now)
   if answer is :stage(grants) {
     for at, grant in grants {
@@ -218,6 +238,7 @@ pub fn Planner.next_stage(edit self, now: Moment) -> Answer {
           and @ledgers[i].batches == before.batches
           and @ledgers[i].exposed == before.exposed
           and @ledgers[i].name == before.name
+          and @ledgers[i].population == before.population
       }
 
       @ledgers[at].reserve(grant.headcount)
@@ -469,3 +490,17 @@ spec fn is_untouched(ledger: Ledger, segment: Segment) -> Bool {
 }
 
 spec fn as_float(billionths: i128) -> F64 { F64(billionths) / 1_000_000_000.0 }
+
+// Whether each of the earlier planner's batches is still in its segment, with the same time and
+// size, and no fewer failures.
+spec fn Planner.remembers(self, earlier: Planner) -> Bool {
+  @ledgers.size == earlier.ledgers.size and every at, before in earlier.ledgers {
+    @ledgers[at].name == before.name
+      and @ledgers[at].batches.size >= before.batches.size
+      and every number, batch in before.batches {
+        @ledgers[at].batches[number].exposed_at == batch.exposed_at
+          and @ledgers[at].batches[number].size == batch.size
+          and @ledgers[at].batches[number].failures >= batch.failures
+      }
+  }
+}
