@@ -161,6 +161,8 @@ pub type Planner {
   claim every pub method except [set_population] {
     every at, before in old @ledgers { @ledgers[at].population == before.population }
   }
+  // A halt keeps the reason that was first given, and none is requested but by the caller.
+  claim every pub method except [halt, clear_halt] { @requested_halt == old @requested_halt }
   // The segments' turns only move on with a stage.
   claim every pub method except [next_stage] { @stages_granted == old @stages_granted }
   // A call that's refused changes nothing.
@@ -305,12 +307,31 @@ pub fn Planner.preview(self, now: Moment) -> Answer {
 // they got it over some time, pass the end of that time.
 pub fn Planner.record_exposure(edit self, segment: Str, count: Int, at: Moment) -> BatchId
     fails Problem {
+  // Only a bad name or count is refused, and never an exposure that wasn't granted or is halted.
+  claim succeeds
+    == (count >= 0
+      and (old @ledgers).any(before => before.name == segment and is_count(before.exposed + count)))
   claim if fails { identical(self, old self) }
   claim if succeeds {
     @find_batch(result) is some(batch)
       and batch.exposed_at == at
       and batch.size == count
       and batch.successes == 0
+      and batch.failures == 0
+  }
+
+  // It adds that one batch, and uses up no more than its size of that segment's grant.
+  claim if succeeds {
+    result.segment == segment and every i, before in old @ledgers {
+      if before.name == segment {
+        result.number == before.batches.size
+          and @ledgers[i].batches.size == before.batches.size + 1
+          and @ledgers[i].batches[..result.number] == before.batches
+          and @ledgers[i].reserved == max(before.reserved - count, 0)
+      } else {
+        identical(@ledgers[i], before)
+      }
+    }
   }
 
   index = @index_of(segment)
@@ -330,6 +351,14 @@ pub fn Planner.record_results(edit self, batch: BatchId, results: Results) fails
     @find_batch(batch) is some(after)
       and after.successes == results.successes
       and after.failures == results.failures
+  }
+
+  // No other batch is changed, and none is added.
+  claim every at, before in old @ledgers {
+    @ledgers[at].batches.size == before.batches.size and every number, other in before.batches {
+      (before.name == batch.segment and number == batch.number)
+        or @ledgers[at].batches[number] == other
+    }
   }
 
   // Only a new success that has matured can make a stage larger. A failure can't, nor an early
@@ -358,6 +387,11 @@ pub fn Planner.record_results(edit self, batch: BatchId, results: Results) fails
 
 // Gives back what a segment was granted and won't use. Report its exposures first.
 pub fn Planner.release(edit self, segment: Str) fails Problem {
+  claim succeeds == (old self).has_segment(segment)
+  claim every at, before in old @ledgers {
+    @ledgers[at].reserved == if before.name == segment { 0 } else { before.reserved }
+  }
+
   index = @index_of(segment)
   @ledgers[index].release()
 }
@@ -389,6 +423,7 @@ pub fn Planner.outstanding(self, now: Moment) -> Wait {
 // since failures never fall and only `clear_halt` changes the allowance.
 pub fn Planner.halted(self) -> Halt? {
   claim (result == :allowance_spent) == (@ledgers.sum(ledger => ledger.failures()) >= @allowance)
+  claim if result != :allowance_spent { result == @requested_halt.map(why => Halt.requested(why)) }
 
   if @failures() >= @allowance { return :allowance_spent }
   :requested(try @requested_halt)
@@ -397,6 +432,7 @@ pub fn Planner.halted(self) -> Halt? {
 // Halts the ramp for a reason of the caller's own. If it's asked twice, the first reason is kept.
 pub fn Planner.halt(edit self, reason: Str) {
   claim @halted() is not none
+  claim @requested_halt == (old @requested_halt else reason)
 
   if @requested_halt is none { @requested_halt = reason }
 }
@@ -405,6 +441,12 @@ pub fn Planner.halt(edit self, reason: Str) {
 // `new_allowance`, which is the total for the whole ramp and has to exceed the failures so far.
 pub fn Planner.clear_halt(edit self, new_allowance: Int? = none) fails Problem {
   claim if succeeds { @halted() is none } else { identical(self, old self) }
+
+  // Any halt can be cleared, and the allowance is then exactly what the caller asked for.
+  spec wanted = new_allowance else old @allowance
+  claim succeeds
+    == ((old self).halted() is not none and is_count(wanted) and wanted > (old self).failures())
+  claim if succeeds { @allowance == wanted }
 
   if @halted() is none { fail Problem.not_halted }
   allowance = checked_count(new_allowance else @allowance)
@@ -416,12 +458,24 @@ pub fn Planner.clear_halt(edit self, new_allowance: Int? = none) fails Problem {
 // Changes how many subjects a segment has. With 0, it's granted no more, and its exposures and
 // failures still count.
 pub fn Planner.set_population(edit self, segment: Str, population: Int) fails Problem {
+  claim succeeds == ((old self).has_segment(segment) and is_count(population))
+  claim if succeeds {
+    every at, before in old @ledgers {
+      @ledgers[at].population == if before.name == segment { population } else { before.population }
+    }
+  }
+
   index = @index_of(segment)
   @ledgers[index].set_population(checked_count(population))
 }
 
 // Returns a batch as it was last reported, whether or not it has matured.
 pub fn Planner.find_batch(self, id: BatchId) -> Batch? {
+  claim if not @has_segment(id.segment) { result is none }
+  claim every ledger in @ledgers {
+    if ledger.name == id.segment { result == ledger.batches.get(id.number) }
+  }
+
   index = try @ledgers.find_where(ledger => ledger.name == id.segment)
   try @ledgers[index].batches.get(id.number)
 }
@@ -480,6 +534,8 @@ spec fn Planner.gains_a_success(self, id: BatchId, results: Results, now: Moment
 }
 
 spec fn is_count(number: Int) -> Bool { 0 <= number <= 1_000_000_000_000 }
+
+spec fn Planner.has_segment(self, name: Str) -> Bool { @ledgers.any(ledger => ledger.name == name) }
 
 // Whether this is the segment's ledger, with no grants and no exposures.
 spec fn is_untouched(ledger: Ledger, segment: Segment) -> Bool {

@@ -127,6 +127,16 @@ test "a requested halt outlasts time and good news, until it's cleared" {
   expect planner.next_stage(start + 1000h) == stage_of(1000)
 }
 
+test "a halt takes no grant back, and what happens during it is recorded" {
+  var planner = planner_for(10)
+  _ = planner.next_stage(start)
+  planner.halt("latency")
+  _ = planner.run_batch(3, 1)
+  planner.clear_halt()
+  expect planner.outstanding(start).unused_grants == [Grant { segment: "web", headcount: 6 }]
+  expect planner.status(start).segments[0].failures == 1
+}
+
 test "clearing a spent allowance takes a larger one, and the failures still count" {
   var planner = planner_for(2)
   _ = planner.run_batch(0, 3)
