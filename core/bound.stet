@@ -29,15 +29,41 @@ pub fn failure_rate(successes: Count, failures: Count, confidence: Confidence) -
   claim result * (successes + failures) >= failures * one
   claim if successes == 0 { result == one }
 
+  // It's never below the formula, unless that's over 100%.
+  claim result == one or covers(result, successes + failures, failures, confidence.caution)
+
+  // Nor is it above it by more than rounding: a billionth, and a hundredth of a failure.
+  claim not exceeds_by_a_hundredth(result - 1, successes + failures, failures, confidence.caution)
+
   results = 100 * (successes + failures)
   plausible = 100 * failures + margin(failures, confidence)
   if plausible >= results { return one }
   plausible.mul_div(one, results, :ceiling) else never
 }
 
+// Whether rate * n >= f + sqrt(2fL) + L. It's squared, so that no root is taken.
+spec fn covers(rate: Int, results: Int, failures: Int, caution: Int) -> Bool {
+  reaches_root(spare(rate, results, failures, caution), failures, caution)
+}
+
+spec fn exceeds_by_a_hundredth(rate: Int, results: Int, failures: Int, caution: Int) -> Bool {
+  reaches_root(spare(rate, results, failures, caution) - 1, failures, caution)
+}
+
+// rate * n - f - L, in whole hundredths of a failure.
+spec fn spare(rate: Int, results: Int, failures: Int, caution: Int) -> Int {
+  100 * rate * results / one - 100 * failures - caution
+}
+
+spec fn reaches_root(hundredths: Int, failures: Int, caution: Int) -> Bool {
+  hundredths >= 0 and hundredths * hundredths >= 2 * (100 * failures) * caution
+}
+
 // How many failures luck may have hidden, in hundredths: sqrt(2fL) + L, rounded up.
 fn margin(failures: Count, confidence: Confidence) -> Int {
   claim result > 0
+  claim reaches_root(result - confidence.caution, failures, confidence.caution)
+  claim not reaches_root(result - confidence.caution - 2, failures, confidence.caution)
 
   caution = confidence.caution
   if failures == 0 { caution } else { caution + (200 * failures * caution).isqrt() + 1 }

@@ -47,4 +47,22 @@ test "the bound is never below the exact one, and is within 60% of it after 100 
   }
 }
 
+type ManyFailures = Int where 0 <= it <= 20_000
+
+test "the bound is never below the exact one, at counts of any size" (
+  successes: Count,
+  failures: ManyFailures,
+  confidence: Confidence,
+) {
+  bound = failure_rate(successes, failures, confidence)
+  rate = F64(bound) / F64(one)
+  expect bound == one or chance_of_so_few(successes, failures, rate) <= risk(confidence)
+}
+
+// The claims on `failure_rate` take the table of cautions on trust.
+test "each caution is ln(1 / risk), rounded up to a hundredth" {
+  confidence = each(Confidence.all)
+  expect F64(confidence.caution) == (-100.0 * risk(confidence).ln()).ceil()
+}
+
 fn range(from: Int, to: Int) -> List<Int> { List.filled_by(to - from, i => from + i) }
