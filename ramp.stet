@@ -224,6 +224,10 @@ pub fn Planner.new(policy: Policy, segments: [Segment]) -> Planner fails Problem
 // asking twice can't spend the same allowance twice.
 pub fn Planner.next_stage(edit self, now: Moment) -> Answer {
   claim result == (old self).preview(now)
+
+  // Once a stage is granted, it and all that came before it fit the allowance.
+  claim if result is :stage(_) { @pessimistic_harm(now) <= @allowance * one }
+
   claim @ledgers.size == old @ledgers.size
   claim every at, before in old @ledgers {
     @ledgers[at].reserved == before.reserved + headcount_in(result, at)
@@ -247,6 +251,8 @@ pub fn Planner.next_stage(edit self, now: Moment) -> Answer {
     }
 
     @stages_granted += 1
+    proof harm_is_what_is_charged(old self, now)
+    proof a_stage_adds_its_harm(old self, self, grants, now)
   }
 
   answer
@@ -516,6 +522,13 @@ fn Planner.index_of(self, segment: Str) -> Size {
 }
 
 fn Planner.tallies(self, now: Moment) -> List<Tally> {
+  claim result.size == @ledgers.size and every at, ledger in @ledgers {
+    result[at].population == ledger.population
+      and result[at].committed == subjects_in(ledger)
+      and result[at].successes == @matured_successes_in(ledger, now)
+      and result[at].failures == failures_in(ledger)
+  }
+
   @ledgers.map(ledger => ledger.tally(now, @waiting_period))
 }
 
@@ -526,11 +539,41 @@ pub spec fn headcount_in(answer: Answer, at: Int) -> Int {
   if answer is :stage(grants) and 0 <= at < grants.size { grants[at].headcount } else { 0 }
 }
 
+// The harm of the whole ramp, in billionths. It's worked out from the batches and the policy, and
+// shares nothing with the code but `failure_rate`, which has claims of its own.
+spec fn Planner.pessimistic_harm(self, now: Moment) -> Int {
+  @ledgers.sum(ledger => @harm_in(ledger, now))
+}
+
+spec fn Planner.harm_in(self, ledger: Ledger, now: Moment) -> Int {
+  successes = @matured_successes_in(ledger, now)
+  failures = failures_in(ledger)
+  failures * one
+    + (subjects_in(ledger) - successes - failures) * bound.failure_rate(
+      successes, failures, @confidence,
+    )
+}
+
+// Everybody who has the change or has been granted it.
+spec fn subjects_in(ledger: Ledger) -> Int {
+  ledger.batches.sum(batch => batch.size) + ledger.reserved
+}
+
+spec fn failures_in(ledger: Ledger) -> Int { ledger.batches.sum(batch => batch.failures) }
+
+spec fn Planner.matured_successes_in(self, ledger: Ledger, now: Moment) -> Int {
+  ledger.batches.sum(batch => if @has_waited_for(batch, now) { batch.successes } else { 0 })
+}
+
+spec fn Planner.has_waited_for(self, batch: Batch, now: Moment) -> Bool {
+  now.micros() >= batch.exposed_at.micros() + @waiting_period.micros()
+}
+
 // Whether these results add a success to a batch whose waiting period has ended.
 spec fn Planner.gains_a_success(self, id: BatchId, results: Results, now: Moment) -> Bool {
   @find_batch(id) is some(batch)
     and results.successes > batch.successes
-    and now.micros() >= batch.exposed_at.micros() + @waiting_period.micros()
+    and @has_waited_for(batch, now)
 }
 
 spec fn is_count(number: Int) -> Bool { 0 <= number <= 1_000_000_000_000 }

@@ -18,6 +18,36 @@ proof fn grants_fit(
   }
 }
 
+proof fn harm_is_what_is_charged(planner: Planner, now: Moment) {
+  spec tallies = planner.tallies(now)
+
+  claim planner.pessimistic_harm(now) == tallies.sum(tally => tally.charge(planner.confidence))
+
+  prove every at, ledger in planner.ledgers {
+    planner.harm_in(ledger, now) == tallies[at].charge(planner.confidence)
+  }
+}
+
+proof fn a_stage_adds_its_harm(before: Planner, after: Planner, grants: [Grant], now: Moment) {
+  spec tallies = before.tallies(now)
+
+  require after.waiting_period == before.waiting_period, after.confidence == before.confidence
+  require after.ledgers.size == before.ledgers.size, grants.size == before.ledgers.size
+  require every at, ledger in before.ledgers {
+    after.ledgers[at].batches == ledger.batches
+      and after.ledgers[at].reserved == ledger.reserved + grants[at].headcount
+  }
+
+  claim after.pessimistic_harm(now)
+    == before.pessimistic_harm(now) + range_list(0, grants.size)
+      .sum(at => grants[at].headcount * tallies[at].rate(before.confidence))
+
+  prove every at, ledger in before.ledgers {
+    after.harm_in(after.ledgers[at], now)
+      == before.harm_in(ledger, now) + grants[at].headcount * tallies[at].rate(before.confidence)
+  }
+}
+
 proof fn settled_tallies_leave_an_outcome(planner: Planner, now: Moment) {
   spec tallies = planner.tallies(now)
 
