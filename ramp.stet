@@ -404,13 +404,35 @@ pub fn Planner.release(edit self, segment: Str) fails Problem {
 
 // Returns what the planner has yet to hear or to see mature, even if a stage could be granted.
 pub fn Planner.outstanding(self, now: Moment) -> Wait {
+  // It lists each unused grant and each batch that lacks a result, and no others.
+  claim result.unused_grants == unused_grants_in(@ledgers)
+  claim every ledger in @ledgers { @lists_missing(result, ledger, ledger.batches.size, now) }
+  claim every id in result.missing_results { @is_missing(id, now) }
+
+  // It names the earliest end of a waiting period that's running, if there is one.
+  claim every ledger in @ledgers { @is_no_later(result, ledger.batches, now) }
+  claim if result.until is some(end) { @ends_a_period(end, now) }
+
   var wait = Wait { until: none, missing_results: [], unused_grants: [] }
-  for ledger in @ledgers {
+  for at, ledger in @ledgers {
+    invariant wait.unused_grants == unused_grants_in(@ledgers[..at])
+    invariant every done in @ledgers[..at] { @lists_missing(wait, done, done.batches.size, now) }
+    invariant every id in wait.missing_results { @is_missing(id, now) }
+    invariant every done in @ledgers[..at] { @is_no_later(wait, done.batches, now) }
+    invariant if wait.until is some(end) { @ends_a_period(end, now) }
+
     if ledger.reserved > 0 {
       wait.unused_grants.push(Grant { segment: ledger.name, headcount: ledger.reserved })
     }
 
     for number, batch in ledger.batches {
+      invariant every done in @ledgers[..at] { @lists_missing(wait, done, done.batches.size, now) }
+      invariant @lists_missing(wait, ledger, number, now)
+      invariant every id in wait.missing_results { @is_missing(id, now) }
+      invariant every done in @ledgers[..at] { @is_no_later(wait, done.batches, now) }
+      invariant @is_no_later(wait, ledger.batches[..number], now)
+      invariant if wait.until is some(end) { @ends_a_period(end, now) }
+
       if batch.has_matured(now, @waiting_period) {
         if batch.successes + batch.failures < batch.size {
           wait.missing_results.push(BatchId { segment: ledger.name, number })
@@ -601,5 +623,55 @@ spec fn Planner.remembers(self, earlier: Planner) -> Bool {
           and @ledgers[at].batches[number].size == batch.size
           and @ledgers[at].batches[number].failures >= batch.failures
       }
+  }
+}
+
+spec fn unused_grants_in(ledgers: [Ledger]) -> [Grant] {
+  ledgers
+    .filter(ledger => ledger.reserved > 0)
+    .map(ledger => Grant { segment: ledger.name, headcount: ledger.reserved })
+}
+
+// Whether the batch's waiting period has ended, and some of its subjects have no result.
+spec fn Planner.lacks_results(self, batch: Batch, now: Moment) -> Bool {
+  @has_waited_for(batch, now) and batch.successes + batch.failures < batch.size
+}
+
+spec fn Planner.is_missing(self, id: BatchId, now: Moment) -> Bool {
+  any ledger in @ledgers {
+    ledger.name == id.segment
+      and ledger.batches.get(id.number) is some(batch)
+      and @lacks_results(batch, now)
+  }
+}
+
+// Whether the wait lists all that lack results, of the ledger's first `count` batches.
+spec fn Planner.lists_missing(self, wait: Wait, ledger: Ledger, count: Int, now: Moment) -> Bool {
+  every number, batch in ledger.batches {
+    if number < count and @lacks_results(batch, now) {
+      wait.missing_results.has(BatchId { segment: ledger.name, number })
+    }
+  }
+}
+
+// Whether the batch is in its waiting period, with some subject who may yet be a success.
+spec fn Planner.is_maturing(self, batch: Batch, now: Moment) -> Bool {
+  not @has_waited_for(batch, now) and batch.failures < batch.size
+}
+
+// Whether the wait ends no later than any of these batches that's maturing.
+spec fn Planner.is_no_later(self, wait: Wait, batches: [Batch], now: Moment) -> Bool {
+  every batch in batches {
+    if @is_maturing(batch, now) {
+      wait.until is some(end) and end <= batch.exposed_at + @waiting_period
+    }
+  }
+}
+
+spec fn Planner.ends_a_period(self, end: Moment, now: Moment) -> Bool {
+  any ledger in @ledgers {
+    any batch in ledger.batches {
+      @is_maturing(batch, now) and end == batch.exposed_at + @waiting_period
+    }
   }
 }
