@@ -15,7 +15,7 @@ import ./core/ledger { Ledger }
 import ./core/problem { checked_count }
 import ./core/sizing { Tally }
 
-part proofs/ramp
+part terms, proofs/ramp
 
 // How sure each segment's bound is to be at or above its true failure rate: :p80, :p90, :p95, :p99
 // or :p999.
@@ -555,123 +555,3 @@ fn Planner.tallies(self, now: Moment) -> List<Tally> {
 }
 
 fn Planner.failures(self) -> i128 { @ledgers.sum(ledger => i128(ledger.failures())) }
-
-// How many subjects an answer grants to the segment at this position.
-pub spec fn headcount_in(answer: Answer, at: Int) -> Int {
-  if answer is :stage(grants) and 0 <= at < grants.size { grants[at].headcount } else { 0 }
-}
-
-// The harm of the whole ramp, in billionths. It's worked out from the batches and the policy, and
-// shares nothing with the code but `failure_rate`, which has claims of its own.
-spec fn Planner.pessimistic_harm(self, now: Moment) -> Int {
-  @ledgers.sum(ledger => @harm_in(ledger, now))
-}
-
-spec fn Planner.harm_in(self, ledger: Ledger, now: Moment) -> Int {
-  successes = @matured_successes_in(ledger, now)
-  failures = failures_in(ledger)
-  failures * one
-    + (subjects_in(ledger) - successes - failures) * bound.failure_rate(
-      successes, failures, @confidence,
-    )
-}
-
-// Everybody who has the change or has been granted it.
-spec fn subjects_in(ledger: Ledger) -> Int {
-  ledger.batches.sum(batch => batch.size) + ledger.reserved
-}
-
-spec fn failures_in(ledger: Ledger) -> Int { ledger.batches.sum(batch => batch.failures) }
-
-spec fn Planner.matured_successes_in(self, ledger: Ledger, now: Moment) -> Int {
-  ledger.batches.sum(batch => if @has_waited_for(batch, now) { batch.successes } else { 0 })
-}
-
-spec fn Planner.has_waited_for(self, batch: Batch, now: Moment) -> Bool {
-  now.micros() >= batch.exposed_at.micros() + @waiting_period.micros()
-}
-
-// Whether these results add a success to a batch whose waiting period has ended.
-spec fn Planner.gains_a_success(self, id: BatchId, results: Results, now: Moment) -> Bool {
-  @find_batch(id) is some(batch)
-    and results.successes > batch.successes
-    and @has_waited_for(batch, now)
-}
-
-spec fn is_count(number: Int) -> Bool { 0 <= number <= 1_000_000_000_000 }
-
-spec fn Planner.has_segment(self, name: Str) -> Bool { @ledgers.any(ledger => ledger.name == name) }
-
-// Whether this is the segment's ledger, with no grants and no exposures.
-spec fn is_untouched(ledger: Ledger, segment: Segment) -> Bool {
-  ledger.name == segment.name
-    and ledger.population == segment.population
-    and ledger.reserved == 0
-    and ledger.batches.size == 0
-}
-
-spec fn as_float(billionths: i128) -> F64 { F64(billionths) / 1_000_000_000.0 }
-
-// Whether each of the earlier planner's batches is still in its segment, with the same time and
-// size, and no fewer failures.
-spec fn Planner.remembers(self, earlier: Planner) -> Bool {
-  @ledgers.size == earlier.ledgers.size and every at, before in earlier.ledgers {
-    @ledgers[at].name == before.name
-      and @ledgers[at].batches.size >= before.batches.size
-      and every number, batch in before.batches {
-        @ledgers[at].batches[number].exposed_at == batch.exposed_at
-          and @ledgers[at].batches[number].size == batch.size
-          and @ledgers[at].batches[number].failures >= batch.failures
-      }
-  }
-}
-
-spec fn unused_grants_in(ledgers: [Ledger]) -> [Grant] {
-  ledgers
-    .filter(ledger => ledger.reserved > 0)
-    .map(ledger => Grant { segment: ledger.name, headcount: ledger.reserved })
-}
-
-// Whether the batch's waiting period has ended, and some of its subjects have no result.
-spec fn Planner.lacks_results(self, batch: Batch, now: Moment) -> Bool {
-  @has_waited_for(batch, now) and batch.successes + batch.failures < batch.size
-}
-
-spec fn Planner.is_missing(self, id: BatchId, now: Moment) -> Bool {
-  any ledger in @ledgers {
-    ledger.name == id.segment
-      and ledger.batches.get(id.number) is some(batch)
-      and @lacks_results(batch, now)
-  }
-}
-
-// Whether the wait lists all that lack results, of the ledger's first `count` batches.
-spec fn Planner.lists_missing(self, wait: Wait, ledger: Ledger, count: Int, now: Moment) -> Bool {
-  every number, batch in ledger.batches {
-    if number < count and @lacks_results(batch, now) {
-      wait.missing_results.has(BatchId { segment: ledger.name, number })
-    }
-  }
-}
-
-// Whether the batch is in its waiting period, with some subject who may yet be a success.
-spec fn Planner.is_maturing(self, batch: Batch, now: Moment) -> Bool {
-  not @has_waited_for(batch, now) and batch.failures < batch.size
-}
-
-// Whether the wait ends no later than any of these batches that's maturing.
-spec fn Planner.is_no_later(self, wait: Wait, batches: [Batch], now: Moment) -> Bool {
-  every batch in batches {
-    if @is_maturing(batch, now) {
-      wait.until is some(end) and end <= batch.exposed_at + @waiting_period
-    }
-  }
-}
-
-spec fn Planner.ends_a_period(self, end: Moment, now: Moment) -> Bool {
-  any ledger in @ledgers {
-    any batch in ledger.batches {
-      @is_maturing(batch, now) and end == batch.exposed_at + @waiting_period
-    }
-  }
-}
