@@ -281,6 +281,21 @@ pub fn Planner.preview(self, now: Moment) -> Answer {
     totals.all(tally => tally.room() == 0 and tally.unsettled() == 0)
   }
 
+  // It's never stuck. A wait always names something to wait for, and only comes if everybody has
+  // been granted the change, or if less than one bad outcome is left to spend.
+  claim if result is :wait(wait) {
+    wait == @outstanding(now)
+      and not is_for_nothing(wait)
+      and (@ledgers.all(ledger => room_in(ledger) == 0)
+        or @pessimistic_harm(now) > (@allowance - 1) * one)
+  }
+
+  // Counted from the batches, no grant exceeds its segment, and `done` leaves nobody out.
+  claim every at, ledger in @ledgers { headcount_in(result, at) <= room_in(ledger) }
+  claim (result is :done)
+    == (@halted() is none
+      and @ledgers.all(ledger => room_in(ledger) == 0 and @unsettled_in(ledger, now) == 0))
+
   // This ties the answer to `sizing`, whose lemma compares two stages.
   claim if @halted() is none {
     every at in 0..@ledgers.size {
@@ -305,6 +320,8 @@ pub fn Planner.preview(self, now: Moment) -> Answer {
     :done
   } else {
     proof settled_tallies_leave_an_outcome(self, now)
+    proof harm_is_what_is_charged(self, now)
+    proof the_unsettled_are_waited_for(self, now)
     :wait(@outstanding(now))
   }
 }
@@ -376,19 +393,13 @@ pub fn Planner.record_results(edit self, batch: BatchId, results: Results) fails
       }
     }
   } by {
-    no_better_no_larger(old self, self, now)
+    if not (old self).gains_a_success(batch, results, now) {
+      no_better_no_larger(old self, self, now)
+    }
   }
 
   index = @index_of(batch.segment)
   @ledgers[index].report(batch.number, results.successes, results.failures)
-  prove every now: Moment {
-    if not (old self).gains_a_success(batch, results, now) {
-      sizing.is_no_better(
-        @ledgers[index].tally(now, @waiting_period),
-        (old @ledgers)[index].tally(now, @waiting_period),
-      )
-    }
-  }
 }
 
 // Gives back what a segment was granted and won't use. Report its exposures first.
@@ -520,7 +531,7 @@ pub fn Planner.status(self, now: Moment) -> Status {
       and shown.exposed == @ledgers[at].exposed
       and shown.matured_successes == totals[at].successes
       and shown.failures == totals[at].failures
-      and shown.unsettled == totals[at].unsettled()
+      and shown.unsettled == @unsettled_in(@ledgers[at], now)
       and identical(shown.pessimistic_rate, as_float(totals[at].rate(@confidence)))
   }
 

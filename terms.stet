@@ -28,6 +28,12 @@ spec fn subjects_in(ledger: Ledger) -> Int {
   ledger.batches.sum(batch => batch.size) + ledger.reserved
 }
 
+spec fn room_in(ledger: Ledger) -> Int { max(ledger.population - subjects_in(ledger), 0) }
+
+spec fn Planner.unsettled_in(self, ledger: Ledger, now: Moment) -> Int {
+  subjects_in(ledger) - @matured_successes_in(ledger, now) - failures_in(ledger)
+}
+
 spec fn failures_in(ledger: Ledger) -> Int { ledger.batches.sum(batch => batch.failures) }
 
 spec fn Planner.matured_successes_in(self, ledger: Ledger, now: Moment) -> Int {
@@ -71,6 +77,10 @@ spec fn Planner.remembers(self, earlier: Planner) -> Bool {
           and @ledgers[at].batches[number].failures >= batch.failures
       }
   }
+}
+
+spec fn is_for_nothing(wait: Wait) -> Bool {
+  wait.until is none and wait.missing_results.size == 0 and wait.unused_grants.size == 0
 }
 
 spec fn unused_grants_in(ledgers: [Ledger]) -> [Grant] {

@@ -66,23 +66,67 @@ proof fn settled_tallies_leave_an_outcome(planner: Planner, now: Moment) {
   }
 }
 
+proof fn the_unsettled_are_waited_for(planner: Planner, now: Moment) {
+  claim if is_for_nothing(planner.outstanding(now)) {
+    every ledger in planner.ledgers { planner.unsettled_in(ledger, now) == 0 }
+  }
+
+  if is_for_nothing(planner.outstanding(now)) {
+    prove every ledger in planner.ledgers { planner.unsettled_in(ledger, now) == 0 } by {
+      settled_batches_add_up(planner, ledger, now)
+    }
+  }
+}
+
+proof fn settled_batches_add_up(planner: Planner, ledger: Ledger, now: Moment) {
+  require every batch in ledger.batches {
+    not planner.lacks_results(batch, now) and not planner.is_maturing(batch, now)
+  }
+
+  claim planner.unsettled_in(ledger, now) == ledger.reserved
+}
+
+// Whether `worse` has the same subjects, with no fewer failures and no more matured successes in
+// any batch.
+spec fn Planner.is_no_better(self, worse: Ledger, ledger: Ledger, now: Moment) -> Bool {
+  worse.population == ledger.population
+    and worse.reserved == ledger.reserved
+    and worse.exposed == ledger.exposed
+    and worse.batches.size == ledger.batches.size
+    and every number, batch in ledger.batches {
+      worse.batches[number].exposed_at == batch.exposed_at
+        and worse.batches[number].failures >= batch.failures
+        and if @has_waited_for(batch, now) { worse.batches[number].successes <= batch.successes }
+    }
+}
+
+proof fn no_better_in_total(planner: Planner, worse: Ledger, ledger: Ledger, now: Moment) {
+  require planner.is_no_better(worse, ledger, now)
+
+  claim failures_in(worse) >= failures_in(ledger)
+  claim planner.matured_successes_in(worse, now) <= planner.matured_successes_in(ledger, now)
+}
+
 proof fn no_better_no_larger(planner: Planner, worse: Planner, now: Moment) {
   spec tallies = planner.tallies(now)
   spec worse_tallies = worse.tallies(now)
-  spec is_no_better = identical(worse, Planner { ..planner, ledgers: worse.ledgers })
-    and worse.ledgers.size == planner.ledgers.size
-    and worse.failures() >= planner.failures()
-    and every at, tally in tallies { sizing.is_no_better(worse_tallies[at], tally) }
 
-  claim if is_no_better {
-    every at in 0..planner.ledgers.size {
-      headcount_in(worse.preview(now), at) <= headcount_in(planner.preview(now), at)
-    }
+  require identical(worse, Planner { ..planner, ledgers: worse.ledgers })
+  require worse.ledgers.size == planner.ledgers.size
+  require every at, ledger in planner.ledgers {
+    planner.is_no_better(worse.ledgers[at], ledger, now)
   }
 
-  if is_no_better {
-    sizing.worse_tallies_never_enlarge_a_stage(
-      tallies, worse_tallies, planner.allowance, planner.confidence, planner.stages_granted,
-    )
+  claim every at in 0..planner.ledgers.size {
+    headcount_in(worse.preview(now), at) <= headcount_in(planner.preview(now), at)
   }
+
+  prove every at, tally in tallies { sizing.is_no_better(worse_tallies[at], tally) } by {
+    no_better_in_total(planner, worse.ledgers[at], planner.ledgers[at], now)
+  }
+
+  prove worse.failures() >= planner.failures()
+  sizing.worse_tallies_never_enlarge_a_stage(
+    tallies, worse_tallies, planner.allowance, planner.confidence, planner.stages_granted,
+  )
 }
