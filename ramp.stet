@@ -134,6 +134,7 @@ pub type Planner {
   requested_halt: Text?,
 }
   claim @waiting_period >= 0s, "has a negative waiting period"
+  claim @ledgers.size > 0, "has no segments"
   // allow(slow-guard): segments are named by hand, so there are few of them.
   claim every i in 0..@ledgers.size {
     every j in 0..i { @ledgers[i].name != @ledgers[j].name }

@@ -260,6 +260,13 @@ test "a saved planner that doesn't add up is refused" {
   expect json.decode<Planner>(saved.replace(from, to)) fails json.Error { .. }
 }
 
+// It would answer `done`, as if everybody had the change.
+test "a saved planner with no segments is refused" {
+  empty = `{"allowance":10,"waiting_period":86400,"confidence":"p95","ledgers":[],`
+    + `"stages_granted":0,"requested_halt":null}`
+  expect json.decode<Planner>(empty) fails json.Error { .. }
+}
+
 test "a refusal says what was wrong" {
   expect "{Problem.unknown_segment("tv")}" == "no segment is named tv"
   expect "{Problem.count_out_of_range(-1)}" == "-1 would put a count outside 0 to 1000000000000"
