@@ -270,6 +270,15 @@ test "a saved planner with no segments is refused" {
 test "a refusal says what was wrong" {
   expect "{Problem.unknown_segment("tv")}" == "no segment is named tv"
   expect "{Problem.count_out_of_range(-1)}" == "-1 would put a count outside 0 to 1000000000000"
+  expect "{Problem.negative_waiting_period}" == "the waiting period is negative"
+  expect "{Problem.no_segments}" == "there are no segments"
+  expect "{Problem.duplicate_segment("web")}" == "two segments are named web"
+  expect "{Problem.unknown_batch(7)}" == "the segment has no batch 7"
+  expect "{Problem.too_many_results(9)}" == "there are more results than the batch's 9 subjects"
+  expect "{Problem.fewer_failures(2)}" == "the batch's failures can't fall below the 2 recorded"
+  expect "{Problem.not_halted}" == "there's no halt to clear"
+  expect "{Problem.allowance_still_spent}"
+    == "clearing the halt takes an allowance above the failures so far"
 }
 
 test "an answer prints as a line for a log" {

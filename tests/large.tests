@@ -1,0 +1,38 @@
+// The model follows each subject, so its ramps are small. This runs a wide one with huge counts.
+
+import json
+import ramp { Confidence, Planner, Policy, Results, Segment }
+
+const population = 1_000_000_000_000
+const waiting_period = 168h
+
+test "a caller who does as it's told takes 40 segments of a trillion to the end" {
+  policy = Policy { allowance: 1_000_000, waiting_period, confidence: each(Confidence.all) }
+  segments = List.filled_by(40, at => Segment { name: "region {at}", population })
+  var planner = Planner.new(policy, segments), now = Moment.epoch()
+
+  // It takes fewer rounds than this, and a ramp that's stuck mustn't hang the test.
+  for _ in 0..100 {
+    match planner.next_stage(now) {
+      :stage(grants) => {
+        expect planner.status(now).remaining >= 0.0
+        for grant in grants {
+          batch = planner.record_exposure(grant.segment, grant.headcount, now)
+          failures = grant.headcount / 100_000_000
+          planner.record_results(batch, Results { successes: grant.headcount - failures, failures })
+        }
+      }
+      :wait(wait) => {
+        expect wait.until == now + waiting_period
+        expect planner.preview(now + waiting_period - 1us) == :wait(wait)
+        now += waiting_period
+      }
+      :halt(_) | :done => break
+    }
+
+    planner = json.decode<Planner>(json.encode(planner))
+  }
+
+  expect planner.preview(now) == :done
+  expect planner.status(now).segments.all(segment => segment.exposed == population)
+}
