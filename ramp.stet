@@ -521,19 +521,20 @@ pub fn Planner.find_batch(self, id: BatchId) -> Batch? {
 }
 
 pub fn Planner.status(self, now: Moment) -> Status {
-  spec totals = @tallies(now)
-
-  // It shows the totals, the rates and the remainder that `preview` sizes a stage by.
+  // It shows the totals, the rates and the remainder that `next_stage` is held to.
   claim result.allowance == @allowance
-  claim identical(result.remaining, as_float(sizing.remaining(totals, @allowance, @confidence)))
+  claim identical(result.remaining, as_float(@allowance * one - @pessimistic_harm(now))) by {
+    harm_is_what_is_charged(self, now)
+  }
+
   claim result.segments.size == @ledgers.size
   claim every at, shown in result.segments {
     shown.name == @ledgers[at].name
       and shown.exposed == @ledgers[at].exposed
-      and shown.matured_successes == totals[at].successes
-      and shown.failures == totals[at].failures
+      and shown.matured_successes == @matured_successes_in(@ledgers[at], now)
+      and shown.failures == failures_in(@ledgers[at])
       and shown.unsettled == @unsettled_in(@ledgers[at], now)
-      and identical(shown.pessimistic_rate, as_float(totals[at].rate(@confidence)))
+      and identical(shown.pessimistic_rate, as_float(@rate_in(@ledgers[at], now)))
   }
 
   tallies = @tallies(now)

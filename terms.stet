@@ -15,12 +15,11 @@ spec fn Planner.pessimistic_harm(self, now: Moment) -> Int {
 }
 
 spec fn Planner.harm_in(self, ledger: Ledger, now: Moment) -> Int {
-  successes = @matured_successes_in(ledger, now)
-  failures = failures_in(ledger)
-  failures * one
-    + (subjects_in(ledger) - successes - failures) * bound.failure_rate(
-      successes, failures, @confidence,
-    )
+  failures_in(ledger) * one + @unsettled_in(ledger, now) * @rate_in(ledger, now)
+}
+
+spec fn Planner.rate_in(self, ledger: Ledger, now: Moment) -> Int {
+  bound.failure_rate(@matured_successes_in(ledger, now), failures_in(ledger), @confidence)
 }
 
 // Everybody who has the change or has been granted it.
