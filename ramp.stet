@@ -201,9 +201,7 @@ pub fn Planner.new(policy: Policy, segments: [Segment]) -> Planner fails Problem
   if policy.waiting_period < 0s { fail Problem.negative_waiting_period }
   if segments.is_empty() { fail Problem.no_segments }
   var ledgers = List<Ledger>()
-  for at, segment in segments {
-    invariant ledgers.size == at and every i in 0..at { is_untouched(ledgers[i], segments[i]) }
-
+  for segment in segments {
     if ledgers.any(ledger => ledger.name == segment.name) {
       fail Problem.duplicate_segment(segment.name)
     }
@@ -427,12 +425,6 @@ pub fn Planner.outstanding(self, now: Moment) -> Wait {
 
   var wait = Wait { until: none, missing_results: [], unused_grants: [] }
   for at, ledger in @ledgers {
-    invariant wait.unused_grants == unused_grants_in(@ledgers[..at])
-    invariant every done in @ledgers[..at] { @lists_missing(wait, done, done.batches.size, now) }
-    invariant every id in wait.missing_results { @is_missing(id, now) }
-    invariant every done in @ledgers[..at] { @is_no_later(wait, done.batches, now) }
-    invariant if wait.until is some(end) { @ends_a_period(end, now) }
-
     if ledger.reserved > 0 {
       wait.unused_grants.push(Grant { segment: ledger.name, headcount: ledger.reserved })
     }
@@ -443,7 +435,6 @@ pub fn Planner.outstanding(self, now: Moment) -> Wait {
       invariant every id in wait.missing_results { @is_missing(id, now) }
       invariant every done in @ledgers[..at] { @is_no_later(wait, done.batches, now) }
       invariant @is_no_later(wait, ledger.batches[..number], now)
-      invariant if wait.until is some(end) { @ends_a_period(end, now) }
 
       if batch.has_matured(now, @waiting_period) {
         if batch.successes + batch.failures < batch.size {

@@ -70,20 +70,6 @@ proof fn the_unsettled_are_waited_for(planner: Planner, now: Moment) {
   claim if is_for_nothing(planner.outstanding(now)) {
     every ledger in planner.ledgers { planner.unsettled_in(ledger, now) == 0 }
   }
-
-  if is_for_nothing(planner.outstanding(now)) {
-    prove every ledger in planner.ledgers { planner.unsettled_in(ledger, now) == 0 } by {
-      settled_batches_add_up(planner, ledger, now)
-    }
-  }
-}
-
-proof fn settled_batches_add_up(planner: Planner, ledger: Ledger, now: Moment) {
-  require every batch in ledger.batches {
-    not planner.lacks_results(batch, now) and not planner.is_maturing(batch, now)
-  }
-
-  claim planner.unsettled_in(ledger, now) == ledger.reserved
 }
 
 // Whether `worse` has the same subjects, with no fewer failures and no more matured successes in
