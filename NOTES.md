@@ -15,6 +15,9 @@
 5. A failure that I reported is never forgotten.
 6. The estimate really is pessimistic: it's never below the exact bound for the confidence that I chose.
 7. A ramp that has allowance left, subjects left and nothing outstanding is never stuck.
+8. The waiting period and the confidence are the ones that I gave, for the whole ramp.
+9. The status shows the numbers that the planner really uses.
+10. A call that's refused changes nothing.
 
 ## Other rules
 - An exposure is recorded even if it wasn't granted, exceeds the population or comes during a halt. It uses up its segment's grant first.

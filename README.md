@@ -50,15 +50,26 @@ A call that's refused fails with a `Problem`. Counts run from 0 to a trillion. S
 **The allowance limits an estimate, and isn't a hard cap on failures.** A stage's pessimistic harm is its headcount times the rate, and luck can make the real count higher. In 4,000 simulated ramps of bad changes with an allowance of 20, a quarter went past it. The halt came at 20.4 failures on average, and at 35 in the worst. The confidence is for one segment at one decision, and assumes that its subjects fail independently, and that later ones are like earlier ones.
 
 ## What's proved
-For any reports and any times:
-- A success counts only once its waiting period has ended, and reporting one early makes no stage larger before then.
-- A stage's pessimistic harm fits the remaining allowance, after failures, unsettled exposures and earlier grants. No segment is granted more subjects than it has left.
-- Reporting more failures never gives any segment a larger headcount, whether or not they were successes before.
-- A halted planner only answers with a halt. No call but `clear_halt` ends a halt or changes the allowance, and no call lowers the number of failures.
-- The planner only waits if some subject is unsettled, and is only done if everybody has a settled result.
-- A planner reads back from its JSON unchanged, and no index or sum goes out of range, apart from the count of stages, which is checked as it runs.
+For any policy, any reports and any times:
+- **The policy is yours.** A planner starts with the allowance, waiting period, confidence and segments that you gave. No call changes the waiting period or the confidence. Only `clear_halt` changes the allowance, and only to the one that you name.
+- **A success counts only once that waiting period has ended,** and reporting one early makes no stage larger before then. No call moves a batch's time.
+- **Once a stage is granted, the whole ramp's pessimistic harm fits the allowance.** That counts the stage, the failures, the unsettled exposures and the earlier grants. A grant stays charged until you report or release it, and no segment is granted more subjects than it has left.
+- **The rate is the formula above,** at your confidence. It's rounded up, by at most a billionth and two hundredths of a failure, and stops at 100%.
+- **More failures never give any segment a larger headcount,** whether or not they were successes before, unless the same report also adds a matured success.
+- **A halted planner only answers with a halt,** and no call but `clear_halt` ends one. No call drops a batch or lowers its failures.
+- **A ramp is never stuck.** It only waits if everybody has been granted the change, or less than one bad outcome is left to spend. A wait always names something. It lists just the unused grants and the batches that lack results, and the earliest end of a waiting period that matters. Unless it's halted, a ramp is done exactly when everybody has a settled result.
+- **`status` shows the numbers that a stage is held to,** with the rates and the remainder converted to floats.
+- **Each valid call is accepted,** and a refused one changes nothing. A report, a release or a new population changes only the batch or segment that it names.
+- A planner reads back from its JSON unchanged, and no index or sum goes out of range, apart from the count of stages.
+
+The claims are in ramp.stet and core/, and terms.stet defines the words that the planner's own use. They stop at the planner's calls. They take your reports and your `now` as true, and don't cover a copy of a planner, or a stale or edited save.
 
 ## What's only tested
-- That the rate is a true confidence bound. It's compared with the exact binomial one, at each confidence. The proofs show only that it's at least the observed rate, and never falls with a failure.
-- That the charges and shares are just as described above, that `Planner.new` keeps the policy it's given, and what a wait lists. These are compared with a model that follows each subject.
-- The numbers in `status`, and the failures that really happen in a simulated ramp.
+- That the formula is a true confidence bound, and that `L` is right for each confidence. The rate is compared with the exact binomial bound, for up to 20,000 failures.
+- That what's left is dealt fairly and in turn, and the order of a wait's missing results. Every answer is compared with a model that follows each subject, at each confidence and many waiting periods.
+- The defaults, which `Problem` a refusal gives, and the words that are printed.
+- The failures that really happen in a simulated ramp.
+
+## What's checked as it runs
+- A saved planner is refused if its counts don't add up, its waiting period is negative, or it has no segments or two with one name.
+- The count of stages panics if it passes 2^56.
