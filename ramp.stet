@@ -261,7 +261,12 @@ pub fn Planner.next_stage(edit self, now: Moment) -> Answer {
 pub fn Planner.preview(self, now: Moment) -> Answer {
   spec totals = @tallies(now)
 
+  // It answers with a halt exactly when there is one, and gives that halt's cause.
   claim (result is :halt(_)) == (@halted() is not none)
+  claim if result is :halt(why) { @halted() == why }
+
+  // A stage always grants somebody the change, so asking until there's none comes to an end.
+  claim if result is :stage(grants) { grants.any(grant => grant.headcount > 0) }
 
   // The stage's pessimistic harm fits what's left, and no segment is granted more than it has room
   // for.
