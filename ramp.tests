@@ -149,6 +149,17 @@ test "clearing a spent allowance takes a larger one, and the failures still coun
   expect planner.next_stage(start) == stage_of(2)
 }
 
+test "a caller who only tops up a spent allowance never ends a requested halt" {
+  var planner = planner_for(2)
+  is_requested_first = each(true, false)
+  if is_requested_first { planner.halt("data loss") }
+  _ = planner.run_batch(0, 2)
+  if not is_requested_first { planner.halt("data loss") }
+
+  if planner.next_stage(start) == :halt(:allowance_spent) { planner.clear_halt(new_allowance: 10) }
+  expect planner.next_stage(start) == :halt(:requested("data loss"))
+}
+
 test "the allowance is fixed while there's no halt" {
   var planner = planner_for(2)
   expect planner.clear_halt(new_allowance: 50) fails :not_halted
