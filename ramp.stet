@@ -148,6 +148,12 @@ pub type Planner {
   claim every pub method except [clear_halt] {
     @allowance == old @allowance and if (old self).halted() is not none { @halted() is not none }
   }
+  // A requested halt never ends unseen: it was the one that the planner was showing.
+  claim every pub method {
+    if old @requested_halt is some(reason) and @requested_halt != reason {
+      (old self).halted() == :requested(reason)
+    }
+  }
   // No failure is forgotten.
   claim every pub method { @failures() >= (old self).failures() }
   // Nor is any segment or batch, and a batch's waiting period is never moved.
