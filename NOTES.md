@@ -26,6 +26,6 @@
 - A failure counts whenever it's reported, even long after the waiting period. One that was reported by mistake can't be taken back.
 - A grant never expires.
 - An allowance of 0 is accepted, and halts at once.
-- A halt comes before `done`, and a spent allowance is reported before a requested halt. One `clear_halt` clears both, and is refused if there's no halt.
+- A halt comes before `done`, and a requested halt is reported before a spent allowance. One `clear_halt` clears both if it names a new allowance, and is refused if there's no halt.
 - Segments are fixed when the planner is made. There has to be at least one, and their names are compared exactly.
 - Rates are rounded up to a billionth, so a headcount may be one less than the formula gives, and more than one less where the rate is tiny.

@@ -56,7 +56,7 @@ For any policy, any reports and any times:
 - **Once a stage is granted, the whole ramp's pessimistic harm fits the allowance.** That counts the stage, the failures, the unsettled exposures and the earlier grants. A grant stays charged until you report or release it, and no segment is granted more subjects than it has left.
 - **The rate is the formula above,** at your confidence. It's rounded up, by at most a billionth and two hundredths of a failure, and stops at 100%.
 - **More failures never give any segment a larger headcount,** whether or not they were successes before, unless the same report also adds a matured success.
-- **A halted planner only answers with a halt,** which gives its cause, and no call but `clear_halt` ends one. No call drops a batch or lowers its failures.
+- **A halted planner only answers with a halt,** which gives its cause, and no call but `clear_halt` ends one. A halt that you requested is the one that's shown, even if the allowance is spent too. No call drops a batch or lowers its failures.
 - **A ramp is never stuck.** A stage is never empty. It only waits if everybody has been granted the change, or less than one bad outcome is left to spend. A wait always names something. It lists just the unused grants and the batches that lack results, and the earliest end of a waiting period that matters. Unless it's halted, a ramp is done exactly when everybody has a settled result.
 - **`status` shows the numbers that a stage is held to,** with the rates and the remainder converted to floats.
 - **Each valid call is accepted,** and a refused one changes nothing. A report, a release or a new population changes only the batch or segment that it names.

@@ -463,12 +463,18 @@ pub fn Planner.outstanding(self, now: Moment) -> Wait {
 
 // Returns why the ramp is halted, if it is. A spent allowance needs no flag to keep it halted,
 // since failures never fall and only `clear_halt` changes the allowance.
+//
+// A requested halt comes first, since `clear_halt` would end it unseen. A spent allowance can wait
+// behind it, since that only ends if the caller names a new one.
 pub fn Planner.halted(self) -> Halt? {
-  claim (result == :allowance_spent) == (@ledgers.sum(ledger => ledger.failures()) >= @allowance)
-  claim if result != :allowance_spent { result == @requested_halt.map(why => Halt.requested(why)) }
+  claim (result is not none)
+    == (@requested_halt is not none or @ledgers.sum(ledger => ledger.failures()) >= @allowance)
+  claim if result is some(halt) {
+    halt == (@requested_halt.map(why => Halt.requested(why)) else Halt.allowance_spent)
+  }
 
-  if @failures() >= @allowance { return :allowance_spent }
-  :requested(try @requested_halt)
+  if @requested_halt is some(reason) { return :requested(reason) }
+  if @failures() >= @allowance { :allowance_spent } else { none }
 }
 
 // Halts the ramp for a reason of the caller's own. If it's asked twice, the first reason is kept.

@@ -144,7 +144,7 @@ test "clearing a spent allowance takes a larger one, and the failures still coun
   expect planner.clear_halt() fails :allowance_still_spent
   expect planner.clear_halt(new_allowance: 3) fails :allowance_still_spent
   expect planner.clear_halt(new_allowance: -1) fails :count_out_of_range(-1)
-  expect planner.halted() == :allowance_spent
+  expect planner.halted() == :requested("looking into it")
   planner.clear_halt(new_allowance: 5)
   expect planner.next_stage(start) == stage_of(2)
 }

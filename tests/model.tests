@@ -85,8 +85,8 @@ fn grants_of(counts: [Int]) -> List<Grant> {
 }
 
 fn Model.answer(self, now: Moment) -> Answer {
-  if @failures() >= @allowance { return :halt(:allowance_spent) }
   if @is_stopped { return :halt(:requested("stop")) }
+  if @failures() >= @allowance { return :halt(:allowance_spent) }
   if @headcounts(now).sum() > 0 { return :stage(grants_of(@headcounts(now))) }
 
   wait = @outstanding(now)
