@@ -247,6 +247,9 @@ const saved = `{"allowance":10,"waiting_period":86400,"confidence":"p95","ledger
   + `{"exposed_at":"2027-01-15T08:00:00.000001Z","size":7,"successes":6,"failures":1}]}],`
   + `"stages_granted":1,"requested_halt":"latency"}`
 
+// Restores a planner as README.md says to.
+fn restore(source: [u8]) -> Planner { json.decode<Planner>(source) }
+
 test "a saved planner keeps its grants, its results and its halt" {
   var planner = planner_for(10, 500)
   _ = planner.next_stage(start)
@@ -269,6 +272,17 @@ test "a saved planner that doesn't add up is refused" {
   )
 
   expect json.decode<Planner>(saved.replace(from, to)) fails json.Error { .. }
+}
+
+test "no damaged byte in a save ends its halt" {
+  for at in 0..saved.size {
+    for byte in 0..256 {
+      var damaged = copy saved.bytes
+      damaged[at] = u8(byte)
+      planner = restore(damaged) catch _ { continue }
+      expect planner.halted() is not none
+    }
+  }
 }
 
 // It would answer `done`, as if everybody had the change.
