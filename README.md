@@ -39,7 +39,9 @@ demo/main.stet runs two ramps to their ends, and handles every answer. To build 
 | `set_population(segment, n)` | Resizes a segment. Use 0 to go on without it. |
 | `preview(now)`, `status(now)`, `outstanding(now)`, `halted()`, `find_batch(id)` | Show the next answer and what's behind it, and change nothing. |
 
-A call that's refused fails with a `Problem`. Counts run from 0 to a trillion. Save a planner with `json.encode(planner)` before you act on a stage, and restore it with `json.decode<Planner>(text)`. A planner is a plain value, and each copy would grant the same allowance, so keep one for each ramp.
+A call that's refused fails with a `Problem`. Counts run from 0 to a trillion.
+
+Save a planner with `json.encode(planner)` after every call that changes it, and before you act on a stage. A halt or a failure that wasn't saved is lost in a crash. Restore it with `json.decode_saved<Planner>(text)`, and not with `json.decode`, which skips names that it doesn't know and so can drop a halt. A planner is a plain value, and each copy would grant the same allowance, so keep one for each ramp.
 
 ## How a stage is sized
 1. Each segment gets a pessimistic failure rate, from its `f` failures and its `n` results: `(f + sqrt(2fL) + L) / n`, where `L` is 3 at 95%. The results are the failures and the *matured* successes. With none, the rate is 100%.
@@ -68,8 +70,9 @@ The claims are in ramp.stet and core/, and terms.stet defines the words that the
 - That the formula is a true confidence bound, and that `L` is right for each confidence. The rate is compared with the exact binomial bound, for up to 20,000 failures.
 - That what's left is dealt fairly and in turn, and the order of a wait's missing results. Every answer is compared with a model that follows each subject, at each confidence and many waiting periods.
 - The defaults, which `Problem` a refusal gives, and the words that are printed.
+- That no one damaged byte in a save ends a requested halt. A save has no checksum, so a changed number or a field that's been cut out can go unnoticed.
 - The failures that really happen in a simulated ramp.
 
 ## What's checked as it runs
-- A saved planner is refused if its counts don't add up, its waiting period is negative, or it has no segments or two with one name.
+- A saved planner is refused if it has an unknown field, its counts don't add up, its waiting period is negative, or it has no segments or two with one name.
 - The count of stages panics if it passes 2^56.

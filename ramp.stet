@@ -178,11 +178,15 @@ pub type Planner {
   }
 
 // A ramp outlasts a process, so a planner can be saved whole, with its grants and its halt.
+// Restore it with `json.decode_saved`, since `json.decode` would skip a halt whose name is damaged.
 pub Planner is Json { is_saved = true }
 pub BatchId is Json
 
 pub proof fn a_saved_planner_reads_back(planner: Planner) {
   claim json.try_decode<Planner>(json.encode(planner)) == planner
+
+  // This is what `json.decode_saved` needs in order to return the planner.
+  claim json.is_lossless<Planner>() and json.means_as_saved(json.encode(planner), planner)
 }
 
 pub fn Planner.new(policy: Policy, segments: [Segment]) -> Planner fails Problem {

@@ -186,7 +186,7 @@ fn Planner.use_every_call(edit self) {
   @halt("latency")
   @clear_halt()
   _ = @run_batch(1000, 0)
-  self = json.decode<Planner>(json.encode(self))
+  self = json.decode_saved<Planner>(json.encode(self))
 }
 
 test "the waiting period is the one that was given, to the microsecond, after any call" {
@@ -247,16 +247,13 @@ const saved = `{"allowance":10,"waiting_period":86400,"confidence":"p95","ledger
   + `{"exposed_at":"2027-01-15T08:00:00.000001Z","size":7,"successes":6,"failures":1}]}],`
   + `"stages_granted":1,"requested_halt":"latency"}`
 
-// Restores a planner as README.md says to.
-fn restore(source: [u8]) -> Planner { json.decode<Planner>(source) }
-
 test "a saved planner keeps its grants, its results and its halt" {
   var planner = planner_for(10, 500)
   _ = planner.next_stage(start)
   _ = planner.run_batch(6, 1, start + 1us)
   planner.halt("latency")
   expect json.encode(planner) == saved
-  expect json.decode<Planner>(saved) == planner
+  expect json.decode_saved<Planner>(saved) == planner
 }
 
 test "a saved planner that doesn't add up is refused" {
@@ -271,7 +268,7 @@ test "a saved planner that doesn't add up is refused" {
     ),
   )
 
-  expect json.decode<Planner>(saved.replace(from, to)) fails json.Error { .. }
+  expect json.decode_saved<Planner>(saved.replace(from, to)) fails json.Error { .. }
 }
 
 test "no damaged byte in a save ends its halt" {
@@ -279,7 +276,7 @@ test "no damaged byte in a save ends its halt" {
     for byte in 0..256 {
       var damaged = copy saved.bytes
       damaged[at] = u8(byte)
-      planner = restore(damaged) catch _ { continue }
+      planner = json.decode_saved<Planner>(damaged) catch _ { continue }
       expect planner.halted() is not none
     }
   }
@@ -289,7 +286,7 @@ test "no damaged byte in a save ends its halt" {
 test "a saved planner with no segments is refused" {
   empty = `{"allowance":10,"waiting_period":86400,"confidence":"p95","ledgers":[],`
     + `"stages_granted":0,"requested_halt":null}`
-  expect json.decode<Planner>(empty) fails json.Error { .. }
+  expect json.decode_saved<Planner>(empty) fails json.Error { .. }
 }
 
 test "a refusal says what was wrong" {

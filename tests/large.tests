@@ -30,7 +30,7 @@ test "a caller who does as it's told takes 40 segments of a trillion to the end"
       :halt(_) | :done => break
     }
 
-    planner = json.decode<Planner>(json.encode(planner))
+    planner = json.decode_saved<Planner>(json.encode(planner))
   }
 
   expect planner.preview(now) == :done

@@ -235,7 +235,7 @@ fn Pair.take_step(edit self, step: Step) {
         expect @planner.clear_halt(new_allowance) fails _
       }
     }
-    :restart => @planner = json.decode<Planner>(json.encode(@planner))
+    :restart => @planner = json.decode_saved<Planner>(json.encode(@planner))
   }
 
   expect @planner.preview(@now) == @model.answer(@now)
