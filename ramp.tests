@@ -289,6 +289,14 @@ test "a saved planner with no segments is refused" {
   expect json.decode_saved<Planner>(empty) fails json.Error { .. }
 }
 
+test "a saved planner goes on from the largest count of stages that it accepts" {
+  text = json.encode(planner_for(10)).replace(`granted":0`, `granted":` + "{1 << 56}")
+  var planner = json.decode_saved<Planner>(text)
+  expect planner.next_stage(start) == stage_of(10)
+  planner.release("web")
+  expect planner.next_stage(start) == stage_of(10)
+}
+
 test "a refusal says what was wrong" {
   expect "{Problem.unknown_segment("tv")}" == "no segment is named tv"
   expect "{Problem.count_out_of_range(-1)}" == "-1 would put a count outside 0 to 1000000000000"
