@@ -6,7 +6,7 @@
 
 pub module
 
-must only panic explicitly
+must not panic
 
 import json { Json }
 import time
