@@ -62,7 +62,7 @@ For any policy, any reports and any times:
 - **A ramp is never stuck.** A stage is never empty. It only waits if everybody has been granted the change, or less than one bad outcome is left to spend. A wait always names something. It lists just the unused grants and the batches that lack results, and the earliest end of a waiting period that matters. Unless it's halted, a ramp is done exactly when everybody has a settled result.
 - **`status` shows the numbers that a stage is held to,** with the rates and the remainder converted to floats.
 - **Each valid call is accepted,** and a refused one changes nothing. A report, a release or a new population changes only the batch or segment that it names.
-- A planner reads back from its JSON unchanged, and no index or sum goes out of range, apart from the count of stages.
+- A planner reads back from its JSON unchanged, and no call panics.
 
 The claims are in ramp.stet and core/, and terms.stet defines the words that the planner's own use. They stop at the planner's calls. They take your reports and your `now` as true, and don't cover a copy of a planner, or a stale or edited save.
 
@@ -75,4 +75,3 @@ The claims are in ramp.stet and core/, and terms.stet defines the words that the
 
 ## What's checked as it runs
 - A saved planner is refused if it has an unknown field, its counts don't add up, its waiting period is negative, or it has no segments or two with one name.
-- The count of stages panics if it passes 2^56.

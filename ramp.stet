@@ -243,7 +243,8 @@ pub fn Planner.next_stage(edit self, now: Moment) -> Answer {
       and @ledgers[at].batches == before.batches
   }
 
-  claim @stages_granted == old @stages_granted + (if result is :stage(_) { 1 } else { 0 })
+  spec stages = old @stages_granted + (if result is :stage(_) { 1 } else { 0 })
+  claim @stages_granted == if stages <= 1 << 56 { stages } else { 0 }
 
   answer = @preview(now)
   if answer is :stage(grants) {
@@ -259,7 +260,8 @@ pub fn Planner.next_stage(edit self, now: Moment) -> Answer {
       @ledgers[at].reserve(grant.headcount)
     }
 
-    @stages_granted += 1
+    // The count only says whose turn it is, so it can start again.
+    @stages_granted = Size.of(@stages_granted + 1) else 0
     proof harm_is_what_is_charged(old self, now)
     proof a_stage_adds_its_harm(old self, self, grants, now)
   }
