@@ -1,17 +1,21 @@
 # Notes
 
 ## Open questions about the spec
+- **What does a subject who never reports count as?** Here it's never a success, and stays charged at the rate of those who did report. Total silence stalls a ramp, but partial silence doesn't: with an allowance of 20, a million subjects get the change within a month though four in five are never heard from. That's unsafe if the change itself silences them, as a crash would. Charging overdue subjects as failures would stop it, and would also stall any ramp with ordinary dropouts.
+- **Should a failure also never enlarge the stages after the next?** Here the rule is about one call. What a risky segment can't use is dealt again on the next call, and may buy far more subjects in a safe one. So a caller who asks until it's told to wait, as the demo does, can get 1,463 subjects with one failure and 1,008 without, both within the allowance. The alternative is to hold each segment's share for it, which leaves some allowance idle.
+- **Should a failure or a halt take back an unused grant?** Here neither does, since its subjects may already have the change. So a grant of 1,000 stands after late failures have put its harm at 64.5 with 1 left, and nothing but `status` says so. The alternative is an answer that tells the caller to stop using it.
+- **Is each requested halt a halt of its own?** Here a second `halt` joins the first. Its reason is dropped, and one `clear_halt` ends both. The alternative is a list of reasons that are cleared one by one.
 - **Is the allowance a hard cap?** Here it limits the estimate, which is the headcount times a pessimistic rate. Luck can take the real failures past it, and README.md says by how much. A hard cap would never let more subjects be unsettled than the allowance has left.
 - **What causes a halt?** The spec doesn't say. Here it's the failures reaching the allowance, or the caller asking for one. A failure that only pushes the *estimate* over the allowance gives a wait. Stages are sized to use all that's left, so halting there would halt on nearly every failure that the user called tolerable.
 - **How is a halt cleared, if the allowance is fixed?** A spent allowance would halt again at once. So the caller may name a new allowance while clearing a halt. Nothing else changes it.
-- **Is silence a success?** Not here. An exposure with no reported result stays charged after its waiting period, so broken monitoring stalls a ramp and never speeds it up.
+- **Does a success that's reported early need confirming?** Not here. It counts when its waiting period ends, even if monitoring broke in between. The alternative is to count only what's reported after the period.
 - **What's the answer when everybody has the change?** The spec lists three answers. A fourth, `done`, is given only if the caller gave each segment a population.
 
 ## Rules that must always hold
 1. An exposure never counts as a success before its waiting period ends.
 2. No stage is granted whose pessimistic harm exceeds the remaining allowance, however often I ask.
 3. One more failure never makes the next stage larger, in any segment.
-4. A halt holds until I clear it.
+4. A halt holds until I clear it, and one that I asked for is never hidden behind another kind.
 5. A failure that I reported is never forgotten.
 6. The estimate really is pessimistic: it's never below the exact bound for the confidence that I chose.
 7. A ramp that has allowance left, subjects left and nothing outstanding is never stuck.
@@ -22,7 +26,6 @@
 ## Other rules
 - An exposure is recorded even if it wasn't granted, exceeds the population or comes during a halt. It uses up its segment's grant first.
 - Times may come in any order. Each answer uses only the `now` that it's given, and a batch has matured at the very instant that its waiting period ends.
-- A success that's reported early counts when its waiting period ends, with no second report.
 - A failure counts whenever it's reported, even long after the waiting period. One that was reported by mistake can't be taken back.
 - A grant never expires.
 - An allowance of 0 is accepted, and halts at once.

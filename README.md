@@ -49,7 +49,7 @@ Save a planner with `json.encode(planner)` after every call that changes it, and
 3. What's left of the allowance is dealt out, one bad outcome at a time, to the segments that have subjects left. They take turns at going first.
 4. Each segment gets as many subjects as its share pays for. What it can't use is left for the next call.
 
-**The allowance limits an estimate, and isn't a hard cap on failures.** A stage's pessimistic harm is its headcount times the rate, and luck can make the real count higher. In 4,000 simulated ramps of bad changes with an allowance of 20, a quarter went past it. The halt came at 20.4 failures on average, and at 35 in the worst. The confidence is for one segment at one decision, and assumes that its subjects fail independently, and that later ones are like earlier ones.
+**The allowance limits an estimate, and isn't a hard cap on failures.** A stage's pessimistic harm is its headcount times the rate, and luck can make the real count higher. In 4,000 simulated ramps of bad changes with an allowance of 20, a quarter went past it. The halt came at 20.4 failures on average, and at 35 in the worst. The confidence is for one segment at one decision, and assumes that its subjects fail independently, that later ones are like earlier ones, and that those who never report are like those who do. **If the change can silence a subject, report silence as a failure,** or the ramp may go on to everybody.
 
 ## What's proved
 For any policy, any reports and any times:
@@ -57,7 +57,7 @@ For any policy, any reports and any times:
 - **A success counts only once that waiting period has ended,** and reporting one early makes no stage larger before then. No call moves a batch's time.
 - **Once a stage is granted, the whole ramp's pessimistic harm fits the allowance.** That counts the stage, the failures, the unsettled exposures and the earlier grants. A grant stays charged until you report or release it, and no segment is granted more subjects than it has left.
 - **The rate is the formula above,** at your confidence. It's rounded up, by at most a billionth and two hundredths of a failure, and stops at 100%.
-- **More failures never give any segment a larger headcount,** whether or not they were successes before, unless the same report also adds a matured success.
+- **More failures never give any segment a larger headcount,** whether or not they were successes before, unless the same report also adds a matured success. That's about the next stage. The stages after it can be larger, even if you ask for them at the same instant.
 - **A halted planner only answers with a halt,** which gives its cause, and no call but `clear_halt` ends one. A halt that you requested is the one that's shown, even if the allowance is spent too. No call drops a batch or lowers its failures.
 - **A ramp is never stuck.** A stage is never empty. It only waits if everybody has been granted the change, or less than one bad outcome is left to spend. A wait always names something. It lists just the unused grants and the batches that lack results, and the earliest end of a waiting period that matters. Unless it's halted, a ramp is done exactly when everybody has a settled result.
 - **`status` shows the numbers that a stage is held to,** with the rates and the remainder converted to floats.

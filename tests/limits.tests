@@ -1,0 +1,62 @@
+// What the rules permit, and a user might not expect. Each is an open question in NOTES.md.
+
+import ramp { Planner, Policy, Results, Segment }
+
+const start = Moment.epoch()
+
+fn run_batch(edit planner: Planner, segment: Str, size: Int, results: Results, at: Moment) {
+  planner.record_results(planner.record_exposure(segment, size, at), results)
+}
+
+// Asks until there's no stage, and returns each stage's total headcount.
+fn stages_after(risky: Results) -> List<Int> {
+  var planner = Planner.new(Policy { allowance: 3, waiting_period: 24h }, [
+    Segment { name: "risky" },
+    Segment { name: "safe" },
+  ])
+
+  run_batch(edit planner, "risky", 12, risky, start)
+  run_batch(edit planner, "safe", 3000, Results { successes: 3000, failures: 0 }, start)
+  var totals = List<Int>()
+  while planner.next_stage(start + 24h) is :stage(grants) {
+    totals.push(grants.sum(grant => grant.headcount))
+  }
+
+  expect planner.status(start + 24h).remaining >= 0.0
+  totals
+}
+
+test "a failure shrinks the next stage, but what it leaves unused can go to the one after" {
+  expect stages_after(Results { successes: 12, failures: 0 }) == [1008]
+  expect stages_after(Results { successes: 11, failures: 1 }) == [1001, 462]
+}
+
+// Asks once a day. This share of each batch succeeds, and the rest is never heard from.
+fn exposed_in_a_month(percent_heard: Int) -> Int {
+  web = Segment { name: "web", population: 1_000_000 }
+  var planner = Planner.new(Policy { allowance: 20, waiting_period: 24h }, [web])
+  for day in 0..30 {
+    now = start + day * 24h
+    :stage(grants) = planner.next_stage(now) else continue
+    size = grants[0].headcount
+    successes = (size * percent_heard).ceil_div(100)
+    run_batch(edit planner, "web", size, Results { successes, failures: 0 }, now)
+  }
+
+  planner.status(start).segments[0].exposed
+}
+
+test "total silence stalls a ramp, but it goes on if one subject in five reports a success" {
+  expect exposed_in_a_month(0) == 20
+  expect exposed_in_a_month(20) == 1_000_000
+}
+
+test "a failure takes no grant back, even when the grant no longer fits" {
+  var planner = Planner.new(Policy { allowance: 10, waiting_period: 0s }, [Segment { name: "web" }])
+  batch = planner.record_exposure("web", 300, start)
+  planner.record_results(batch, Results { successes: 300, failures: 0 })
+  _ = planner.next_stage(start)
+  planner.record_results(batch, Results { successes: 291, failures: 9 })
+  expect planner.outstanding(start).unused_grants[0].headcount == 1000
+  expect planner.status(start).remaining == -63.5
+}
