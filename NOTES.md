@@ -9,7 +9,7 @@
 - **What causes a halt?** The spec doesn't say. Here it's the failures reaching the allowance, or the caller asking for one. A failure that only pushes the *estimate* over the allowance gives a wait. Stages are sized to use all that's left, so halting there would halt on nearly every failure that the user called tolerable.
 - **How is a halt cleared, if the allowance is fixed?** A spent allowance would halt again at once. So the caller may name a new allowance while clearing a halt. Nothing else changes it.
 - **Does a success that's reported early need confirming?** Not here. It counts when its waiting period ends, even if monitoring broke in between. The alternative is to count only what's reported after the period.
-- **What's the answer when everybody has the change?** The spec lists three answers. A fourth, `done`, is given only if the caller gave each segment a population.
+- **What's the answer when everybody has the change?** The spec lists three answers. A fourth, `done`, is given once each segment's whole population has a settled result.
 
 ## Rules that must always hold
 1. An exposure never counts as a success before its waiting period ends.
@@ -28,6 +28,7 @@
 - Times may come in any order. Each answer uses only the `now` that it's given, and a batch has matured at the very instant that its waiting period ends.
 - A failure counts whenever it's reported, even long after the waiting period. One that was reported by mistake can't be taken back.
 - A grant never expires.
+- A waiting period that would end after the last `Moment`, in the year 20237, never ends. A wait names that last moment.
 - An allowance of 0 is accepted, and halts at once.
 - A halt comes before `done`, and a requested halt is reported before a spent allowance. One `clear_halt` clears both if it names a new allowance, and is refused if there's no halt.
 - Segments are fixed when the planner is made. There has to be at least one, and their names are compared exactly.

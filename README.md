@@ -29,7 +29,7 @@ demo/main.stet runs two ramps to their ends, and handles every answer. To build 
 
 | Call | What it does |
 |-|-|
-| `Planner.new(policy, segments)` | Starts a ramp. The policy's `confidence` is `:p80`, `:p90`, `:p95` (the default), `:p99` or `:p999`. A segment's population is optional. |
+| `Planner.new(policy, segments)` | Starts a ramp. The policy's `confidence` is `:p80`, `:p90`, `:p95` (the default), `:p99` or `:p999`. A segment's population defaults to a trillion. |
 | `next_stage(now)` | Answers `:stage(grants)`, `:wait(wait)`, `:halt(why)` or `:done`. A stage is charged as soon as it's granted. A wait says when to ask again, and which reports are missing. |
 | `record_exposure(segment, count, at)` | Records that subjects got the change, and returns the id of their batch. Each call adds a batch. |
 | `record_results(batch, results)` | Sets a batch's **totals so far**, so it's safe to repeat. A success may later become a failure, but not the reverse. |
@@ -43,13 +43,15 @@ A call that's refused fails with a `Problem`. Counts run from 0 to a trillion.
 
 Save a planner with `json.encode(planner)` after every call that changes it, and before you act on a stage. A halt or a failure that wasn't saved is lost in a crash. Restore it with `json.decode_saved<Planner>(text)`, and not with `json.decode`, which skips names that it doesn't know and so can drop a halt. A planner is a plain value, and each copy would grant the same allowance, so keep one for each ramp.
 
+An answer takes time in proportion to the batches, about 10 ms for a million. Making or restoring a planner, or reporting on every segment, grows with the square of the segments: about 0.2 s for 10,000, and 4 s for 40,000.
+
 ## How a stage is sized
 1. Each segment gets a pessimistic failure rate, from its `f` failures and its `n` results: `(f + sqrt(2fL) + L) / n`, where `L` is 3 at 95%. The results are the failures and the *matured* successes. With none, the rate is 100%.
 2. Each failure costs 1. Each subject who was granted or given the change, and is neither a failure nor a matured success, costs the segment's rate.
 3. What's left of the allowance is dealt out, one bad outcome at a time, to the segments that have subjects left. They take turns at going first.
 4. Each segment gets as many subjects as its share pays for. What it can't use is left for the next call.
 
-**The allowance limits an estimate, and isn't a hard cap on failures.** A stage's pessimistic harm is its headcount times the rate, and luck can make the real count higher. In 4,000 simulated ramps of bad changes with an allowance of 20, a quarter went past it. The halt came at 20.4 failures on average, and at 35 in the worst. The confidence is for one segment at one decision, and assumes that its subjects fail independently, that later ones are like earlier ones, and that those who never report are like those who do. **If the change can silence a subject, report silence as a failure,** or the ramp may go on to everybody.
+**The allowance limits an estimate, and isn't a hard cap on failures.** A stage's pessimistic harm is its headcount times the rate, and luck can make the real count higher. With an allowance of 20 and 4,000 simulated ramps at each failure rate, 35% went past it at rates of 0.2% and 2%, 23% at a rate of 20%, and 2% at a rate of 50%. The halt came at under 21 failures on average, and at 37 in the worst. The confidence is for one segment at one decision, and assumes that its subjects fail independently, that later ones are like earlier ones, and that those who never report are like those who do. **If the change can silence a subject, report silence as a failure,** or the ramp may go on to everybody.
 
 ## What's proved
 For any policy, any reports and any times:
@@ -68,7 +70,7 @@ The claims are in ramp.stet and core/, and terms.stet defines the words that the
 
 ## What's only tested
 - That the formula is a true confidence bound, and that `L` is right for each confidence. The rate is compared with the exact binomial bound, for up to 20,000 failures.
-- That what's left is dealt fairly and in turn, and the order of a wait's missing results. Every answer is compared with a model that follows each subject, at each confidence and many waiting periods.
+- That what's left is dealt fairly and in turn, and that a wait lists its missing results in order and once each. Every answer is compared with a model that follows each subject, at each confidence and many waiting periods.
 - The defaults, which `Problem` a refusal gives, and the words that are printed.
 - That no one damaged byte in a save ends a requested halt. A save has no checksum, so a changed number or a field that's been cut out can go unnoticed.
 - The failures that really happen in a simulated ramp.

@@ -38,7 +38,7 @@ pub data Policy {
   confidence: Confidence = :p95,
 }
 
-// A group of subjects with a failure rate of its own. Leave out the population if it has no end.
+// A group of subjects with a failure rate of its own. Its population defaults to a trillion.
 pub data Segment { name: Text, population: Int = max_count }
 
 pub type Answer =
