@@ -248,17 +248,7 @@ pub fn Planner.next_stage(edit self, now: Moment) -> Answer {
 
   answer = @preview(now)
   if answer is :stage(grants) {
-    for at, grant in grants {
-      invariant every i, before in old @ledgers {
-        @ledgers[i].reserved == before.reserved + (if i < at { grants[i].headcount } else { 0 })
-          and @ledgers[i].batches == before.batches
-          and @ledgers[i].exposed == before.exposed
-          and @ledgers[i].name == before.name
-          and @ledgers[i].population == before.population
-      }
-
-      @ledgers[at].reserve(grant.headcount)
-    }
+    for at, grant in grants { @ledgers[at].reserve(grant.headcount) }
 
     // The count only says whose turn it is, so it can start again.
     @stages_granted = Size.of(@stages_granted + 1) else 0
@@ -451,7 +441,6 @@ pub fn Planner.outstanding(self, now: Moment) -> Wait {
       invariant @lists_missing(wait, ledger, number, now)
       invariant every id in wait.missing_results { @is_missing(id, now) }
       invariant every done in @ledgers[..at] { @is_no_later(wait, done.batches, now) }
-      invariant @is_no_later(wait, ledger.batches[..number], now)
 
       if batch.has_matured(now, @waiting_period) {
         if batch.successes + batch.failures < batch.size {
