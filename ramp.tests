@@ -50,6 +50,28 @@ test "a late failure shrinks the next stage" {
   expect planner.preview(start + 48h) == stage_of(418)
 }
 
+// Asks once a day. This share of each batch succeeds, and the rest is never heard from.
+fn exposed_in_a_month(percent_heard: Int) -> Int {
+  var planner = planner_for(20, 1_000_000)
+  for day in 0..30 {
+    now = start + day * 24h
+    answer = planner.next_stage(now)
+    expect answer is not :halt(_)
+    :stage(grants) = answer else continue
+    size = grants[0].headcount
+    batch = planner.record_exposure("web", size, now)
+    successes = (size * percent_heard).ceil_div(100)
+    planner.record_results(batch, Results { successes, failures: 0 })
+  }
+
+  planner.status(start).segments[0].exposed
+}
+
+test "silence stalls a ramp with no halt, even if one subject in five reports a success" {
+  expect exposed_in_a_month(0) == 20
+  expect exposed_in_a_month(20) == 52
+}
+
 test "each segment has its own rate" {
   var planner = Planner.new(Policy { allowance: 4, waiting_period: 0s, confidence: :p99 }, [
     Segment { name: "web" },

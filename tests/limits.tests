@@ -31,26 +31,6 @@ test "a failure shrinks the next stage, but what it leaves unused can go to the 
   expect stages_after(Results { successes: 11, failures: 1 }) == [1001, 462]
 }
 
-// Asks once a day. This share of each batch succeeds, and the rest is never heard from.
-fn exposed_in_a_month(percent_heard: Int) -> Int {
-  web = Segment { name: "web", population: 1_000_000 }
-  var planner = Planner.new(Policy { allowance: 20, waiting_period: 24h }, [web])
-  for day in 0..30 {
-    now = start + day * 24h
-    :stage(grants) = planner.next_stage(now) else continue
-    size = grants[0].headcount
-    successes = (size * percent_heard).ceil_div(100)
-    run_batch(edit planner, "web", size, Results { successes, failures: 0 }, now)
-  }
-
-  planner.status(start).segments[0].exposed
-}
-
-test "total silence stalls a ramp, but it goes on if one subject in five reports a success" {
-  expect exposed_in_a_month(0) == 20
-  expect exposed_in_a_month(20) == 1_000_000
-}
-
 test "a failure takes no grant back, even when the grant no longer fits" {
   var planner = Planner.new(Policy { allowance: 10, waiting_period: 0s }, [Segment { name: "web" }])
   batch = planner.record_exposure("web", 300, start)
