@@ -332,6 +332,15 @@ pub fn Planner.preview(self, now: Moment) -> Answer {
   }
 }
 
+// Silence never earns more than bad news, unless the bad news would have halted the ramp.
+pub proof fn silence_earns_no_more_than_bad_news(silent: Planner, told: Planner, now: Moment) {
+  require told.has_failed_the_overdue_of(silent, now), told.halted() is none
+
+  claim every at in 0..silent.ledgers.size {
+    headcount_in(silent.preview(now), at) <= headcount_in(told.preview(now), at)
+  }
+}
+
 // Records that `count` more subjects got the change. Their waiting period starts at `at`, so if
 // they got it over some time, pass the end of that time.
 pub fn Planner.record_exposure(edit self, segment: Str, count: Int, at: Moment) -> BatchId

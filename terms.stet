@@ -50,6 +50,28 @@ spec fn Planner.gains_a_success(self, id: BatchId, results: Results, now: Moment
     and @has_waited_for(batch, now)
 }
 
+// Whether this is `silent`, with each of its overdue subjects reported as a failure.
+spec fn Planner.has_failed_the_overdue_of(self, silent: Planner, now: Moment) -> Bool {
+  identical(self, Planner { ..silent, ledgers: @ledgers })
+    and @ledgers.size == silent.ledgers.size
+    and every at, ledger in silent.ledgers {
+      @ledgers[at].population == ledger.population
+        and @ledgers[at].reserved == ledger.reserved
+        and @ledgers[at].batches.size == ledger.batches.size
+        and every number, batch in ledger.batches {
+          @ledgers[at].batches[number].exposed_at == batch.exposed_at
+            and @ledgers[at].batches[number].size == batch.size
+            and @ledgers[at].batches[number].successes == batch.successes
+            and @ledgers[at].batches[number].failures == batch.failures + @overdue_of(batch, now)
+        }
+    }
+}
+
+// A subject is overdue from the end of its waiting period, for as long as it has no result.
+spec fn Planner.overdue_of(self, batch: Batch, now: Moment) -> Int {
+  if @has_waited_for(batch, now) { batch.size - batch.successes - batch.failures } else { 0 }
+}
+
 spec fn is_count(number: Int) -> Bool { 0 <= number <= 1_000_000_000_000 }
 
 spec fn Planner.has_segment(self, name: Str) -> Bool { @ledgers.any(ledger => ledger.name == name) }

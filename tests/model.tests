@@ -29,6 +29,10 @@ data Model {
 
 fn Subject.is_success(self, now: Moment) -> Bool { @outcome == :success and @matures_at <= now }
 
+fn Subject.is_overdue(self, now: Moment) -> Bool { @outcome == :unknown and @matures_at <= now }
+
+fn Subject.counts_as_failure(self, now: Moment) -> Bool { @outcome == :failure or @is_overdue(now) }
+
 fn Model.failures(self) -> Int { @subjects.count(subject => subject.outcome == :failure) }
 
 fn Model.in_area(self, area: Area) -> List<Subject> {
@@ -51,7 +55,7 @@ table odds(confidence: Confidence) -> F64 {
 // (f + sqrt(2fL) + L) / n in billionths, with L and the root taken up to the next hundredth.
 fn Model.rate(self, area: Area, now: Moment) -> Int {
   caution = (100.0 * odds(@confidence).ln()).ceil().to_int() else panic("it's a small number")
-  failures = @in_area(area).count(subject => subject.outcome == :failure)
+  failures = @in_area(area).count(subject => subject.counts_as_failure(now))
   results = failures + @in_area(area).count(subject => subject.is_success(now))
   if results == 0 { return billion }
   var root = 0
@@ -63,7 +67,13 @@ fn Model.harm(self, now: Moment) -> Int {
   Area.all.sum(area => {
     rate = @rate(area, now)
     @granted[Int(area)] * rate + @in_area(area).sum(subject => {
-      if subject.outcome == :failure { billion } else if subject.is_success(now) { 0 } else { rate }
+      if subject.counts_as_failure(now) {
+        billion
+      } else if subject.is_success(now) {
+        0
+      } else {
+        rate
+      }
     })
   })
 }
@@ -100,7 +110,7 @@ fn Model.outstanding(self, now: Moment) -> Wait {
     for subject in @in_area(area) {
       end = subject.matures_at
       if end > now and subject.outcome != :failure { ends.push(end) }
-      if end <= now and subject.outcome == :unknown { missing_results.push_unique(subject.batch) }
+      if subject.is_overdue(now) { missing_results.push_unique(subject.batch) }
     }
   }
 
