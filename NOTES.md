@@ -1,7 +1,6 @@
 # Notes
 
 ## Open questions about the spec
-- **What does a subject who never reports count as?** Here it's never a success, and stays charged at the rate of those who did report. Total silence stalls a ramp, but partial silence doesn't: with an allowance of 20, a million subjects get the change within a month though four in five are never heard from. That's unsafe if the change itself silences them, as a crash would. Charging overdue subjects as failures would stop it, and would also stall any ramp with ordinary dropouts.
 - **Should a failure also never enlarge the stages after the next?** Here the rule is about one call. What a risky segment can't use is dealt again on the next call, and may buy far more subjects in a safe one. So a caller who asks until it's told to wait, as the demo does, can get 1,463 subjects with one failure and 1,008 without, both within the allowance. The alternative is to hold each segment's share for it, which leaves some allowance idle.
 - **Should a failure or a halt take back an unused grant?** Here neither does, since its subjects may already have the change. So a grant of 1,000 stands after late failures have put its harm at 64.5 with 1 left, and nothing but `status` says so. The alternative is an answer that tells the caller to stop using it.
 - **Is each requested halt a halt of its own?** Here a second `halt` joins the first. Its reason is dropped, and one `clear_halt` ends both. The alternative is a list of reasons that are cleared one by one.
@@ -22,12 +21,14 @@
 8. The waiting period and the confidence are the ones that I gave, for the whole ramp.
 9. The status shows the numbers that the planner really uses.
 10. A call that's refused changes nothing.
+11. Silence never earns more than bad news: no segment's next stage is larger than if every overdue subject had been reported as a failure, unless that would have halted the ramp.
 
 ## Other rules
 - An exposure is recorded even if it wasn't granted, exceeds the population or comes during a halt. It uses up its segment's grant first.
 - Times may come in any order. Each answer uses only the `now` that it's given, and a batch has matured at the very instant that its waiting period ends.
 - A failure counts whenever it's reported, even long after the waiting period. One that was reported by mistake can't be taken back.
-- A grant never expires.
+- With a waiting period of 0, a subject is overdue from its exposure until it's reported.
+- A grant never expires, and its subjects aren't overdue until they've been exposed and have waited.
 - A waiting period that would end after the last `Moment`, in the year 20237, never ends. A wait names that last moment.
 - An allowance of 0 is accepted, and halts at once.
 - A halt comes before `done`, and a requested halt is reported before a spent allowance. One `clear_halt` clears both if it names a new allowance, and is refused if there's no halt.

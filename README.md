@@ -39,6 +39,8 @@ demo/main.stet runs two ramps to their ends, and handles every answer. To build 
 | `set_population(segment, n)` | Resizes a segment. Use 0 to go on without it. |
 | `preview(now)`, `status(now)`, `outstanding(now)`, `halted()`, `find_batch(id)` | Show the next answer and what's behind it, and change nothing. |
 
+**Report every result by the end of its waiting period.** From that instant, a subject with no result is *overdue*, and the estimate takes it for a failure, since the change may be what silenced it. So a late report can hold up every segment. If some of your subjects drop out harmlessly, report them as successes. An overdue subject causes no halt, and a later report may make it a success or a failure. `status` counts them for each segment.
+
 A call that's refused fails with a `Problem`. Counts run from 0 to a trillion.
 
 Save a planner with `json.encode(planner)` after every call that changes it, and before you act on a stage. A halt or a failure that wasn't saved is lost in a crash. Restore it with `json.decode_saved<Planner>(text)`, and not with `json.decode`, which skips names that it doesn't know and so can drop a halt. A planner is a plain value, and each copy would grant the same allowance, so keep one for each ramp.
@@ -46,22 +48,23 @@ Save a planner with `json.encode(planner)` after every call that changes it, and
 An answer takes time in proportion to the batches, about 10 ms for a million. Making or restoring a planner, or reporting on every segment, grows with the square of the segments: about 0.2 s for 10,000, and 4 s for 40,000.
 
 ## How a stage is sized
-1. Each segment gets a pessimistic failure rate, from its `f` failures and its `n` results: `(f + sqrt(2fL) + L) / n`, where `L` is 3 at 95%. The results are the failures and the *matured* successes. With none, the rate is 100%.
-2. Each failure costs 1. Each subject who was granted or given the change, and is neither a failure nor a matured success, costs the segment's rate.
+1. Each segment gets a pessimistic failure rate, from its `f` failures and its `n` results: `(f + sqrt(2fL) + L) / n`, where `L` is 3 at 95%. Overdue subjects count among the failures, and the results are those failures and the *matured* successes. With none, the rate is 100%.
+2. Each failure and each overdue subject costs 1. Each other subject who was granted or given the change, and isn't a matured success, costs the segment's rate.
 3. What's left of the allowance is dealt out, one bad outcome at a time, to the segments that have subjects left. They take turns at going first.
 4. Each segment gets as many subjects as its share pays for. What it can't use is left for the next call.
 
-**The allowance limits an estimate, and isn't a hard cap on failures.** A stage's pessimistic harm is its headcount times the rate, and luck can make the real count higher. With an allowance of 20 and 4,000 simulated ramps at each failure rate, 35% went past it at rates of 0.2% and 2%, 23% at a rate of 20%, and 2% at a rate of 50%. The halt came at under 21 failures on average, and at 37 in the worst. The confidence is for one segment at one decision, and assumes that its subjects fail independently, that later ones are like earlier ones, and that those who never report are like those who do. **If the change can silence a subject, report silence as a failure,** or the ramp may go on to everybody.
+**The allowance limits an estimate, and isn't a hard cap on failures.** A stage's pessimistic harm is its headcount times the rate, and luck can make the real count higher. With an allowance of 20 and 4,000 simulated ramps at each failure rate, 35% went past it at rates of 0.2% and 2%, 23% at a rate of 20%, and 2% at a rate of 50%. The halt came at under 21 failures on average, and at 37 in the worst. The confidence is for one segment at one decision, and assumes that its subjects fail independently, and that later ones are like earlier ones.
 
 ## What's proved
 For any policy, any reports and any times:
 - **The policy is yours.** A planner starts with the allowance, waiting period, confidence and segments that you gave. No call changes the waiting period or the confidence. Only `clear_halt` changes the allowance, and only to the one that you name.
 - **A success counts only once that waiting period has ended,** and reporting one early makes no stage larger before then. No call moves a batch's time.
-- **Once a stage is granted, the whole ramp's pessimistic harm fits the allowance.** That counts the stage, the failures, the unsettled exposures and the earlier grants. A grant stays charged until you report or release it, and no segment is granted more subjects than it has left.
+- **Once a stage is granted, the whole ramp's pessimistic harm fits the allowance.** That counts the stage, the failures, the overdue subjects, the unsettled exposures and the earlier grants. A grant stays charged until you report or release it, and no segment is granted more subjects than it has left.
 - **The rate is the formula above,** at your confidence. It's rounded up, by at most a billionth and two hundredths of a failure, and stops at 100%.
 - **More failures never give any segment a larger headcount,** whether or not they were successes before, unless the same report also adds a matured success. That's about the next stage. The stages after it can be larger, even if you ask for them at the same instant.
+- **Silence never earns more than bad news.** No segment's next stage is larger than if every overdue subject had been reported as a failure, unless that would have halted the ramp. Overdue subjects cause no halt, and don't affect clearing one.
 - **A halted planner only answers with a halt,** which gives its cause, and no call but `clear_halt` ends one. A halt that you requested is the one that's shown, even if the allowance is spent too. No call drops a batch or lowers its failures.
-- **A ramp is never stuck.** A stage is never empty. It only waits if everybody has been granted the change, or less than one bad outcome is left to spend. A wait always names something. It lists just the unused grants and the batches that lack results, and the earliest end of a waiting period that matters. Unless it's halted, a ramp is done exactly when everybody has a settled result.
+- **A ramp is never stuck.** A stage is never empty. It only waits if everybody has been granted the change, or less than one bad outcome is left to spend. A wait always names something. It lists just the unused grants and the batches that lack results, and the earliest end of a waiting period that matters. Unless it's halted, a ramp is done exactly when everybody is a reported failure or a matured success.
 - **`status` shows the numbers that a stage is held to,** with the rates and the remainder converted to floats.
 - **Each valid call is accepted,** and a refused one changes nothing. A report, a release or a new population changes only the batch or segment that it names.
 - A planner reads back from its JSON unchanged, and no call panics.

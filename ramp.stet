@@ -104,13 +104,15 @@ pub Halt is Shown {
 // Names a batch. Each segment numbers its batches from 0.
 pub data BatchId { segment: Text, number: Int }
 
-// A batch's totals so far. Subjects who are in neither count stay charged against the allowance.
+// A batch's totals so far. Subjects who are in neither count are overdue once its waiting period
+// has ended, and the estimate then takes them for failures.
 pub data Results { successes: Int, failures: Int }
 
 // The numbers behind an answer, for showing. The planner itself works in whole numbers.
 pub data Status {
   allowance: Int,
-  // The allowance, less failures and pessimistic charges. It's negative if those exceed it.
+  // The allowance, less failures, overdue subjects and pessimistic charges. It's negative if those
+  // exceed it.
   remaining: F64,
   segments: List<SegmentStatus>,
 }
@@ -120,7 +122,9 @@ pub data SegmentStatus {
   exposed: Int,
   matured_successes: Int,
   failures: Int,
-  // Subjects who were granted or given the change and are neither. Each is charged at the rate.
+  // Subjects whose waiting period has ended with no result. The estimate takes each for a failure.
+  overdue: Int,
+  // Subjects who were granted or given the change and are none of those. Each costs the rate.
   unsettled: Int,
   pessimistic_rate: F64,
 }
@@ -282,9 +286,9 @@ pub fn Planner.preview(self, now: Moment) -> Answer {
   }
 
   // It only waits if some subject's result is still to come, and is only done if none is.
-  claim if result is :wait(_) { totals.any(tally => tally.unsettled() > 0) }
+  claim if result is :wait(_) { totals.any(tally => tally.unsettled() + tally.overdue > 0) }
   claim if result is :done {
-    totals.all(tally => tally.room() == 0 and tally.unsettled() == 0)
+    totals.all(tally => tally.room() == 0 and tally.unsettled() == 0 and tally.overdue == 0)
   }
 
   // It's never stuck. A wait always names something to wait for, and only comes if everybody has
@@ -300,7 +304,7 @@ pub fn Planner.preview(self, now: Moment) -> Answer {
   claim every at, ledger in @ledgers { headcount_in(result, at) <= room_in(ledger) }
   claim (result is :done)
     == (@halted() is none
-      and @ledgers.all(ledger => room_in(ledger) == 0 and @unsettled_in(ledger, now) == 0))
+      and @ledgers.all(ledger => room_in(ledger) == 0 and @is_settled(ledger, now)))
 
   // This ties the answer to `sizing`, whose lemma compares two stages.
   claim if @halted() is none {
@@ -322,7 +326,7 @@ pub fn Planner.preview(self, now: Moment) -> Answer {
 
     proof grants_fit(grants, headcounts, tallies, @confidence)
     :stage(grants)
-  } else if tallies.all(tally => tally.room() == 0 and tally.unsettled() == 0) {
+  } else if tallies.all(tally => tally.room() == 0 and not tally.awaits_results()) {
     :done
   } else {
     proof settled_tallies_leave_an_outcome(self, now)
@@ -339,6 +343,8 @@ pub proof fn silence_earns_no_more_than_bad_news(silent: Planner, told: Planner,
   claim every at in 0..silent.ledgers.size {
     headcount_in(silent.preview(now), at) <= headcount_in(told.preview(now), at)
   }
+
+  no_better_no_larger(told, silent, now)
 }
 
 // Records that `count` more subjects got the change. Their waiting period starts at `at`, so if
@@ -409,6 +415,7 @@ pub fn Planner.record_results(edit self, batch: BatchId, results: Results) fails
     }
   } by {
     if not (old self).gains_a_success(batch, results, now) {
+      prove @failures() >= (old self).failures()
       no_better_no_larger(old self, self, now)
     }
   }
@@ -452,7 +459,7 @@ pub fn Planner.outstanding(self, now: Moment) -> Wait {
       invariant every done in @ledgers[..at] { @is_no_later(wait, done.batches, now) }
 
       if batch.has_matured(now, @waiting_period) {
-        if batch.successes + batch.failures < batch.size {
+        if batch.unreported() > 0 {
           wait.missing_results.push(BatchId { segment: ledger.name, number })
         }
       } else if batch.failures < batch.size {
@@ -545,6 +552,7 @@ pub fn Planner.status(self, now: Moment) -> Status {
       and shown.exposed == @ledgers[at].exposed
       and shown.matured_successes == @matured_successes_in(@ledgers[at], now)
       and shown.failures == failures_in(@ledgers[at])
+      and shown.overdue == @overdue_in(@ledgers[at], now)
       and shown.unsettled == @unsettled_in(@ledgers[at], now)
       and identical(shown.pessimistic_rate, as_float(@rate_in(@ledgers[at], now)))
   }
@@ -558,6 +566,7 @@ pub fn Planner.status(self, now: Moment) -> Status {
       exposed: @ledgers[at].exposed,
       matured_successes: tallies[at].successes,
       failures: tallies[at].failures,
+      overdue: tallies[at].overdue,
       unsettled: tallies[at].unsettled(),
       pessimistic_rate: F64(tallies[at].rate(@confidence)) / F64(one),
     }),
@@ -574,6 +583,7 @@ fn Planner.tallies(self, now: Moment) -> List<Tally> {
       and result[at].committed == subjects_in(ledger)
       and result[at].successes == @matured_successes_in(ledger, now)
       and result[at].failures == failures_in(ledger)
+      and result[at].overdue == @overdue_in(ledger, now)
   }
 
   @ledgers.map(ledger => ledger.tally(now, @waiting_period))

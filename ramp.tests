@@ -50,6 +50,59 @@ test "a late failure shrinks the next stage" {
   expect planner.preview(start + 48h) == stage_of(418)
 }
 
+test "a subject is overdue from the end of its waiting period, until it has a result" {
+  var planner = planner_for(20, 1_000_000)
+  batch = planner.record_exposure("web", 20, start)
+  planner.record_results(batch, Results { successes: 4, failures: 0 })
+  end = start + 24h
+  expect planner.preview(end - 1us) is :wait(wait) and wait.until == end
+  expect planner.status(end - 1us).segments[0] is SegmentStatus { overdue: 0, unsettled: 20, .. }
+
+  late = planner.status(end)
+  expect late.segments[0] is SegmentStatus { overdue: 16, failures: 0, unsettled: 0, .. }
+  expect late.segments[0].pessimistic_rate == 1.0 and late.remaining == 4.0
+  expect planner.preview(end) == stage_of(4)
+
+  planner.record_results(batch, Results { successes: 20, failures: 0 })
+  heard = planner.status(end).segments[0]
+  expect heard.overdue == 0 and heard.pessimistic_rate == 0.15
+  expect planner.next_stage(end) == stage_of(133)
+}
+
+test "overdue subjects hold up every segment as failures would, but cause no halt" {
+  var planner = Planner.new(Policy { allowance: 10, waiting_period: 24h }, [
+    Segment { name: "web" },
+    Segment { name: "phone" },
+  ])
+
+  batch = planner.record_exposure("web", 300, start)
+  planner.record_results(batch, Results { successes: 288, failures: 0 })
+  end = start + 24h
+  late = planner.status(end)
+  expect late.segments[0].overdue == 12 and late.segments[0].pessimistic_rate == 0.0783
+  expect late.remaining == -2.0
+  expect planner.next_stage(end)
+    == :wait(Wait { until: none, missing_results: [batch], unused_grants: [] })
+  expect planner.halted() is none
+  expect planner.clear_halt() fails :not_halted
+
+  for failures in [0, 2] {
+    planner.record_results(batch, Results { successes: 298, failures })
+    expect planner.status(end).remaining == 8.0
+    expect "{planner.preview(end)}" == "stage: web +141, phone +4"
+  }
+}
+
+test "overdue subjects don't keep a halt from being cleared, but do keep a ramp from being done" {
+  var planner = planner_for(2, 5)
+  batch = planner.record_exposure("web", 5, start)
+  planner.halt("latency")
+  planner.clear_halt()
+  expect planner.next_stage(start + 24h) is :wait(wait) and wait.missing_results == [batch]
+  planner.record_results(batch, Results { successes: 4, failures: 1 })
+  expect planner.next_stage(start + 24h) == :done
+}
+
 // Asks once a day. This share of each batch succeeds, and the rest is never heard from.
 fn exposed_in_a_month(percent_heard: Int) -> Int {
   var planner = planner_for(20, 1_000_000)
@@ -245,6 +298,7 @@ test "the status shows what's charged, and a batch reads back as it was reported
     exposed: 3000,
     matured_successes: 999,
     failures: 1,
+    overdue: 0,
     unsettled: 2000,
     pessimistic_rate: 0.00645,
   }

@@ -15,11 +15,15 @@ spec fn Planner.pessimistic_harm(self, now: Moment) -> Int {
 }
 
 spec fn Planner.harm_in(self, ledger: Ledger, now: Moment) -> Int {
-  failures_in(ledger) * one + @unsettled_in(ledger, now) * @rate_in(ledger, now)
+  @presumed_failures_in(ledger, now) * one + @unsettled_in(ledger, now) * @rate_in(ledger, now)
 }
 
 spec fn Planner.rate_in(self, ledger: Ledger, now: Moment) -> Int {
-  bound.failure_rate(@matured_successes_in(ledger, now), failures_in(ledger), @confidence)
+  bound.failure_rate(
+    @matured_successes_in(ledger, now),
+    @presumed_failures_in(ledger, now),
+    @confidence,
+  )
 }
 
 // Everybody who has the change or has been granted it.
@@ -30,7 +34,23 @@ spec fn subjects_in(ledger: Ledger) -> Int {
 spec fn room_in(ledger: Ledger) -> Int { max(ledger.population - subjects_in(ledger), 0) }
 
 spec fn Planner.unsettled_in(self, ledger: Ledger, now: Moment) -> Int {
-  subjects_in(ledger) - @matured_successes_in(ledger, now) - failures_in(ledger)
+  subjects_in(ledger) - @matured_successes_in(ledger, now) - @presumed_failures_in(ledger, now)
+}
+
+// Whether everybody who has the change or was granted it is a matured success or a reported
+// failure.
+spec fn Planner.is_settled(self, ledger: Ledger, now: Moment) -> Bool {
+  subjects_in(ledger) == @matured_successes_in(ledger, now) + failures_in(ledger)
+}
+
+spec fn Planner.presumed_failures_in(self, ledger: Ledger, now: Moment) -> Int {
+  claim 0 <= result <= ledger.exposed
+
+  failures_in(ledger) + @overdue_in(ledger, now)
+}
+
+spec fn Planner.overdue_in(self, ledger: Ledger, now: Moment) -> Int {
+  ledger.batches.sum(batch => @overdue_of(batch, now))
 }
 
 spec fn failures_in(ledger: Ledger) -> Int { ledger.batches.sum(batch => batch.failures) }

@@ -16,6 +16,8 @@ pub fn Batch.has_matured(self, now: Moment, waiting_period: Duration) -> Bool {
   now - @exposed_at >= waiting_period
 }
 
+pub fn Batch.unreported(self) -> Count { @size - @successes - @failures }
+
 pub type Ledger {
   pub readonly name: Text,
   pub readonly population: Count,
@@ -32,7 +34,8 @@ pub fn Ledger.new(name: Str, population: Count) -> Ledger {
   Ledger { name, population, reserved: 0, exposed: 0, batches: [] }
 }
 
-// A failure counts as soon as it's reported, but a success only once its batch has matured.
+// A failure counts as soon as it's reported, but a success only once its batch has matured. From
+// then on, a subject who is neither is overdue.
 pub fn Ledger.tally(self, now: Moment, waiting_period: Duration) -> Tally {
   claim result.population == @population and result.committed == @exposed + @reserved
   claim result.failures == @batches.sum(batch => batch.failures)
@@ -40,13 +43,24 @@ pub fn Ledger.tally(self, now: Moment, waiting_period: Duration) -> Tally {
     if batch.has_matured(now, waiting_period) { batch.successes } else { 0 }
   })
 
-  var successes = 0
+  claim result.overdue == @batches.sum(batch => {
+    if batch.has_matured(now, waiting_period) { batch.unreported() } else { 0 }
+  })
+
+  var successes = 0, overdue = 0
   for at, batch in @batches {
     invariant successes == @batches[..at].sum(done => {
       if done.has_matured(now, waiting_period) { done.successes } else { 0 }
     })
 
-    if batch.has_matured(now, waiting_period) { successes += batch.successes }
+    invariant overdue == @batches[..at].sum(done => {
+      if done.has_matured(now, waiting_period) { done.unreported() } else { 0 }
+    })
+
+    if batch.has_matured(now, waiting_period) {
+      successes += batch.successes
+      overdue += batch.unreported()
+    }
   }
 
   Tally {
@@ -54,6 +68,7 @@ pub fn Ledger.tally(self, now: Moment, waiting_period: Duration) -> Tally {
     committed: @exposed + @reserved,
     successes,
     failures: @failures(),
+    overdue,
   }
 }
 

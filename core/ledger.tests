@@ -9,13 +9,14 @@ fn ten_exposed() -> Ledger {
 test "a success counts from the instant that its waiting period ends" {
   var ledger = ten_exposed()
   ledger.report(0, 9, 1)
-  early = Tally { population: 100, committed: 10, successes: 0, failures: 1 }
+  early = Tally { population: 100, committed: 10, successes: 0, failures: 1, overdue: 0 }
   expect ledger.tally(each(start - 48h, start, start + 24h - 1us), 24h) == early
   expect ledger.tally(start + 24h, 24h) == Tally { ..early, successes: 9 }
 }
 
 test "an exposure with no result never becomes a success" {
-  expect ten_exposed().tally(start + 1000h, 24h).unsettled() == 10
+  expect ten_exposed().tally(start + 1000h, 24h)
+    == Tally { population: 100, committed: 10, successes: 0, failures: 0, overdue: 10 }
 }
 
 test "a batch at the end of time doesn't mature early" {

@@ -5,23 +5,35 @@ import ./bound { Confidence, Count, Rate, failure_rate, one, worse_results_never
 part proofs/sizing
 
 // A segment's totals at one moment. `committed` counts everybody who has the change or has been
-// granted it, and `successes` only those whose waiting period has ended.
-pub data Tally { population: Count, committed: Count, successes: Count, failures: Count }
-  where successes + failures <= committed
+// granted it. Of those whose waiting period has ended, `successes` were reported as such, and
+// `overdue` have no result.
+pub data Tally {
+  population: Count,
+  committed: Count,
+  successes: Count,
+  failures: Count,
+  overdue: Count,
+} where successes + failures + overdue <= committed
+
+// The estimate takes an overdue subject for a failure, since the change may be what silenced it.
+pub fn Tally.presumed_failures(self) -> Count { @failures + @overdue }
 
 pub fn Tally.rate(self, confidence: Confidence) -> Rate {
-  failure_rate(@successes, @failures, confidence)
+  failure_rate(@successes, @presumed_failures(), confidence)
 }
 
 // How many subjects are still to be granted the change.
 pub fn Tally.room(self) -> Count { max(@population - @committed, 0) }
 
-// How many subjects may have the change, and aren't yet known to be a success or a failure.
-pub fn Tally.unsettled(self) -> Count { @committed - @successes - @failures }
+// How many subjects may have the change, and don't yet count as a success or a failure.
+pub fn Tally.unsettled(self) -> Count { @committed - @successes - @presumed_failures() }
 
-// Each failure is charged in full, and each unsettled subject at the pessimistic rate.
+// Whether some subject's result is still to come, on time or not.
+pub fn Tally.awaits_results(self) -> Bool { @unsettled() > 0 or @overdue > 0 }
+
+// Each presumed failure is charged in full, and each unsettled subject at the pessimistic rate.
 pub fn Tally.charge(self, confidence: Confidence) -> i128 {
-  i128(@failures) * one + i128(@unsettled()) * @rate(confidence)
+  i128(@presumed_failures()) * one + i128(@unsettled()) * @rate(confidence)
 }
 
 // What's left of the allowance, in billionths. It's negative if the charges exceed it.
@@ -111,11 +123,12 @@ pub proof fn worse_tallies_never_enlarge_a_stage(
   }
 }
 
-// Whether `worse` is about the same subjects, with no fewer failures and no more successes.
+// Whether `worse` is about the same subjects, with no fewer presumed failures and no more
+// successes.
 pub spec fn is_no_better(worse: Tally, tally: Tally) -> Bool {
   worse.population == tally.population
     and worse.committed == tally.committed
-    and worse.failures >= tally.failures
+    and worse.presumed_failures() >= tally.presumed_failures()
     and worse.successes <= tally.successes
 }
 

@@ -53,11 +53,11 @@ proof fn settled_tallies_leave_an_outcome(planner: Planner, now: Moment) {
 
   require planner.failures() < planner.allowance
 
-  claim if tallies.all(tally => tally.unsettled() == 0) {
+  claim if tallies.all(tally => not tally.awaits_results()) {
     sizing.remaining(tallies, planner.allowance, planner.confidence) >= one
   }
 
-  if tallies.all(tally => tally.unsettled() == 0) {
+  if tallies.all(tally => not tally.awaits_results()) {
     prove every at, tally in tallies {
       tally.charge(planner.confidence) == planner.ledgers[at].failures() * one
     }
@@ -68,28 +68,32 @@ proof fn settled_tallies_leave_an_outcome(planner: Planner, now: Moment) {
 
 proof fn the_unsettled_are_waited_for(planner: Planner, now: Moment) {
   claim if is_for_nothing(planner.outstanding(now)) {
-    every ledger in planner.ledgers { planner.unsettled_in(ledger, now) == 0 }
+    every ledger in planner.ledgers { planner.is_settled(ledger, now) }
   }
 }
 
-// Whether `worse` has the same subjects, with no fewer failures and no more matured successes in
-// any batch.
+// Whether `worse` has the same subjects, with no more successes in any batch that has matured,
+// and no fewer failures in any other.
 spec fn Planner.is_no_better(self, worse: Ledger, ledger: Ledger, now: Moment) -> Bool {
   worse.population == ledger.population
     and worse.reserved == ledger.reserved
-    and worse.exposed == ledger.exposed
     and worse.batches.size == ledger.batches.size
     and every number, batch in ledger.batches {
       worse.batches[number].exposed_at == batch.exposed_at
-        and worse.batches[number].failures >= batch.failures
-        and if @has_waited_for(batch, now) { worse.batches[number].successes <= batch.successes }
+        and worse.batches[number].size == batch.size
+        and if @has_waited_for(batch, now) {
+          worse.batches[number].successes <= batch.successes
+        } else {
+          worse.batches[number].failures >= batch.failures
+        }
     }
 }
 
 proof fn no_better_in_total(planner: Planner, worse: Ledger, ledger: Ledger, now: Moment) {
   require planner.is_no_better(worse, ledger, now)
 
-  claim failures_in(worse) >= failures_in(ledger)
+  claim subjects_in(worse) == subjects_in(ledger)
+  claim planner.presumed_failures_in(worse, now) >= planner.presumed_failures_in(ledger, now)
   claim planner.matured_successes_in(worse, now) <= planner.matured_successes_in(ledger, now)
 }
 
@@ -98,6 +102,7 @@ proof fn no_better_no_larger(planner: Planner, worse: Planner, now: Moment) {
   spec worse_tallies = worse.tallies(now)
 
   require identical(worse, Planner { ..planner, ledgers: worse.ledgers })
+  require planner.halted() is none or worse.halted() is not none
   require worse.ledgers.size == planner.ledgers.size
   require every at, ledger in planner.ledgers {
     planner.is_no_better(worse.ledgers[at], ledger, now)
@@ -111,7 +116,6 @@ proof fn no_better_no_larger(planner: Planner, worse: Planner, now: Moment) {
     no_better_in_total(planner, worse.ledgers[at], planner.ledgers[at], now)
   }
 
-  prove worse.failures() >= planner.failures()
   sizing.worse_tallies_never_enlarge_a_stage(
     tallies, worse_tallies, planner.allowance, planner.confidence, planner.stages_granted,
   )

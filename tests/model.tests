@@ -123,12 +123,14 @@ fn Model.status(self, now: Moment) -> Status {
     subjects = @in_area(area)
     matured_successes = subjects.count(subject => subject.is_success(now))
     failures = subjects.count(subject => subject.outcome == :failure)
+    overdue = subjects.count(subject => subject.is_overdue(now))
     ramp.SegmentStatus {
       name: area.name,
       exposed: subjects.size,
       matured_successes,
       failures,
-      unsettled: @granted[Int(area)] + subjects.size - matured_successes - failures,
+      overdue,
+      unsettled: @granted[Int(area)] + subjects.size - matured_successes - failures - overdue,
       pessimistic_rate: F64(@rate(area, now)) / F64(billion),
     }
   })

@@ -74,9 +74,13 @@ proof fn worse_tally_costs_more(tally: Tally, worse: Tally, confidence: Confiden
   claim worse.charge(confidence) >= tally.charge(confidence)
 
   worse_results_never_lower_the_rate(
-    tally.successes, tally.failures, worse.successes, worse.failures, confidence,
+    tally.successes,
+    tally.presumed_failures(),
+    worse.successes,
+    worse.presumed_failures(),
+    confidence,
   )
-  mul_monotonic(tally.rate(confidence), one, worse.failures - tally.failures)
+  mul_monotonic(tally.rate(confidence), one, worse.presumed_failures() - tally.presumed_failures())
 }
 
 proof fn worse_tallies_cost_more(tallies: [Tally], worse: [Tally], confidence: Confidence) {
