@@ -202,6 +202,18 @@ test "a requested halt outlasts time and good news, until it's cleared" {
   expect planner.next_stage(start + 1000h) == stage_of(1000)
 }
 
+test "each reason is a halt of its own, and the oldest is shown" {
+  var planner = planner_for(10)
+  for reason in ["slow", "data loss", "slow"] { planner.halt(reason) }
+  planner = json.decode_saved<Planner>(json.encode(planner))
+  expect planner.next_stage(start) == :halt(:requested("slow"))
+  planner.clear_halt()
+  expect planner.next_stage(start) == :halt(:requested("data loss"))
+  planner.clear_halt()
+  expect planner.next_stage(start) == stage_of(10)
+  expect planner.clear_halt() fails :not_halted
+}
+
 test "a halt takes no grant back, and what happens during it is recorded" {
   var planner = planner_for(10)
   _ = planner.next_stage(start)
