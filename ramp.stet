@@ -154,8 +154,8 @@ pub type Planner {
   }
   // A requested halt never ends unseen: it was the one that the planner was showing.
   claim every pub method {
-    if old @requested_halt is some(reason) and @requested_halt != reason {
-      (old self).halted() == :requested(reason)
+    every reason in (old self).standing_reasons() {
+      @standing_reasons().has(reason) or (old self).halted() == :requested(reason)
     }
   }
   // No failure is forgotten.
@@ -491,6 +491,7 @@ pub fn Planner.halted(self) -> Halt? {
 // Halts the ramp for a reason of the caller's own. If it's asked twice, the first reason is kept.
 pub fn Planner.halt(edit self, reason: Str) {
   claim @halted() is not none
+  claim @standing_reasons().has(reason)
   claim @requested_halt == (old @requested_halt else reason)
 
   if @requested_halt is none { @requested_halt = reason }

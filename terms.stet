@@ -92,6 +92,11 @@ spec fn Planner.overdue_of(self, batch: Batch, now: Moment) -> Int {
   if @has_waited_for(batch, now) { batch.size - batch.successes - batch.failures } else { 0 }
 }
 
+// The reasons of the requested halts that haven't been cleared, oldest first.
+spec fn Planner.standing_reasons(self) -> [Text] {
+  if @requested_halt is some(reason) { [reason] } else { [] }
+}
+
 spec fn is_count(number: Int) -> Bool { 0 <= number <= 1_000_000_000_000 }
 
 spec fn Planner.has_segment(self, name: Str) -> Bool { @ledgers.any(ledger => ledger.name == name) }

@@ -24,7 +24,7 @@ data Model {
   granted: List<Int> = [0, 0, 0],
   populations: List<Int> = Area.all.map(area => area.population),
   stages: Int = 0,
-  is_stopped: Bool = false,
+  reasons: List<Text> = [],
 }
 
 fn Subject.is_success(self, now: Moment) -> Bool { @outcome == :success and @matures_at <= now }
@@ -95,7 +95,7 @@ fn grants_of(counts: [Int]) -> List<Grant> {
 }
 
 fn Model.answer(self, now: Moment) -> Answer {
-  if @is_stopped { return :halt(:requested("stop")) }
+  if @reasons.first() is some(oldest) { return :halt(:requested(oldest)) }
   if @failures() >= @allowance { return :halt(:allowance_spent) }
   if @headcounts(now).sum() > 0 { return :stage(grants_of(@headcounts(now))) }
 
@@ -150,6 +150,14 @@ table Tick    | length: Duration {
 
 data Setup { allowance: Few, confidence: Confidence, tick: Tick, ticks_to_wait: Few }
 
+// Reasons are compared exactly, so these are all different.
+table Reason | words: Str {
+  plain      | "slow"
+  capital    | "Slow"
+  padded     | "slow "
+  empty      | ""
+}
+
 type Step =
   | ask
   | expose(Area, count: Few, ticks_ago: Few)
@@ -161,7 +169,7 @@ type Step =
   | resize(Area, Few)
   | pass_ticks(Few)
   | turn_clock_back
-  | stop
+  | stop(Reason)
   | clear(extra: Few?)
   | restart
 
@@ -232,17 +240,17 @@ fn Pair.take_step(edit self, step: Step) {
     }
     :pass_ticks(ticks) => @now += ticks * @tick
     :turn_clock_back => @now -= @tick
-    :stop => {
-      @planner.halt("stop")
-      @model.is_stopped = true
+    :stop(reason) => {
+      @planner.halt(reason.words)
+      @model.reasons.push_unique(reason.words)
     }
     :clear(extra) => {
       new_allowance = extra.map(more => @model.allowance + more)
       allowance = new_allowance else @model.allowance
-      if @model.answer(@now) is :halt(_) and allowance > @model.failures() {
+      if @model.answer(@now) is :halt(shown) and allowance > @model.failures() {
         @planner.clear_halt(new_allowance)
         @model.allowance = allowance
-        @model.is_stopped = false
+        @model.reasons.retain(reason => shown != :requested(reason))
       } else {
         expect @planner.clear_halt(new_allowance) fails _
       }
