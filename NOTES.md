@@ -3,7 +3,7 @@
 ## Open questions about the spec
 - **Should a failure also never enlarge the stages after the next?** Here the rule is about one call. What a risky segment can't use is dealt again on the next call, and may buy far more subjects in a safe one. So a caller who asks until it's told to wait, as the demo does, can get 1,463 subjects with one failure and 1,008 without, both within the allowance. The alternative is to hold each segment's share for it, which leaves some allowance idle.
 - **Should a failure or a halt take back an unused grant?** Here neither does, since its subjects may already have the change. So a grant of 1,000 stands after late failures have put its harm at 64.5 with 1 left, and nothing but `status` says so. The alternative is an answer that tells the caller to stop using it.
-- **Is each requested halt a halt of its own?** Here a second `halt` joins the first. Its reason is dropped, and one `clear_halt` ends both. The alternative is a list of reasons that are cleared one by one.
+- **Should `clear_halt` name the halt that it clears?** Here it ends whichever is shown when it's called. So a call that's repeated ends the next halt too, and one that's meant for a spent allowance ends a halt that was requested since the caller last looked. The alternative is to pass the reason, and to refuse the call if another is shown.
 - **Is the allowance a hard cap?** Here it limits the estimate, which is the headcount times a pessimistic rate. Luck can take the real failures past it, and README.md says by how much. A hard cap would never let more subjects be unsettled than the allowance has left.
 - **What causes a halt?** The spec doesn't say. Here it's the failures reaching the allowance, or the caller asking for one. A failure that only pushes the *estimate* over the allowance gives a wait. Stages are sized to use all that's left, so halting there would halt on nearly every failure that the user called tolerable.
 - **How is a halt cleared, if the allowance is fixed?** A spent allowance would halt again at once. So the caller may name a new allowance while clearing a halt. Nothing else changes it.
@@ -14,7 +14,7 @@
 1. An exposure never counts as a success before its waiting period ends.
 2. No stage is granted whose pessimistic harm exceeds the remaining allowance, however often I ask.
 3. One more failure never makes the next stage larger, in any segment.
-4. A halt holds until I clear it, and one that I asked for is never hidden behind another kind.
+4. A halt holds until I clear it. Each that I request holds until I clear it while it's the one shown, and is never hidden behind another kind.
 5. A failure that I reported is never forgotten.
 6. The estimate really is pessimistic: it's never below the exact bound for the confidence that I chose.
 7. A ramp that has allowance left, subjects left and nothing outstanding is never stuck.
@@ -31,6 +31,8 @@
 - A grant never expires, and its subjects aren't overdue until they've been exposed and have waited.
 - A waiting period that would end after the last `Moment`, in the year 20237, never ends. A wait names that last moment.
 - An allowance of 0 is accepted, and halts at once.
-- A halt comes before `done`, and a requested halt is reported before a spent allowance. One `clear_halt` clears both if it names a new allowance, and is refused if there's no halt.
+- A halt comes before `done`, and a requested halt is reported before a spent allowance. While the allowance is spent, `clear_halt` is refused unless it names one above the failures, and then clears that and the oldest requested halt. It's also refused if there's no halt.
+- A reason that has been cleared can be requested again, and is then the newest. An empty reason is a reason like any other.
+- A save with at most one requested halt is written as earlier versions wrote it. With more, an earlier version's `json.decode_saved` refuses it.
 - Segments are fixed when the planner is made. There has to be at least one, and their names are compared exactly.
 - Rates are rounded up to a billionth, so a headcount may be one less than the formula gives, and more than one less where the rate is tiny.

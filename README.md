@@ -34,8 +34,8 @@ demo/main.stet runs two ramps to their ends, and handles every answer. To build 
 | `record_exposure(segment, count, at)` | Records that subjects got the change, and returns the id of their batch. Each call adds a batch. |
 | `record_results(batch, results)` | Sets a batch's **totals so far**, so it's safe to repeat. A success may later become a failure, but not the reverse. |
 | `release(segment)` | Gives back what was granted and won't be used. A halt or a failure takes no grant back, so stop exposing and call this. |
-| `halt(reason)` | Halts the ramp. It also halts by itself when the failures reach the allowance. |
-| `clear_halt(new_allowance)` | Clears a halt. The new allowance is optional, unless the old one is spent. |
+| `halt(reason)` | Halts the ramp. Each reason is a halt of its own, reasons are compared exactly, and one that already stands changes nothing. The ramp also halts by itself when the reported failures reach the allowance. |
+| `clear_halt(new_allowance)` | Clears the halt that's shown, which is the oldest that was requested, if any was. Another may be behind it, so ask again. The new allowance is optional, unless the old one is spent. |
 | `set_population(segment, n)` | Resizes a segment. Use 0 to go on without it. |
 | `preview(now)`, `status(now)`, `outstanding(now)`, `halted()`, `find_batch(id)` | Show the next answer and what's behind it, and change nothing. |
 
@@ -43,7 +43,7 @@ demo/main.stet runs two ramps to their ends, and handles every answer. To build 
 
 A call that's refused fails with a `Problem`. Counts run from 0 to a trillion.
 
-Save a planner with `json.encode(planner)` after every call that changes it, and before you act on a stage. A halt or a failure that wasn't saved is lost in a crash. Restore it with `json.decode_saved<Planner>(text)`, and not with `json.decode`, which skips names that it doesn't know and so can drop a halt. A planner is a plain value, and each copy would grant the same allowance, so keep one for each ramp.
+Save a planner with `json.encode(planner)` after every call that changes it, and before you act on a stage. A halt or a failure that wasn't saved is lost in a crash. Restore it with `json.decode_saved<Planner>(text)`, and not with `json.decode`, which skips names that it doesn't know and so can drop a halt. Earlier versions' saves restore, with their halts. A planner is a plain value, and each copy would grant the same allowance, so keep one for each ramp.
 
 An answer takes time in proportion to the batches, about 10 ms for a million. Making or restoring a planner, or reporting on every segment, grows with the square of the segments: about 0.2 s for 10,000, and 4 s for 40,000.
 
@@ -63,7 +63,8 @@ For any policy, any reports and any times:
 - **The rate is the formula above,** at your confidence. It's rounded up, by at most a billionth and two hundredths of a failure, and stops at 100%.
 - **More failures never give any segment a larger headcount,** whether or not they were successes before, unless the same report also adds a matured success. That's about the next stage. The stages after it can be larger, even if you ask for them at the same instant.
 - **Silence never earns more than bad news.** No segment's next stage is larger than if every overdue subject had been reported as a failure, unless that would have halted the ramp. Overdue subjects cause no halt, and don't affect clearing one.
-- **A halted planner only answers with a halt,** which gives its cause, and no call but `clear_halt` ends one. A halt that you requested is the one that's shown, even if the allowance is spent too. No call drops a batch or lowers its failures.
+- **A halted planner only answers with a halt,** which gives its cause, and no call but `clear_halt` ends one. No call drops a batch or lowers its failures.
+- **Each halt that you request holds until you clear it while it's the one shown.** The oldest is shown, even if the allowance is spent too, and `clear_halt` ends no other requested halt.
 - **A ramp is never stuck.** A stage is never empty. It only waits if everybody has been granted the change, or less than one bad outcome is left to spend. A wait always names something. It lists just the unused grants and the batches that lack results, and the earliest end of a waiting period that matters. Unless it's halted, a ramp is done exactly when everybody is a reported failure or a matured success.
 - **`status` shows the numbers that a stage is held to,** with the rates and the remainder converted to floats.
 - **Each valid call is accepted,** and a refused one changes nothing. A report, a release or a new population changes only the batch or segment that it names.
@@ -75,8 +76,9 @@ The claims are in ramp.stet and core/, and terms.stet defines the words that the
 - That the formula is a true confidence bound, and that `L` is right for each confidence. The rate is compared with the exact binomial bound, for up to 20,000 failures.
 - That what's left is dealt fairly and in turn, and that a wait lists its missing results in order and once each. Every answer is compared with a model that follows each subject, at each confidence and many waiting periods.
 - The defaults, which `Problem` a refusal gives, and the words that are printed.
+- That earlier versions' saves restore.
 - That no one damaged byte in a save ends a requested halt. A save has no checksum, so a changed number or a field that's been cut out can go unnoticed.
 - The failures that really happen in a simulated ramp.
 
 ## What's checked as it runs
-- A saved planner is refused if it has an unknown field, its counts don't add up, its waiting period is negative, or it has no segments or two with one name.
+- A saved planner is refused if it has an unknown field, its counts don't add up, its waiting period is negative, it has no segments or two with one name, or it has later halts but no first one.

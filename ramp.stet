@@ -135,7 +135,10 @@ pub type Planner {
   confidence: Confidence,
   ledgers: List<Ledger>,
   stages_granted: Size,
+  // The oldest requested halt, and those that wait behind it. They aren't one list, as that would
+  // take a new version of the save, and a planner in a caller's own record may not carry a version.
   requested_halt: Text?,
+  later_halts: List<Text> = [],
 }
   claim @waiting_period >= 0s, "has a negative waiting period"
   claim @ledgers.size > 0, "has no segments"
@@ -144,6 +147,7 @@ pub type Planner {
     every j in 0..i { @ledgers[i].name != @ledgers[j].name }
   },
     "has two segments with one name"
+  claim @requested_halt is not none or @later_halts.is_empty(), "has later halts but no first one"
   // The waiting period and the confidence stay as they were chosen, even when a halt is cleared.
   claim every pub method {
     @waiting_period == old @waiting_period and @confidence == old @confidence
@@ -172,8 +176,10 @@ pub type Planner {
   claim every pub method except [set_population] {
     every at, before in old @ledgers { @ledgers[at].population == before.population }
   }
-  // A halt keeps the reason that was first given, and none is requested but by the caller.
-  claim every pub method except [halt, clear_halt] { @requested_halt == old @requested_halt }
+  // Halts keep their reasons and their order, and none is requested but by the caller.
+  claim every pub method except [halt, clear_halt] {
+    @standing_reasons() == (old self).standing_reasons()
+  }
   // The segments' turns only move on with a stage.
   claim every pub method except [next_stage] { @stages_granted == old @stages_granted }
   // A call that's refused changes nothing.
@@ -181,9 +187,13 @@ pub type Planner {
     if fails { identical(self, old self) }
   }
 
-// A ramp outlasts a process, so a planner can be saved whole, with its grants and its halt.
+// A ramp outlasts a process, so a planner can be saved whole, with its grants and its halts.
 // Restore it with `json.decode_saved`, since `json.decode` would skip a halt whose name is damaged.
-pub Planner is Json { is_saved = true }
+pub Planner is Json {
+  is_saved = true
+  omits_defaults = true
+}
+
 pub BatchId is Json
 
 pub proof fn a_saved_planner_reads_back(planner: Planner) {
@@ -207,7 +217,7 @@ pub fn Planner.new(policy: Policy, segments: [Segment]) -> Planner fails Problem
     result.allowance == policy.allowance
       and result.waiting_period == policy.waiting_period
       and result.confidence == policy.confidence
-      and result.requested_halt is none
+      and result.standing_reasons().size == 0
       and result.ledgers.size == segments.size
       and every at, segment in segments { is_untouched(result.ledgers[at], segment) }
   }
@@ -479,28 +489,42 @@ pub fn Planner.outstanding(self, now: Moment) -> Wait {
 // behind it, since that only ends if the caller names a new one.
 pub fn Planner.halted(self) -> Halt? {
   claim (result is not none)
-    == (@requested_halt is not none or @ledgers.sum(ledger => ledger.failures()) >= @allowance)
+    == (@standing_reasons().size > 0 or @ledgers.sum(ledger => ledger.failures()) >= @allowance)
   claim if result is some(halt) {
-    halt == (@requested_halt.map(why => Halt.requested(why)) else Halt.allowance_spent)
+    halt == (@standing_reasons().first().map(why => Halt.requested(why)) else Halt.allowance_spent)
   }
 
   if @requested_halt is some(reason) { return :requested(reason) }
   if @failures() >= @allowance { :allowance_spent } else { none }
 }
 
-// Halts the ramp for a reason of the caller's own. If it's asked twice, the first reason is kept.
+// Halts the ramp for a reason of the caller's own. Each reason is a halt of its own, and one that
+// already stands changes nothing.
 pub fn Planner.halt(edit self, reason: Str) {
   claim @halted() is not none
   claim @standing_reasons().has(reason)
-  claim @requested_halt == (old @requested_halt else reason)
 
-  if @requested_halt is none { @requested_halt = reason }
+  spec before = (old self).standing_reasons()
+  claim @standing_reasons() == if before.has(reason) { before } else { before + [reason] }
+
+  if @requested_halt is none {
+    @requested_halt = reason
+  } else if @requested_halt != reason {
+    @later_halts.push_unique(reason)
+  }
 }
 
-// Clears a halt of either kind, and forgets no failures. So if the allowance is spent, this needs a
-// `new_allowance`, which is the total for the whole ramp and has to exceed the failures so far.
+// Clears the halt that's shown, and no other requested one. It forgets no failures, so if the
+// allowance is spent, this needs a `new_allowance`, which is the total for the whole ramp and has
+// to exceed the failures so far.
 pub fn Planner.clear_halt(edit self, new_allowance: Int? = none) fails Problem {
-  claim if succeeds { @halted() is none } else { identical(self, old self) }
+  spec before = (old self).standing_reasons()
+  claim if succeeds {
+    @standing_reasons() == before[min(1, before.size)..]
+      and (@halted() is none) == (before.size <= 1)
+  } else {
+    identical(self, old self)
+  }
 
   // Any halt can be cleared, and the allowance is then exactly what the caller asked for.
   spec wanted = new_allowance else old @allowance
@@ -512,7 +536,7 @@ pub fn Planner.clear_halt(edit self, new_allowance: Int? = none) fails Problem {
   allowance = checked_count(new_allowance else @allowance)
   if @failures() >= allowance { fail Problem.allowance_still_spent }
   @allowance = allowance
-  @requested_halt = none
+  @requested_halt = if @later_halts.is_empty() { none } else { @later_halts.remove(0) }
 }
 
 // Changes how many subjects a segment has. With 0, it's granted no more, and its exposures and

@@ -199,6 +199,8 @@ test "a requested halt outlasts time and good news, until it's cleared" {
   _ = planner.run_batch(300, 0)
   expect planner.next_stage(start + 1000h) == :halt(:requested("latency"))
   planner.clear_halt()
+  expect planner.next_stage(start + 1000h) == :halt(:requested("errors"))
+  planner.clear_halt()
   expect planner.next_stage(start + 1000h) == stage_of(1000)
 }
 
@@ -212,6 +214,20 @@ test "each reason is a halt of its own, and the oldest is shown" {
   planner.clear_halt()
   expect planner.next_stage(start) == stage_of(10)
   expect planner.clear_halt() fails :not_halted
+}
+
+test "a new allowance ends only the requested halt that's shown" {
+  var planner = planner_for(2)
+  planner.halt("slow")
+  planner.halt("data loss")
+  _ = planner.run_batch(0, 2)
+  expect planner.clear_halt() fails :allowance_still_spent
+  expect planner.halted() == :requested("slow")
+  planner.clear_halt(10)
+  expect planner.status(start).allowance == 10
+  expect planner.halted() == :requested("data loss")
+  planner.clear_halt()
+  expect planner.next_stage(start) == stage_of(8)
 }
 
 test "a halt takes no grant back, and what happens during it is recorded" {
@@ -344,12 +360,54 @@ test "a saved planner keeps its grants, its results and its halt" {
   expect json.decode_saved<Planner>(saved) == planner
 }
 
+const saved_with_three_halts = saved.replace(`"latency"`, `"latency","later_halts":["a","b"]`)
+
+fn Planner.clear_every_halt(edit self) -> List<Text> {
+  var reasons = List<Text>()
+  while @halted() is some(:requested(reason)) {
+    reasons.push(reason)
+    @clear_halt(max_count)
+  }
+
+  reasons
+}
+
+test "a saved planner keeps each halt once, in order" {
+  var planner = json.decode_saved<Planner>(saved)
+  for reason in ["a", "b", "a", "latency"] { planner.halt(reason) }
+  expect json.encode(planner) == saved_with_three_halts
+  planner = json.decode_saved<Planner>(saved_with_three_halts)
+  expect planner.clear_every_halt() == ["latency", "a", "b"]
+}
+
+const earlier_save = `{"allowance":10,"waiting_period":86400,"confidence":"p95","ledgers":[`
+  + `{"name":"web","population":1000000000000,"reserved":0,"exposed":0,"batches":[]}],`
+  + `"stages_granted":0,"requested_halt":"slow"}`
+
+test "an earlier version's save restores, with or without a halt" {
+  var planner = json.decode_saved<Planner>(earlier_save)
+  expect planner.next_stage(start) == :halt(:requested("slow"))
+  planner.clear_halt()
+  expect planner.next_stage(start) == stage_of(10)
+
+  planner = json.decode_saved<Planner>(earlier_save.replace(`,"requested_halt":"slow"`, ""))
+  expect planner.next_stage(start) == stage_of(10)
+}
+
+data Rollout is Json { planner: Planner }
+
+test "an earlier version's save restores from inside a caller's own record" {
+  rollout = json.decode<Rollout>(`{"planner":` + earlier_save + "}")
+  expect rollout.planner.halted() == :requested("slow")
+}
+
 test "a saved planner that doesn't add up is refused" {
   (from, to) = each(
     (`"exposed":7`, `"exposed":6`),
     (`"successes":6`, `"successes":7`),
     (`"reserved":3`, `"reserved":-3`),
     (`86400`, `-1`),
+    (`"requested_halt":"latency"`, `"later_halts":["latency"]`),
     (
       `"ledgers":[`,
       `"ledgers":[{"name":"web","population":1,"reserved":0,"exposed":0,"batches":[]},`,
@@ -359,13 +417,14 @@ test "a saved planner that doesn't add up is refused" {
   expect json.decode_saved<Planner>(saved.replace(from, to)) fails json.Error { .. }
 }
 
-test "no damaged byte in a save ends its halt" {
-  for at in 0..saved.size {
+test "no damaged byte in a save ends any of its halts" {
+  (text, halts) = each((saved, 1), (saved_with_three_halts, 3))
+  for at in 0..text.size {
     for byte in 0..256 {
-      var damaged = copy saved.bytes
+      var damaged = copy text.bytes
       damaged[at] = u8(byte)
-      planner = json.decode_saved<Planner>(damaged) catch _ { continue }
-      expect planner.halted() is not none
+      var planner = json.decode_saved<Planner>(damaged) catch _ { continue }
+      expect planner.clear_every_halt().size == halts
     }
   }
 }

@@ -94,7 +94,7 @@ spec fn Planner.overdue_of(self, batch: Batch, now: Moment) -> Int {
 
 // The reasons of the requested halts that haven't been cleared, oldest first.
 spec fn Planner.standing_reasons(self) -> [Text] {
-  if @requested_halt is some(reason) { [reason] } else { [] }
+  if @requested_halt is some(reason) { [reason] + @later_halts } else { @later_halts }
 }
 
 spec fn is_count(number: Int) -> Bool { 0 <= number <= 1_000_000_000_000 }
