@@ -192,6 +192,24 @@ test "the unused part of a grant can be released" {
   expect planner.release("tv") fails :unknown_segment("tv")
 }
 
+test "a wait says to stop using a grant that no longer fits, which stays until it's released" {
+  var planner = planner_for(10)
+  batch = planner.run_batch(300, 0)
+  now = start + 24h
+  expect planner.next_stage(now) == stage_of(1000)
+  expect planner.status(now).remaining == 0.0
+  expect "{planner.next_stage(now)}" == "wait for 1000 granted in web"
+
+  planner.record_results(batch, Results { successes: 291, failures: 9 })
+  expect planner.status(now).remaining == -63.5
+  expect planner.outstanding(now).unused_grants == [Grant { segment: "web", headcount: 1000 }]
+  expect "{planner.next_stage(now)}"
+    == "wait for 1000 granted in web: stop exposing and release the grants"
+
+  planner.release("web")
+  expect planner.next_stage(now) == stage_of(15)
+}
+
 test "a requested halt outlasts time and good news, until it's cleared" {
   var planner = planner_for(10)
   planner.halt("latency")

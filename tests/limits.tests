@@ -30,13 +30,3 @@ test "a failure shrinks the next stage, but what it leaves unused can go to the 
   expect stages_after(Results { successes: 12, failures: 0 }) == [1008]
   expect stages_after(Results { successes: 11, failures: 1 }) == [1001, 462]
 }
-
-test "a failure takes no grant back, even when the grant no longer fits" {
-  var planner = Planner.new(Policy { allowance: 10, waiting_period: 0s }, [Segment { name: "web" }])
-  batch = planner.record_exposure("web", 300, start)
-  planner.record_results(batch, Results { successes: 300, failures: 0 })
-  _ = planner.next_stage(start)
-  planner.record_results(batch, Results { successes: 291, failures: 9 })
-  expect planner.outstanding(start).unused_grants[0].headcount == 1000
-  expect planner.status(start).remaining == -63.5
-}
