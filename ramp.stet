@@ -62,7 +62,7 @@ pub Answer is Shown {
 // How many more of a segment's subjects may receive the change.
 pub data Grant { segment: Text, headcount: Int }
 
-// What's holding up the next stage. At least one of the three is there.
+// What's holding up the next stage. At least one of the first three is there.
 pub data Wait {
   // When the next waiting period ends, if one is running.
   until: Moment?,
@@ -70,6 +70,9 @@ pub data Wait {
   missing_results: List<BatchId>,
   // Grants that still need `record_exposure` or `release`.
   unused_grants: List<Grant>,
+  // Whether those grants should be released and not used, since the ramp is halted or its
+  // pessimistic harm exceeds the allowance.
+  stop_exposing: Bool,
 }
 
 pub Wait is Shown {
@@ -452,11 +455,17 @@ pub fn Planner.outstanding(self, now: Moment) -> Wait {
   claim every ledger in @ledgers { @lists_missing(result, ledger, ledger.batches.size, now) }
   claim every id in result.missing_results { @is_missing(id, now) }
 
+  // It never lists a grant without saying to stop, if the ramp is halted or over its allowance. Nor
+  // does it say so otherwise.
+  claim result.stop_exposing
+    == (result.unused_grants.size > 0
+      and (@halted() is not none or @pessimistic_harm(now) > @allowance * one))
+
   // It names the earliest end of a waiting period that's running, if there is one.
   claim every ledger in @ledgers { @is_no_later(result, ledger.batches, now) }
   claim if result.until is some(end) { @ends_a_period(end, now) }
 
-  var wait = Wait { until: none, missing_results: [], unused_grants: [] }
+  var wait = Wait { until: none, missing_results: [], unused_grants: [], stop_exposing: false }
   for at, ledger in @ledgers {
     if ledger.reserved > 0 {
       wait.unused_grants.push(Grant { segment: ledger.name, headcount: ledger.reserved })

@@ -81,8 +81,13 @@ test "overdue subjects hold up every segment as failures would, but cause no hal
   late = planner.status(end)
   expect late.segments[0].overdue == 12 and late.segments[0].pessimistic_rate == 0.0783
   expect late.remaining == -2.0
-  expect planner.next_stage(end)
-    == :wait(Wait { until: none, missing_results: [batch], unused_grants: [] })
+  expect planner.next_stage(end) == :wait(Wait {
+    until: none,
+    missing_results: [batch],
+    unused_grants: [],
+    stop_exposing: false,
+  })
+
   expect planner.halted() is none
   expect planner.clear_halt() fails :not_halted
 
@@ -168,7 +173,7 @@ test "a report about an unknown segment is refused" {
 
 test "a wait says what it's waiting for" {
   var planner = planner_for(10)
-  nothing = Wait { until: none, missing_results: [], unused_grants: [] }
+  nothing = Wait { until: none, missing_results: [], unused_grants: [], stop_exposing: false }
   _ = planner.next_stage(start)
   expect planner.preview(start)
     == :wait(Wait { ..nothing, unused_grants: [Grant { segment: "web", headcount: 10 }] })

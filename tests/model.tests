@@ -100,7 +100,7 @@ fn Model.answer(self, now: Moment) -> Answer {
   if @headcounts(now).sum() > 0 { return :stage(grants_of(@headcounts(now))) }
 
   wait = @outstanding(now)
-  if wait == Wait { until: none, missing_results: [], unused_grants: [] } { return :done }
+  if wait is Wait { until: none, missing_results: [], unused_grants: [], .. } { return :done }
   :wait(wait)
 }
 
@@ -115,7 +115,9 @@ fn Model.outstanding(self, now: Moment) -> Wait {
   }
 
   unused_grants = grants_of(@granted).filter(grant => grant.headcount > 0)
-  Wait { until: ends.min(), missing_results, unused_grants }
+  is_halted = not @reasons.is_empty() or @failures() >= @allowance
+  stop_exposing = not unused_grants.is_empty() and (is_halted or @harm(now) > @allowance * billion)
+  Wait { until: ends.min(), missing_results, unused_grants, stop_exposing }
 }
 
 fn Model.status(self, now: Moment) -> Status {
