@@ -2,7 +2,6 @@
 
 ## Open questions about the spec
 - **Should a failure also never enlarge the stages after the next?** Here the rule is about one call. What a risky segment can't use is dealt again on the next call, and may buy far more subjects in a safe one. So a caller who asks until it's told to wait, as the demo does, can get 1,463 subjects with one failure and 1,008 without, both within the allowance. The alternative is to hold each segment's share for it, which leaves some allowance idle.
-- **Should a failure or a halt take back an unused grant?** Here neither does, since its subjects may already have the change. So a grant of 1,000 stands after late failures have put its harm at 64.5 with 1 left, and nothing but `status` says so. The alternative is an answer that tells the caller to stop using it.
 - **Should `clear_halt` name the halt that it clears?** Here it ends whichever is shown when it's called. So a call that's repeated ends the next halt too, and one that's meant for a spent allowance ends a halt that was requested since the caller last looked. The alternative is to pass the reason, and to refuse the call if another is shown.
 - **Is the allowance a hard cap?** Here it limits the estimate, which is the headcount times a pessimistic rate. Luck can take the real failures past it, and README.md says by how much. A hard cap would never let more subjects be unsettled than the allowance has left.
 - **What causes a halt?** The spec doesn't say. Here it's the failures reaching the allowance, or the caller asking for one. A failure that only pushes the *estimate* over the allowance gives a wait. Stages are sized to use all that's left, so halting there would halt on nearly every failure that the user called tolerable.
@@ -22,12 +21,14 @@
 9. The status shows the numbers that the planner really uses.
 10. A call that's refused changes nothing.
 11. Silence never earns more than bad news: no segment's next stage is larger than if every overdue subject had been reported as a failure, unless that would have halted the ramp.
+12. A wait never lists an unused grant without telling me to stop, if the ramp is halted or its pessimistic harm exceeds the allowance.
 
 ## Other rules
 - An exposure is recorded even if it wasn't granted, exceeds the population or comes during a halt. It uses up its segment's grant first.
 - Times may come in any order. Each answer uses only the `now` that it's given, and a batch has matured at the very instant that its waiting period ends.
 - A failure counts whenever it's reported, even long after the waiting period. One that was reported by mistake can't be taken back.
 - With a waiting period of 0, a subject is overdue from its exposure until it's reported.
+- `stop_exposing` covers every segment's grant. It isn't remembered, so it's false again once the grants fit and there's no halt.
 - A grant never expires, and its subjects aren't overdue until they've been exposed and have waited.
 - A waiting period that would end after the last `Moment`, in the year 20237, never ends. A wait names that last moment.
 - An allowance of 0 is accepted, and halts at once.

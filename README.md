@@ -30,14 +30,16 @@ demo/main.stet runs two ramps to their ends, and handles every answer. To build 
 | Call | What it does |
 |-|-|
 | `Planner.new(policy, segments)` | Starts a ramp. The policy's `confidence` is `:p80`, `:p90`, `:p95` (the default), `:p99` or `:p999`. A segment's population defaults to a trillion. |
-| `next_stage(now)` | Answers `:stage(grants)`, `:wait(wait)`, `:halt(why)` or `:done`. A stage is charged as soon as it's granted. A wait says when to ask again, and which reports are missing. |
+| `next_stage(now)` | Answers `:stage(grants)`, `:wait(wait)`, `:halt(why)` or `:done`. A stage is charged as soon as it's granted. A wait says when to ask again, which reports are missing, and whether to `stop_exposing`. |
 | `record_exposure(segment, count, at)` | Records that subjects got the change, and returns the id of their batch. Each call adds a batch. |
 | `record_results(batch, results)` | Sets a batch's **totals so far**, so it's safe to repeat. A success may later become a failure, but not the reverse. |
-| `release(segment)` | Gives back what was granted and won't be used. A halt or a failure takes no grant back, so stop exposing and call this. |
+| `release(segment)` | Gives back what was granted and won't be used. Nothing else takes a grant back, so it stays charged until you report it or call this. |
 | `halt(reason)` | Halts the ramp. Each reason is a halt of its own, reasons are compared exactly, and one that already stands changes nothing. The ramp also halts by itself when the reported failures reach the allowance. |
 | `clear_halt(new_allowance)` | Clears the halt that's shown, which is the oldest that was requested, if any was. Another may be behind it, so ask again. The new allowance is optional, unless the old one is spent. |
 | `set_population(segment, n)` | Resizes a segment. Use 0 to go on without it. |
 | `preview(now)`, `status(now)`, `outstanding(now)`, `halted()`, `find_batch(id)` | Show the next answer and what's behind it, and change nothing. |
+
+**While you use a grant, keep checking `outstanding(now).stop_exposing`.** Every wait has this flag. It's true when there's an unused grant, and either the ramp is halted or the remaining allowance is below 0. Then stop, record who already has the change, and `release` the rest.
 
 **Report every result by the end of its waiting period.** From that instant, a subject with no result is *overdue*, and the estimate takes it for a failure, since the change may be what silenced it. So a late report can hold up every segment. If some of your subjects drop out harmlessly, report them as successes. An overdue subject causes no halt, and a later report may make it a success or a failure. `status` counts them for each segment.
 
@@ -45,7 +47,7 @@ A call that's refused fails with a `Problem`. Counts run from 0 to a trillion.
 
 Save a planner with `json.encode(planner)` after every call that changes it, and before you act on a stage. A halt or a failure that wasn't saved is lost in a crash. Restore it with `json.decode_saved<Planner>(text)`, and not with `json.decode`, which skips names that it doesn't know and so can drop a halt. Earlier versions' saves restore, with their halts. A planner is a plain value, and each copy would grant the same allowance, so keep one for each ramp.
 
-An answer takes time in proportion to the batches, about 10 ms for a million. Making or restoring a planner, or reporting on every segment, grows with the square of the segments: about 0.2 s for 10,000, and 4 s for 40,000.
+An answer takes time in proportion to the batches, about 10 ms for a million, or 20 ms for a wait that lists a grant. Making or restoring a planner, or reporting on every segment, grows with the square of the segments: about 0.2 s for 10,000, and 4 s for 40,000. Requesting halts grows with the square of the reasons that stand: 0.1 s for 10,000 in all.
 
 ## How a stage is sized
 1. Each segment gets a pessimistic failure rate, from its `f` failures and its `n` results: `(f + sqrt(2fL) + L) / n`, where `L` is 3 at 95%. Overdue subjects count among the failures, and the results are those failures and the *matured* successes. With none, the rate is 100%.
@@ -65,6 +67,7 @@ For any policy, any reports and any times:
 - **Silence never earns more than bad news.** No segment's next stage is larger than if every overdue subject had been reported as a failure, unless that would have halted the ramp. Overdue subjects cause no halt, and don't affect clearing one.
 - **A halted planner only answers with a halt,** which gives its cause, and no call but `clear_halt` ends one. No call drops a batch or lowers its failures.
 - **Each halt that you request holds until you clear it while it's the one shown.** The oldest is shown, even if the allowance is spent too, and `clear_halt` ends no other requested halt.
+- **A wait that lists an unused grant has `stop_exposing` set exactly when the ramp is halted or its pessimistic harm exceeds the allowance.** No other wait has it set.
 - **A ramp is never stuck.** A stage is never empty. It only waits if everybody has been granted the change, or less than one bad outcome is left to spend. A wait always names something. It lists just the unused grants and the batches that lack results, and the earliest end of a waiting period that matters. Unless it's halted, a ramp is done exactly when everybody is a reported failure or a matured success.
 - **`status` shows the numbers that a stage is held to,** with the rates and the remainder converted to floats.
 - **Each valid call is accepted,** and a refused one changes nothing. A report, a release or a new population changes only the batch or segment that it names.

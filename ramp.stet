@@ -87,7 +87,8 @@ pub Wait is Shown {
       parts.push("for {grant.headcount} granted in {grant.segment}")
     }
 
-    parts.join(", and ")
+    waiting = parts.join(", and ")
+    if @stop_exposing { "{waiting}: stop exposing and release the grants" } else { waiting }
   }
 }
 
@@ -488,6 +489,9 @@ pub fn Planner.outstanding(self, now: Moment) -> Wait {
     }
   }
 
+  proof harm_is_what_is_charged(self, now)
+  wait.stop_exposing = not wait.unused_grants.is_empty()
+    and (@halted() is not none or sizing.remaining(@tallies(now), @allowance, @confidence) < 0)
   wait
 }
 

@@ -204,15 +204,35 @@ test "a wait says to stop using a grant that no longer fits, which stays until i
   expect planner.next_stage(now) == stage_of(1000)
   expect planner.status(now).remaining == 0.0
   expect "{planner.next_stage(now)}" == "wait for 1000 granted in web"
+  expect not planner.outstanding(now).stop_exposing
+
+  planner.halt("latency")
+  expect planner.outstanding(now).stop_exposing
+  planner.clear_halt()
+  expect not planner.outstanding(now).stop_exposing
 
   planner.record_results(batch, Results { successes: 291, failures: 9 })
   expect planner.status(now).remaining == -63.5
   expect planner.outstanding(now).unused_grants == [Grant { segment: "web", headcount: 1000 }]
+  expect planner.preview(now) is :wait(wait) and wait.stop_exposing
   expect "{planner.next_stage(now)}"
     == "wait for 1000 granted in web: stop exposing and release the grants"
 
   planner.release("web")
   expect planner.next_stage(now) == stage_of(15)
+}
+
+test "a grant stops fitting when subjects become overdue, and fits again once they're heard from" {
+  var planner = planner_for(10)
+  _ = planner.run_batch(300, 0, start - 24h)
+  expect planner.next_stage(start) == stage_of(1000)
+  batch = planner.record_exposure("web", 100, start)
+  end = start + 24h
+  expect not planner.outstanding(end - 1us).stop_exposing
+  expect "{planner.next_stage(end)}"
+    == "wait for the results of 1 batch, and for 900 granted in web: stop exposing and release the grants"
+  planner.record_results(batch, Results { successes: 100, failures: 0 })
+  expect not planner.outstanding(end).stop_exposing
 }
 
 test "a requested halt outlasts time and good news, until it's cleared" {
