@@ -1,4 +1,4 @@
-// What the rules permit, and a user might not expect. Each is an open question in NOTES.md.
+// What the rules permit, and a user might not expect.
 
 import ramp { Planner, Policy, Results, Segment }
 
