@@ -80,7 +80,6 @@ proof fn worse_tally_costs_more(tally: Tally, worse: Tally, confidence: Confiden
     worse.presumed_failures(),
     confidence,
   )
-  mul_monotonic(tally.rate(confidence), one, worse.presumed_failures() - tally.presumed_failures())
 }
 
 proof fn worse_tallies_cost_more(tallies: [Tally], worse: [Tally], confidence: Confidence) {
