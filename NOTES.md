@@ -1,7 +1,7 @@
 # Notes
 
 ## Open questions about the spec
-- **Should `clear_halt` name the halt that it clears?** Here it ends whichever is shown when it's called. So a call that's repeated ends the next halt too, and one that's meant for a spent allowance ends a halt that was requested since the caller last looked. The alternative is to pass the reason, and to refuse the call if another is shown.
+None.
 
 ## Rules that must always hold
 1. An exposure never counts as a success before its waiting period ends.
@@ -16,9 +16,15 @@
 10. A call that's refused changes nothing.
 11. Silence never earns more than bad news: no segment's next stage is larger than if every overdue subject had been reported as a failure, unless that would have halted the ramp.
 12. A wait never lists an unused grant without telling me to stop, if the ramp is halted or its pessimistic harm exceeds the allowance.
+13. A segment that does better than usual never pays for another's harm, in the estimate or in the halt.
+14. Once the excess failures reach the allowance, the ramp is halted until I clear it, whatever I report meanwhile.
+15. With no usual rates, every answer is as it was before there were any, and so is the save.
+
+Pessimistic harm is the sum of the segments' charges. Each is less its usual rate for every subject who was granted or given the change, and is never below 0.
 
 ## Other rules
-- A halt comes only from a request, or from reported failures reaching the allowance. An estimate that's over the allowance gives a wait.
+- A halt comes only from a request, or from excess failures reaching the allowance. An estimate that's over the allowance gives a wait.
+- The excess failures are compared with the allowance after every call, so the order of reports matters. An exposure that's recorded before a failure can keep the allowance from being spent, and one that's recorded after it can't.
 - A success that's reported early needs no confirming, and counts when its waiting period ends.
 - An exposure is recorded even if it wasn't granted, exceeds the population or comes during a halt. It uses up its segment's grant first.
 - Times may come in any order. Each answer uses only the `now` that it's given, and a batch has matured at the very instant that its waiting period ends.
@@ -28,8 +34,9 @@
 - A grant never expires, and its subjects aren't overdue until they've been exposed and have waited.
 - A waiting period that would end after the last `Moment`, in the year 20237, never ends. A wait names that last moment.
 - An allowance of 0 is accepted, and halts at once.
-- A halt comes before `done`, and a requested halt is reported before a spent allowance. While the allowance is spent, `clear_halt` is refused unless it names one above the failures, and then clears that and the oldest requested halt. It's also refused if there's no halt.
+- A halt comes before `done`, and a requested halt is reported before a spent allowance. While the allowance is spent, `clear_halt` is refused unless it names one above the excess failures, and then clears that and the oldest requested halt. It's also refused if there's no halt. Its refusal speaks of "the failures so far", even where it's the excess that counts.
 - A reason that has been cleared can be requested again, and is then the newest. An empty reason is a reason like any other.
-- A save with at most one requested halt is written as earlier versions wrote it. With more, an earlier version's `json.decode_saved` refuses it.
+- A save with no usual rates and at most one requested halt is written as earlier versions wrote it. The `json.decode_saved` of a version that lacks usual rates, or several halts, refuses a save that has them.
 - Segments are fixed when the planner is made. There has to be at least one, and their names are compared exactly.
-- Rates are rounded up to a billionth, so a headcount may be one less than the formula gives, and more than one less where the rate is tiny.
+- Rates are rounded up to a billionth, so a headcount may be one less than the formula gives, and more than one less where the rate is tiny or only just above the usual one.
+- A segment that's at or below its usual rate is still dealt a share while it has subjects left, and what it doesn't use is left for the next call.
