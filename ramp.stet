@@ -504,7 +504,7 @@ pub fn Planner.outstanding(self, now: Moment) -> Wait {
 // behind it, since that only ends if the caller names a new one.
 pub fn Planner.halted(self) -> Halt? {
   claim (result is not none)
-    == (@standing_reasons().size > 0 or @ledgers.sum(ledger => ledger.failures()) >= @allowance)
+    == (@standing_reasons().size > 0 or @ledgers.sum(ledger => ledger.failures) >= @allowance)
   claim if result is some(halt) {
     halt == (@standing_reasons().first().map(why => Halt.requested(why)) else Halt.allowance_spent)
   }
@@ -629,4 +629,4 @@ fn Planner.tallies(self, now: Moment) -> List<Tally> {
   @ledgers.map(ledger => ledger.tally(now, @waiting_period))
 }
 
-fn Planner.failures(self) -> i128 { @ledgers.sum(ledger => i128(ledger.failures())) }
+fn Planner.failures(self) -> i128 { @ledgers.sum(ledger => i128(ledger.failures)) }

@@ -24,14 +24,48 @@ pub type Ledger {
   // Subjects who were granted the change, and haven't been reported as exposed.
   pub readonly reserved: Count,
   pub readonly exposed: Count,
+  // This is kept as a running total, so that checking for a halt doesn't visit every batch.
+  pub readonly failures: Count,
   pub readonly batches: List<Batch>,
 } where exposed + reserved <= max_count
   claim @exposed == @batches.sum(batch => batch.size)
+  claim @failures == @batches.sum(batch => batch.failures)
 
-pub Ledger is Json
+// A ledger as it's saved, which is without its total of failures.
+pub type SavedLedger {
+  name: Text,
+  population: Count,
+  reserved: Count,
+  exposed: Count,
+  batches: List<Batch>,
+} where exposed + reserved <= max_count
+  claim @exposed == @batches.sum(batch => batch.size)
+
+pub SavedLedger is Json
+
+pub Ledger is StandIn {
+  is_lossless = true
+
+  fn stand_in(self) -> SavedLedger {
+    SavedLedger {
+      name: @name,
+      population: @population,
+      reserved: @reserved,
+      exposed: @exposed,
+      batches: @batches,
+    }
+  }
+
+  fn from_stand_in(take saved: SavedLedger) -> Ledger? {
+    SavedLedger { name, population, reserved, exposed, batches } = take saved
+    proof sum_le(batches, batch => batch.failures, batch => batch.size)
+    failures = batches.sum(batch => batch.failures)
+    Ledger { name, population, reserved, exposed, failures, batches }
+  }
+}
 
 pub fn Ledger.new(name: Str, population: Count) -> Ledger {
-  Ledger { name, population, reserved: 0, exposed: 0, batches: [] }
+  Ledger { name, population, reserved: 0, exposed: 0, failures: 0, batches: [] }
 }
 
 // A failure counts as soon as it's reported, but a success only once its batch has matured. From
@@ -67,16 +101,9 @@ pub fn Ledger.tally(self, now: Moment, waiting_period: Duration) -> Tally {
     population: @population,
     committed: @exposed + @reserved,
     successes,
-    failures: @failures(),
+    failures: @failures,
     overdue,
   }
-}
-
-pub fn Ledger.failures(self) -> Count {
-  claim result == @batches.sum(batch => batch.failures)
-
-  proof sum_le(@batches, batch => batch.failures, batch => batch.size)
-  @batches.sum(batch => batch.failures)
 }
 
 pub fn Ledger.reserve(edit self, headcount: Count) {
@@ -131,5 +158,6 @@ pub fn Ledger.report(edit self, number: Int, successes: Int, failures: Int) {
   }
 
   if failures < batch.failures { fail Problem.fewer_failures(batch.failures) }
+  @failures += failures - batch.failures
   @batches[number] = Batch { ..batch, successes, failures }
 }

@@ -51,3 +51,11 @@ test "an exposure uses up a grant, and is recorded even if it's larger" {
   expect ledger.reserved == 0 and ledger.exposed == 10
   expect ledger.expose(each(-1, max_count - 9), start) fails :count_out_of_range(_)
 }
+
+test "the total of failures follows repeated reports, and is worked out again from a save" {
+  var ledger = ten_exposed()
+  _ = ledger.expose(5, start)
+  for (number, failures) in [(0, 1), (1, 4), (0, 3), (0, 3)] { ledger.report(number, 0, failures) }
+  expect ledger.failures == 7
+  expect json.decode<Ledger>(json.encode(ledger)).failures == 7
+}

@@ -59,7 +59,7 @@ proof fn settled_tallies_leave_an_outcome(planner: Planner, now: Moment) {
 
   if tallies.all(tally => not tally.awaits_results()) {
     prove every at, tally in tallies {
-      tally.charge(planner.confidence) == planner.ledgers[at].failures() * one
+      tally.charge(planner.confidence) == planner.ledgers[at].failures * one
     }
 
     prove tallies.sum(tally => tally.charge(planner.confidence)) == planner.failures() * one
