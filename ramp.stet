@@ -12,7 +12,7 @@ import json { Json }
 import time
 import ./core/bound { max_count, one }
 import ./core/ledger { Ledger }
-import ./core/problem { checked_count }
+import ./core/problem { checked_count, checked_usual }
 import ./core/sizing { Tally }
 
 part terms, proofs/ramp
@@ -39,7 +39,13 @@ pub data Policy {
 }
 
 // A group of subjects with a failure rate of its own. Its population defaults to a trillion.
-pub data Segment { name: Text, population: Int = max_count }
+pub data Segment {
+  name: Text,
+  population: Int = max_count,
+  // How many of a million subjects fail with no change at all, from 0 to 999,999. It's taken as
+  // true, so one that's too high hides real harm.
+  usual_per_million: Int = 0,
+}
 
 pub type Answer =
   | stage(List<Grant>)  // One for each segment, in order. Some headcounts may be 0, but not all.
@@ -115,14 +121,14 @@ pub data Results { successes: Int, failures: Int }
 // The numbers behind an answer, for showing. The planner itself works in whole numbers.
 pub data Status {
   allowance: Int,
-  // The allowance, less failures, overdue subjects and pessimistic charges. It's negative if those
-  // exceed it.
+  // The allowance, less each segment's charge. It's negative if those exceed it.
   remaining: F64,
   segments: List<SegmentStatus>,
 }
 
 pub data SegmentStatus {
   name: Text,
+  usual_per_million: Int,
   exposed: Int,
   matured_successes: Int,
   failures: Int,
@@ -152,9 +158,13 @@ pub type Planner {
   },
     "has two segments with one name"
   claim @requested_halt is not none or @later_halts.is_empty(), "has later halts but no first one"
-  // The waiting period and the confidence stay as they were chosen, even when a halt is cleared.
+  // The waiting period, the confidence and the usual rates stay as they were chosen, even when a
+  // halt is cleared.
   claim every pub method {
     @waiting_period == old @waiting_period and @confidence == old @confidence
+  }
+  claim every pub method {
+    every at, before in old @ledgers { @ledgers[at].usual_per_million == before.usual_per_million }
   }
   // A halt holds, and the allowance is fixed, until the caller clears it.
   claim every pub method except [clear_halt] {
@@ -213,7 +223,9 @@ pub fn Planner.new(policy: Policy, segments: [Segment]) -> Planner fails Problem
       and policy.waiting_period >= 0s
       and segments.size > 0
       and every at, segment in segments {
-        is_count(segment.population) and every i in 0..at { segments[i].name != segment.name }
+        is_count(segment.population)
+          and 0 <= segment.usual_per_million <= 999_999
+          and every i in 0..at { segments[i].name != segment.name }
       })
 
   // It has the very policy and segments that it was given, and nothing has happened yet.
@@ -234,7 +246,8 @@ pub fn Planner.new(policy: Policy, segments: [Segment]) -> Planner fails Problem
       fail Problem.duplicate_segment(segment.name)
     }
 
-    ledgers.push(Ledger.new(segment.name, checked_count(segment.population)))
+    population = checked_count(segment.population)
+    ledgers.push(Ledger.new(segment.name, population, checked_usual(segment.usual_per_million)))
   }
 
   Planner {
@@ -292,7 +305,8 @@ pub fn Planner.preview(self, now: Moment) -> Answer {
   // for.
   claim if result is :stage(grants) {
     grants.size == @ledgers.size
-      and range_list(0, grants.size).sum(at => grants[at].headcount * totals[at].rate(@confidence))
+      and range_list(0, grants.size)
+          .sum(at => totals[at].added_charge(grants[at].headcount, @confidence))
         <= sizing.remaining(totals, @allowance, @confidence)
       and every at, grant in grants {
         grant.segment == @ledgers[at].name and 0 <= grant.headcount <= totals[at].room()
@@ -589,6 +603,7 @@ pub fn Planner.status(self, now: Moment) -> Status {
   claim result.segments.size == @ledgers.size
   claim every at, shown in result.segments {
     shown.name == @ledgers[at].name
+      and shown.usual_per_million == @ledgers[at].usual_per_million
       and shown.exposed == @ledgers[at].exposed
       and shown.matured_successes == @matured_successes_in(@ledgers[at], now)
       and shown.failures == failures_in(@ledgers[at])
@@ -603,6 +618,7 @@ pub fn Planner.status(self, now: Moment) -> Status {
     remaining: F64(sizing.remaining(tallies, @allowance, @confidence)) / F64(one),
     segments: List.filled_by(tallies.size, at => SegmentStatus {
       name: @ledgers[at].name,
+      usual_per_million: @ledgers[at].usual_per_million,
       exposed: @ledgers[at].exposed,
       matured_successes: tallies[at].successes,
       failures: tallies[at].failures,
@@ -620,6 +636,7 @@ fn Planner.index_of(self, segment: Str) -> Size {
 fn Planner.tallies(self, now: Moment) -> List<Tally> {
   claim result.size == @ledgers.size and every at, ledger in @ledgers {
     result[at].population == ledger.population
+      and result[at].usual_per_million == ledger.usual_per_million
       and result[at].committed == subjects_in(ledger)
       and result[at].successes == @matured_successes_in(ledger, now)
       and result[at].failures == failures_in(ledger)

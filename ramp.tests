@@ -366,6 +366,7 @@ test "the status shows what's charged, and a batch reads back as it was reported
   batch = planner.run_batch(2000, 0, start + 1h)
   web = SegmentStatus {
     name: "web",
+    usual_per_million: 0,
     exposed: 3000,
     matured_successes: 999,
     failures: 1,
@@ -496,6 +497,8 @@ test "a refusal says what was wrong" {
   expect "{Problem.unknown_batch(7)}" == "the segment has no batch 7"
   expect "{Problem.too_many_results(9)}" == "there are more results than the batch's 9 subjects"
   expect "{Problem.fewer_failures(2)}" == "the batch's failures can't fall below the 2 recorded"
+  expect "{Problem.usual_rate_out_of_range(-1)}"
+    == "a usual rate of -1 per million isn't from 0 to 999999"
   expect "{Problem.not_halted}" == "there's no halt to clear"
   expect "{Problem.allowance_still_spent}"
     == "clearing the halt takes an allowance above the failures so far"

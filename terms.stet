@@ -15,6 +15,16 @@ spec fn Planner.pessimistic_harm(self, now: Moment) -> Int {
 }
 
 spec fn Planner.harm_in(self, ledger: Ledger, now: Moment) -> Int {
+  max(@harm_above_usual_in(ledger, now), 0)
+}
+
+// It's negative if the segment does better than usual. A millionth is a thousand billionths.
+spec fn Planner.harm_above_usual_in(self, ledger: Ledger, now: Moment) -> Int {
+  @whole_harm_in(ledger, now) - subjects_in(ledger) * ledger.usual_per_million * 1000
+}
+
+// The harm that may come to a segment's subjects, whether or not the change causes it.
+spec fn Planner.whole_harm_in(self, ledger: Ledger, now: Moment) -> Int {
   @presumed_failures_in(ledger, now) * one + @unsettled_in(ledger, now) * @rate_in(ledger, now)
 }
 
@@ -76,6 +86,7 @@ spec fn Planner.has_failed_the_overdue_of(self, silent: Planner, now: Moment) ->
     and @ledgers.size == silent.ledgers.size
     and every at, ledger in silent.ledgers {
       @ledgers[at].population == ledger.population
+        and @ledgers[at].usual_per_million == ledger.usual_per_million
         and @ledgers[at].reserved == ledger.reserved
         and @ledgers[at].batches.size == ledger.batches.size
         and every number, batch in ledger.batches {
@@ -105,6 +116,7 @@ spec fn Planner.has_segment(self, name: Str) -> Bool { @ledgers.any(ledger => le
 spec fn is_untouched(ledger: Ledger, segment: Segment) -> Bool {
   ledger.name == segment.name
     and ledger.population == segment.population
+    and ledger.usual_per_million == segment.usual_per_million
     and ledger.reserved == 0
     and ledger.batches.size == 0
 }

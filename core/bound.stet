@@ -12,6 +12,11 @@ pub const one = 1_000_000_000
 // A rate is never zero, since no number of successes rules out a failure.
 pub type Rate = Int where 1 <= it <= one
 
+pub const million = 1_000_000
+
+// How many of a million subjects fail with no change at all.
+pub type UsualPerMillion = Int where 0 <= it < million
+
 // How sure the bound is to be at or above the true rate. `caution` is ln(1 / (1 - confidence)) in
 // hundredths, rounded up.
 pub table Confidence | caution: Int {

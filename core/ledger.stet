@@ -1,7 +1,7 @@
 // The record of one segment: who was granted the change, who got it and when, and how they fared.
 
 import json { Json }
-import ./bound { Count, max_count }
+import ./bound { Count, UsualPerMillion, max_count }
 import ./problem { Problem, checked_count }
 import ./sizing { Tally }
 
@@ -21,6 +21,7 @@ pub fn Batch.unreported(self) -> Count { @size - @successes - @failures }
 pub type Ledger {
   pub readonly name: Text,
   pub readonly population: Count,
+  pub readonly usual_per_million: UsualPerMillion,
   // Subjects who were granted the change, and haven't been reported as exposed.
   pub readonly reserved: Count,
   pub readonly exposed: Count,
@@ -35,13 +36,14 @@ pub type Ledger {
 pub type SavedLedger {
   name: Text,
   population: Count,
+  usual_per_million: UsualPerMillion = 0,
   reserved: Count,
   exposed: Count,
   batches: List<Batch>,
 } where exposed + reserved <= max_count
   claim @exposed == @batches.sum(batch => batch.size)
 
-pub SavedLedger is Json
+pub SavedLedger is Json { omits_defaults = true }
 
 pub Ledger is StandIn {
   is_lossless = true
@@ -50,6 +52,7 @@ pub Ledger is StandIn {
     SavedLedger {
       name: @name,
       population: @population,
+      usual_per_million: @usual_per_million,
       reserved: @reserved,
       exposed: @exposed,
       batches: @batches,
@@ -57,21 +60,22 @@ pub Ledger is StandIn {
   }
 
   fn from_stand_in(take saved: SavedLedger) -> Ledger? {
-    SavedLedger { name, population, reserved, exposed, batches } = take saved
+    SavedLedger { name, population, usual_per_million, reserved, exposed, batches } = take saved
     proof sum_le(batches, batch => batch.failures, batch => batch.size)
     failures = batches.sum(batch => batch.failures)
-    Ledger { name, population, reserved, exposed, failures, batches }
+    Ledger { name, population, usual_per_million, reserved, exposed, failures, batches }
   }
 }
 
-pub fn Ledger.new(name: Str, population: Count) -> Ledger {
-  Ledger { name, population, reserved: 0, exposed: 0, failures: 0, batches: [] }
+pub fn Ledger.new(name: Str, population: Count, usual_per_million: UsualPerMillion = 0) -> Ledger {
+  Ledger { name, population, usual_per_million, reserved: 0, exposed: 0, failures: 0, batches: [] }
 }
 
 // A failure counts as soon as it's reported, but a success only once its batch has matured. From
 // then on, a subject who is neither is overdue.
 pub fn Ledger.tally(self, now: Moment, waiting_period: Duration) -> Tally {
   claim result.population == @population and result.committed == @exposed + @reserved
+  claim result.usual_per_million == @usual_per_million
   claim result.failures == @batches.sum(batch => batch.failures)
   claim result.successes == @batches.sum(batch => {
     if batch.has_matured(now, waiting_period) { batch.successes } else { 0 }
@@ -99,6 +103,7 @@ pub fn Ledger.tally(self, now: Moment, waiting_period: Duration) -> Tally {
 
   Tally {
     population: @population,
+    usual_per_million: @usual_per_million,
     committed: @exposed + @reserved,
     successes,
     failures: @failures,

@@ -1,6 +1,6 @@
 // Why a call was refused. A call that's refused changes nothing.
 
-import ./bound { Count, max_count }
+import ./bound { Count, UsualPerMillion, max_count }
 
 pub type Problem =
   | count_out_of_range(Int)
@@ -13,6 +13,7 @@ pub type Problem =
   | fewer_failures(recorded: Int)
   | not_halted
   | allowance_still_spent
+  | usual_rate_out_of_range(Int)
 
 pub Problem is Shown {
   fn text(self) -> Text {
@@ -27,6 +28,8 @@ pub Problem is Shown {
       :fewer_failures(recorded) => "the batch's failures can't fall below the {recorded} recorded"
       :not_halted => "there's no halt to clear"
       :allowance_still_spent => "clearing the halt takes an allowance above the failures so far"
+      :usual_rate_out_of_range(usual) =>
+        "a usual rate of {usual} per million isn't from 0 to 999999"
     }
   }
 }
@@ -34,4 +37,8 @@ pub Problem is Shown {
 // Checks a number that came from the caller.
 pub fn checked_count(count: Int) -> Count {
   Count.of(count) else fail Problem.count_out_of_range(count)
+}
+
+pub fn checked_usual(per_million: Int) -> UsualPerMillion {
+  UsualPerMillion.of(per_million) else fail Problem.usual_rate_out_of_range(per_million)
 }

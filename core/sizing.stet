@@ -1,6 +1,9 @@
 // Sizes a stage from each segment's totals. It knows nothing of time or of names.
 
-import ./bound { Confidence, Count, Rate, failure_rate, one, worse_results_never_lower_the_rate }
+import ./bound {
+  Confidence, Count, Rate, UsualPerMillion, failure_rate, million, one,
+  worse_results_never_lower_the_rate,
+}
 
 part proofs/sizing
 
@@ -9,6 +12,7 @@ part proofs/sizing
 // `overdue` have no result.
 pub data Tally {
   population: Count,
+  usual_per_million: UsualPerMillion = 0,
   committed: Count,
   successes: Count,
   failures: Count,
@@ -31,9 +35,26 @@ pub fn Tally.unsettled(self) -> Count { @committed - @successes - @presumed_fail
 // Whether some subject's result is still to come, on time or not.
 pub fn Tally.awaits_results(self) -> Bool { @unsettled() > 0 or @overdue > 0 }
 
-// Each presumed failure is charged in full, and each unsettled subject at the pessimistic rate.
-pub fn Tally.charge(self, confidence: Confidence) -> i128 {
-  i128(@presumed_failures()) * one + i128(@unsettled()) * @rate(confidence)
+// The usual rate in billionths, which is exact.
+fn Tally.usual_rate(self) -> Int { @usual_per_million * (one / million) }
+
+// Each presumed failure costs one, and each unsettled subject the pessimistic rate, less what would
+// usually befall them all. It's negative if the segment does better than usual.
+fn Tally.balance(self, confidence: Confidence) -> i128 {
+  i128(@presumed_failures()) * one
+    + i128(@unsettled()) * @rate(confidence)
+    - i128(@committed) * @usual_rate()
+}
+
+// What one more subject adds to the balance.
+fn Tally.price(self, confidence: Confidence) -> Int { @rate(confidence) - @usual_rate() }
+
+// A charge is never below 0, so that one segment can't pay for another's harm.
+pub fn Tally.charge(self, confidence: Confidence) -> i128 { max(@balance(confidence), 0) }
+
+// How much the charge would rise if this many more subjects were granted the change.
+pub spec fn Tally.added_charge(self, headcount: Int, confidence: Confidence) -> Int {
+  max(@balance(confidence) + headcount * @price(confidence), 0) - @charge(confidence)
 }
 
 // What's left of the allowance, in billionths. It's negative if the charges exceed it.
@@ -46,11 +67,12 @@ pub fn remaining(tallies: [Tally], allowance: Count, confidence: Confidence) -> 
 // The pessimistic harm of a stage, in billionths.
 pub spec fn harm(headcounts: [Count], tallies: [Tally], confidence: Confidence) -> Int {
   range_list(0, min(headcounts.size, tallies.size))
-    .sum(i => headcounts[i] * tallies[i].rate(confidence))
+    .sum(i => tallies[i].added_charge(headcounts[i], confidence))
 }
 
 // Returns each segment's headcount. The segments that have room share what's left of the allowance,
-// and each gets as many subjects as its share pays for. `turn` rotates which is served first.
+// and each gets as many subjects as its share pays for. `turn` rotates which is served first. If
+// the allowance is exceeded, nobody is granted the change, even where that would cost nothing.
 //
 // No share may depend on a rate. If what a risky segment can't use went to a safer one, a failure
 // could make the stage larger.
@@ -65,12 +87,14 @@ pub fn headcounts(
   claim result.size == tallies.size
   claim every i, tally in tallies { result[i] <= tally.room() }
   claim harm(result, tallies, confidence) <= max(left, 0)
+  claim if left < 0 { result.all(count => count == 0) }
   claim if left >= one and tallies.any(has_room) { result.any(count => count > 0) }
   claim every i in 0..tallies.size {
-    result[i] == headcount_at(tallies, i, max(left, 0), confidence, turn)
+    result[i] == headcount_at(tallies, i, left, confidence, turn)
   }
 
-  budget = max(remaining(tallies, allowance, confidence), 0)
+  budget = remaining(tallies, allowance, confidence)
+  if budget < 0 { return List.filled(tallies.size, 0) }
   seats = tallies.count(has_room)
   var counts = List<Count>(), rank = 0
   for at, tally in tallies {
@@ -112,8 +136,8 @@ pub proof fn worse_tallies_never_enlarge_a_stage(
       <= headcounts(tallies, allowance, confidence, turn)[i]
   }
 
-  spec budget = max(remaining(tallies, allowance, confidence), 0)
-  spec less = max(remaining(worse, allowance, confidence), 0)
+  spec budget = remaining(tallies, allowance, confidence)
+  spec less = remaining(worse, allowance, confidence)
   worse_tallies_cost_more(tallies, worse, confidence)
   prove every i in 0..tallies.size {
     headcount_at(worse, i, less, confidence, turn)
@@ -127,6 +151,7 @@ pub proof fn worse_tallies_never_enlarge_a_stage(
 // successes.
 pub spec fn is_no_better(worse: Tally, tally: Tally) -> Bool {
   worse.population == tally.population
+    and worse.usual_per_million == tally.usual_per_million
     and worse.committed == tally.committed
     and worse.presumed_failures() >= tally.presumed_failures()
     and worse.successes <= tally.successes
@@ -153,9 +178,16 @@ fn share(budget: i128, seats: Size, seat: Size) -> i128 {
   budget / round * one + (budget % round - i128(seat) * one).clamp(0, one)
 }
 
+// Returns the most subjects, of those that are left, that raise the charge by no more than `share`.
 fn affordable(tally: Tally, share: i128, confidence: Confidence) -> Count {
   require share >= 0
-  claim result * tally.rate(confidence) <= share and result <= tally.room()
+  claim tally.added_charge(result, confidence) <= share and result <= tally.room()
+  claim result == tally.room() or tally.added_charge(result + 1, confidence) > share
 
-  Int(min(share / tally.rate(confidence), i128(tally.room())))
+  price = tally.price(confidence)
+  if price <= 0 { return tally.room() }
+
+  // The charge only starts to rise once the balance is back up to 0.
+  credit = max(-tally.balance(confidence), 0)
+  Int(min((share + credit) / price, i128(tally.room())))
 }

@@ -4,6 +4,7 @@
 import json
 import ramp { Answer, BatchId, Confidence, Grant, Planner, Policy, Results, Segment, Status, Wait }
 
+const million = 1_000_000
 const billion = 1_000_000_000
 const start = Moment.from_seconds(1_800_000_000)
 
@@ -20,6 +21,7 @@ data Model {
   allowance: Int,
   waiting_period: Duration,
   confidence: Confidence,
+  usuals: List<Int>,
   subjects: List<Subject> = [],
   granted: List<Int> = [0, 0, 0],
   populations: List<Int> = Area.all.map(area => area.population),
@@ -63,31 +65,50 @@ fn Model.rate(self, area: Area, now: Moment) -> Int {
   min(((100 * failures + root + caution) * billion).ceil_div(100 * results), billion)
 }
 
-fn Model.harm(self, now: Moment) -> Int {
-  Area.all.sum(area => {
-    rate = @rate(area, now)
-    @granted[Int(area)] * rate + @in_area(area).sum(subject => {
-      if subject.counts_as_failure(now) {
-        billion
-      } else if subject.is_success(now) {
-        0
-      } else {
-        rate
-      }
-    })
+fn Model.usual_rate(self, area: Area) -> Int { @usuals[Int(area)] * billion / million }
+
+// An area's charge, before it's kept from going below 0.
+fn Model.cost(self, area: Area, now: Moment) -> Int {
+  rate = @rate(area, now)
+  usual = @usual_rate(area)
+  @granted[Int(area)] * (rate - usual) + @in_area(area).sum(subject => {
+    if subject.counts_as_failure(now) {
+      billion - usual
+    } else if subject.is_success(now) {
+      -usual
+    } else {
+      rate - usual
+    }
   })
+}
+
+fn Model.harm(self, now: Moment) -> Int { Area.all.sum(area => max(@cost(area, now), 0)) }
+
+// Searches for the most subjects that raise an area's charge by no more than its share.
+fn Model.most_within(self, area: Area, share: Int, now: Moment) -> Int {
+  cost = @cost(area, now)
+  cost_of_one = @rate(area, now) - @usual_rate(area)
+  var fits = 0, too_many = @room(area) + 1
+  while fits + 1 < too_many {
+    count = (fits + too_many) / 2
+    rise = max(cost + count * cost_of_one, 0) - max(cost, 0)
+    if rise <= share { fits = count } else { too_many = count }
+  }
+
+  fits
 }
 
 fn Model.headcounts(self, now: Moment) -> List<Int> {
   open = Area.all.filter(area => @room(area) > 0)
   var shares = [0; 3], left = @allowance * billion - @harm(now), next = @stages
+  if left < 0 { return [0, 0, 0] }
   while left > 0 and not open.is_empty() {
     shares[Int(open[next % open.size])] += min(left, billion)
     left -= billion
     next += 1
   }
 
-  Area.all.map(area => min(shares[Int(area)] / @rate(area, now), @room(area)))
+  Area.all.map(area => @most_within(area, shares[Int(area)], now))
 }
 
 fn grants_of(counts: [Int]) -> List<Grant> {
@@ -128,6 +149,7 @@ fn Model.status(self, now: Moment) -> Status {
     overdue = subjects.count(subject => subject.is_overdue(now))
     ramp.SegmentStatus {
       name: area.name,
+      usual_per_million: @usuals[Int(area)],
       exposed: subjects.size,
       matured_successes,
       failures,
@@ -151,6 +173,20 @@ table Tick    | length: Duration {
 }
 
 data Setup { allowance: Few, confidence: Confidence, tick: Tick, ticks_to_wait: Few }
+
+// Most of these are high, so that they matter among the model's few subjects.
+table Usual | per_million: Int {
+  zero      | 0
+  least     | 1
+  low       | 20_000
+  tenth     | 100_000
+  third     | 333_333
+  half      | 500_000
+  most      | 999_999
+}
+
+// There's one for each area.
+type Usuals = [Usual; 3]
 
 // Reasons are compared exactly, so these are all different.
 table Reason | words: Str {
@@ -265,14 +301,20 @@ fn Pair.take_step(edit self, step: Step) {
   expect @planner.outstanding(@now) == @model.outstanding(@now)
 }
 
-fn pair_for(setup: Setup) -> Pair {
+fn pair_for(setup: Setup, usual_rates: Usuals = [:zero; 3]) -> Pair {
   allowance = setup.allowance
   confidence = setup.confidence
   waiting_period = setup.ticks_to_wait * setup.tick.length
-  segments = Area.all.map(area => Segment { name: area.name, population: area.population })
+  usuals = usual_rates.map(usual => usual.per_million)
+  segments = Area.all.map(area => Segment {
+    name: area.name,
+    population: area.population,
+    usual_per_million: usuals[Int(area)],
+  })
+
   Pair {
     planner: Planner.new(Policy { allowance, waiting_period, confidence }, segments),
-    model: Model { allowance, waiting_period, confidence },
+    model: Model { allowance, waiting_period, confidence, usuals },
     tick: setup.tick.length,
   }
 }
@@ -282,10 +324,15 @@ test "the planner agrees with the model" (setup: Setup, steps: List<Step>) {
   for step in steps { pair.take_step(step) }
 }
 
+test "they agree with usual rates" (setup: Setup, usuals: Usuals, steps: List<Step>) {
+  var pair = pair_for(setup, usuals)
+  for step in steps { pair.take_step(step) }
+}
+
 // Random steps seldom get far into a ramp, so this runs a healthy stage before each one.
 type FewSteps = List<Step> where it.size <= 8
 
-test "they agree well into a ramp" (setup: Setup, steps: FewSteps) {
+fn agree_well_into_a_ramp(setup: Setup, usuals: Usuals, steps: FewSteps) {
   healthy: List<Step> = [
     :ask,
     :use_grant(:staff),
@@ -294,9 +341,21 @@ test "they agree well into a ramp" (setup: Setup, steps: FewSteps) {
     :succeed_all,
     :pass_ticks(setup.ticks_to_wait),
   ]
-  var pair = pair_for(setup)
+  var pair = pair_for(setup, usuals)
   for step in steps {
-    for usual in healthy { pair.take_step(usual) }
+    for routine in healthy { pair.take_step(routine) }
     pair.take_step(step)
   }
+}
+
+test "they agree well into a ramp" (setup: Setup, steps: FewSteps) {
+  agree_well_into_a_ramp(setup, [:zero; 3], steps)
+}
+
+test "they agree well into a ramp with usual rates" (
+  setup: Setup,
+  usuals: Usuals,
+  steps: FewSteps,
+) {
+  agree_well_into_a_ramp(setup, usuals, steps)
 }
