@@ -99,7 +99,7 @@ pub Wait is Shown {
 }
 
 pub type Halt =
-  | allowance_spent          // The failures have reached the allowance.
+  | allowance_spent          // The excess failures have reached the allowance.
   | requested(reason: Text)  // The caller called `halt`.
 
 pub Halt is Shown {
@@ -132,9 +132,12 @@ pub data SegmentStatus {
   exposed: Int,
   matured_successes: Int,
   failures: Int,
+  // The failures beyond those that are usual among the exposed. These are what spend the allowance.
+  excess_failures: Int,
   // Subjects whose waiting period has ended with no result. The estimate takes each for a failure.
   overdue: Int,
-  // Subjects who were granted or given the change and are none of those. Each costs the rate.
+  // Subjects who were granted or given the change and are none of those. Each is expected to fail
+  // at the pessimistic rate.
   unsettled: Int,
   pessimistic_rate: F64,
 }
@@ -149,6 +152,9 @@ pub type Planner {
   // take a new version of the save, and a planner in a caller's own record may not carry a version.
   requested_halt: Text?,
   later_halts: List<Text> = [],
+  // Whether an exposure may have brought the excess failures back below a spent allowance. That
+  // takes a usual rate, so a ramp with none never sets this, or saves it.
+  stays_spent: Bool = false,
 }
   claim @waiting_period >= 0s, "has a negative waiting period"
   claim @ledgers.size > 0, "has no segments"
@@ -158,6 +164,8 @@ pub type Planner {
   },
     "has two segments with one name"
   claim @requested_halt is not none or @later_halts.is_empty(), "has later halts but no first one"
+  claim not @stays_spent or @ledgers.any(ledger => ledger.usual_per_million > 0),
+    "has stays_spent but no usual rate"
   // The waiting period, the confidence and the usual rates stay as they were chosen, even when a
   // halt is cleared.
   claim every pub method {
@@ -169,6 +177,14 @@ pub type Planner {
   // A halt holds, and the allowance is fixed, until the caller clears it.
   claim every pub method except [clear_halt] {
     @allowance == old @allowance and if (old self).halted() is not none { @halted() is not none }
+  }
+  // So does a spent allowance, even behind a requested halt, and whatever is reported meanwhile.
+  claim every pub method except [clear_halt] {
+    if (old self).has_spent_allowance() { @has_spent_allowance() }
+  }
+  // Nothing spends the allowance but the excess failures reaching it.
+  claim every pub method {
+    if @has_spent_allowance() { (old self).has_spent_allowance() or @excess() >= @allowance }
   }
   // A requested halt never ends unseen: it was the one that the planner was showing.
   claim every pub method {
@@ -234,6 +250,7 @@ pub fn Planner.new(policy: Policy, segments: [Segment]) -> Planner fails Problem
       and result.waiting_period == policy.waiting_period
       and result.confidence == policy.confidence
       and result.standing_reasons().size == 0
+      and result.has_spent_allowance() == (policy.allowance == 0)
       and result.ledgers.size == segments.size
       and every at, segment in segments { is_untouched(result.ledgers[at], segment) }
   }
@@ -407,7 +424,10 @@ pub fn Planner.record_exposure(edit self, segment: Str, count: Int, at: Moment) 
   }
 
   index = @index_of(segment)
-  BatchId { segment, number: @ledgers[index].expose(count, at) }
+  must_stay_spent = @ledgers[index].usual_per_million > 0 and @is_spent()
+  number = @ledgers[index].expose(count, at)
+  if must_stay_spent { @stays_spent = true }
+  BatchId { segment, number }
 }
 
 // Sets a batch's totals, so a report is safe to repeat. A failure counts at once, and a success
@@ -443,7 +463,7 @@ pub fn Planner.record_results(edit self, batch: BatchId, results: Results) fails
     }
   } by {
     if not (old self).gains_a_success(batch, results, now) {
-      prove @failures() >= (old self).failures()
+      prove @excess() >= (old self).excess()
       no_better_no_larger(old self, self, now)
     }
   }
@@ -511,20 +531,18 @@ pub fn Planner.outstanding(self, now: Moment) -> Wait {
   wait
 }
 
-// Returns why the ramp is halted, if it is. A spent allowance needs no flag to keep it halted,
-// since failures never fall and only `clear_halt` changes the allowance.
+// Returns why the ramp is halted, if it is.
 //
 // A requested halt comes first, since `clear_halt` would end it unseen. A spent allowance can wait
 // behind it, since that only ends if the caller names a new one.
 pub fn Planner.halted(self) -> Halt? {
-  claim (result is not none)
-    == (@standing_reasons().size > 0 or @ledgers.sum(ledger => ledger.failures) >= @allowance)
+  claim (result is not none) == (@standing_reasons().size > 0 or @has_spent_allowance())
   claim if result is some(halt) {
     halt == (@standing_reasons().first().map(why => Halt.requested(why)) else Halt.allowance_spent)
   }
 
   if @requested_halt is some(reason) { return :requested(reason) }
-  if @failures() >= @allowance { :allowance_spent } else { none }
+  if @is_spent() { :allowance_spent } else { none }
 }
 
 // Halts the ramp for a reason of the caller's own. Each reason is a halt of its own, and one that
@@ -545,7 +563,7 @@ pub fn Planner.halt(edit self, reason: Str) {
 
 // Clears the halt that's shown, and no other requested one. It forgets no failures, so if the
 // allowance is spent, this needs a `new_allowance`, which is the total for the whole ramp and has
-// to exceed the failures so far.
+// to exceed the excess failures as they are now. It may be the same as the old one.
 pub fn Planner.clear_halt(edit self, new_allowance: Int? = none) fails Problem {
   spec before = (old self).standing_reasons()
   claim if succeeds {
@@ -558,13 +576,20 @@ pub fn Planner.clear_halt(edit self, new_allowance: Int? = none) fails Problem {
   // Any halt can be cleared, and the allowance is then exactly what the caller asked for.
   spec wanted = new_allowance else old @allowance
   claim succeeds
-    == ((old self).halted() is not none and is_count(wanted) and wanted > (old self).failures())
-  claim if succeeds { @allowance == wanted }
+    == ((old self).halted() is not none
+      and is_count(wanted)
+      and wanted > (old self).excess()
+      and (new_allowance is not none or not (old self).has_spent_allowance()))
+  claim if succeeds { @allowance == wanted and not @has_spent_allowance() }
 
   if @halted() is none { fail Problem.not_halted }
   allowance = checked_count(new_allowance else @allowance)
-  if @failures() >= allowance { fail Problem.allowance_still_spent }
+  if @excess_failures() >= allowance or (@stays_spent and new_allowance is none) {
+    fail Problem.allowance_still_spent
+  }
+
   @allowance = allowance
+  @stays_spent = false
   @requested_halt = if @later_halts.is_empty() { none } else { @later_halts.remove(0) }
 }
 
@@ -607,6 +632,7 @@ pub fn Planner.status(self, now: Moment) -> Status {
       and shown.exposed == @ledgers[at].exposed
       and shown.matured_successes == @matured_successes_in(@ledgers[at], now)
       and shown.failures == failures_in(@ledgers[at])
+      and shown.excess_failures == excess_in(@ledgers[at])
       and shown.overdue == @overdue_in(@ledgers[at], now)
       and shown.unsettled == @unsettled_in(@ledgers[at], now)
       and identical(shown.pessimistic_rate, as_float(@rate_in(@ledgers[at], now)))
@@ -622,6 +648,7 @@ pub fn Planner.status(self, now: Moment) -> Status {
       exposed: @ledgers[at].exposed,
       matured_successes: tallies[at].successes,
       failures: tallies[at].failures,
+      excess_failures: @ledgers[at].excess_failures(),
       overdue: tallies[at].overdue,
       unsettled: tallies[at].unsettled(),
       pessimistic_rate: F64(tallies[at].rate(@confidence)) / F64(one),
@@ -646,4 +673,10 @@ fn Planner.tallies(self, now: Moment) -> List<Tally> {
   @ledgers.map(ledger => ledger.tally(now, @waiting_period))
 }
 
-fn Planner.failures(self) -> i128 { @ledgers.sum(ledger => i128(ledger.failures)) }
+fn Planner.excess_failures(self) -> i128 {
+  claim result == @excess()
+
+  @ledgers.sum(ledger => i128(ledger.excess_failures()))
+}
+
+fn Planner.is_spent(self) -> Bool { @stays_spent or @excess_failures() >= @allowance }

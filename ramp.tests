@@ -370,6 +370,7 @@ test "the status shows what's charged, and a batch reads back as it was reported
     exposed: 3000,
     matured_successes: 999,
     failures: 1,
+    excess_failures: 1,
     overdue: 0,
     unsettled: 2000,
     pessimistic_rate: 0.00645,
@@ -451,6 +452,7 @@ test "a saved planner that doesn't add up is refused" {
     (`"successes":6`, `"successes":7`),
     (`"reserved":3`, `"reserved":-3`),
     (`86400`, `-1`),
+    (`"latency"`, `"latency","stays_spent":true`),
     (`"requested_halt":"latency"`, `"later_halts":["latency"]`),
     (
       `"ledgers":[`,

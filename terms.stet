@@ -65,6 +65,21 @@ spec fn Planner.overdue_in(self, ledger: Ledger, now: Moment) -> Int {
 
 spec fn failures_in(ledger: Ledger) -> Int { ledger.batches.sum(batch => batch.failures) }
 
+spec fn Planner.failures(self) -> Int { @ledgers.sum(ledger => failures_in(ledger)) }
+
+// The usual failures are rounded down, and take no account of grants or of time.
+spec fn failures_above_usual_in(ledger: Ledger) -> Int {
+  failures_in(ledger)
+    - ledger.batches.sum(batch => batch.size) * ledger.usual_per_million / 1_000_000
+}
+
+spec fn excess_in(ledger: Ledger) -> Int { max(failures_above_usual_in(ledger), 0) }
+
+spec fn Planner.excess(self) -> Int { @ledgers.sum(ledger => excess_in(ledger)) }
+
+// Whether the excess failures have reached the allowance, at any time since it was last named.
+spec fn Planner.has_spent_allowance(self) -> Bool { @stays_spent or @excess() >= @allowance }
+
 spec fn Planner.matured_successes_in(self, ledger: Ledger, now: Moment) -> Int {
   ledger.batches.sum(batch => if @has_waited_for(batch, now) { batch.successes } else { 0 })
 }

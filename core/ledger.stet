@@ -1,7 +1,7 @@
 // The record of one segment: who was granted the change, who got it and when, and how they fared.
 
 import json { Json }
-import ./bound { Count, UsualPerMillion, max_count }
+import ./bound { Count, UsualPerMillion, max_count, million }
 import ./problem { Problem, checked_count }
 import ./sizing { Tally }
 
@@ -109,6 +109,12 @@ pub fn Ledger.tally(self, now: Moment, waiting_period: Duration) -> Tally {
     failures: @failures,
     overdue,
   }
+}
+
+// The reported failures beyond those that are usual among everybody who has the change. It's never
+// below 0, so that one segment can't make up for another's failures.
+pub fn Ledger.excess_failures(self) -> Count {
+  max(@failures - @exposed * @usual_per_million / million, 0)
 }
 
 pub fn Ledger.reserve(edit self, headcount: Count) {

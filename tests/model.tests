@@ -27,6 +27,7 @@ data Model {
   populations: List<Int> = Area.all.map(area => area.population),
   stages: Int = 0,
   reasons: List<Text> = [],
+  is_spent: Bool,
 }
 
 fn Subject.is_success(self, now: Moment) -> Bool { @outcome == :success and @matures_at <= now }
@@ -35,11 +36,17 @@ fn Subject.is_overdue(self, now: Moment) -> Bool { @outcome == :unknown and @mat
 
 fn Subject.counts_as_failure(self, now: Moment) -> Bool { @outcome == :failure or @is_overdue(now) }
 
-fn Model.failures(self) -> Int { @subjects.count(subject => subject.outcome == :failure) }
-
 fn Model.in_area(self, area: Area) -> List<Subject> {
   @subjects.filter(subject => subject.batch.segment == area.name)
 }
+
+fn Model.excess_in(self, area: Area) -> Int {
+  subjects = @in_area(area)
+  usual_ones = (subjects.size * @usuals[Int(area)]).floor_div(million)
+  max(subjects.count(subject => subject.outcome == :failure) - usual_ones, 0)
+}
+
+fn Model.excess(self) -> Int { Area.all.sum(area => @excess_in(area)) }
 
 fn Model.room(self, area: Area) -> Int {
   max(@populations[Int(area)] - @in_area(area).size - @granted[Int(area)], 0)
@@ -117,7 +124,7 @@ fn grants_of(counts: [Int]) -> List<Grant> {
 
 fn Model.answer(self, now: Moment) -> Answer {
   if @reasons.first() is some(oldest) { return :halt(:requested(oldest)) }
-  if @failures() >= @allowance { return :halt(:allowance_spent) }
+  if @is_spent { return :halt(:allowance_spent) }
   if @headcounts(now).sum() > 0 { return :stage(grants_of(@headcounts(now))) }
 
   wait = @outstanding(now)
@@ -136,7 +143,7 @@ fn Model.outstanding(self, now: Moment) -> Wait {
   }
 
   unused_grants = grants_of(@granted).filter(grant => grant.headcount > 0)
-  is_halted = not @reasons.is_empty() or @failures() >= @allowance
+  is_halted = not @reasons.is_empty() or @is_spent
   stop_exposing = not unused_grants.is_empty() and (is_halted or @harm(now) > @allowance * billion)
   Wait { until: ends.min(), missing_results, unused_grants, stop_exposing }
 }
@@ -153,6 +160,7 @@ fn Model.status(self, now: Moment) -> Status {
       exposed: subjects.size,
       matured_successes,
       failures,
+      excess_failures: @excess_in(area),
       overdue,
       unsettled: @granted[Int(area)] + subjects.size - matured_successes - failures - overdue,
       pessimistic_rate: F64(@rate(area, now)) / F64(billion),
@@ -285,9 +293,11 @@ fn Pair.take_step(edit self, step: Step) {
     :clear(extra) => {
       new_allowance = extra.map(more => @model.allowance + more)
       allowance = new_allowance else @model.allowance
-      if @model.answer(@now) is :halt(shown) and allowance > @model.failures() {
+      lacks_a_name = @model.is_spent and new_allowance is none
+      if @model.answer(@now) is :halt(shown) and allowance > @model.excess() and not lacks_a_name {
         @planner.clear_halt(new_allowance)
         @model.allowance = allowance
+        @model.is_spent = false
         @model.reasons.retain(reason => shown != :requested(reason))
       } else {
         expect @planner.clear_halt(new_allowance) fails _
@@ -296,6 +306,7 @@ fn Pair.take_step(edit self, step: Step) {
     :restart => @planner = json.decode_saved<Planner>(json.encode(@planner))
   }
 
+  if @model.excess() >= @model.allowance { @model.is_spent = true }
   expect @planner.preview(@now) == @model.answer(@now)
   expect @planner.status(@now) == @model.status(@now)
   expect @planner.outstanding(@now) == @model.outstanding(@now)
@@ -314,7 +325,7 @@ fn pair_for(setup: Setup, usual_rates: Usuals = [:zero; 3]) -> Pair {
 
   Pair {
     planner: Planner.new(Policy { allowance, waiting_period, confidence }, segments),
-    model: Model { allowance, waiting_period, confidence, usuals },
+    model: Model { allowance, waiting_period, confidence, usuals, is_spent: allowance == 0 },
     tick: setup.tick.length,
   }
 }
@@ -358,4 +369,17 @@ test "they agree well into a ramp with usual rates" (
   steps: FewSteps,
 ) {
   agree_well_into_a_ramp(setup, usuals, steps)
+}
+
+// Random steps seldom spend the allowance and then bring the excess down, so this starts there.
+test "they agree once a spent allowance is above the excess again" (
+  setup: Setup,
+  area: Area,
+  steps: FewSteps,
+) {
+  var pair = pair_for(Setup { ..setup, allowance: 2 }, [:third; 3])
+  opening: List<Step> = [:expose(area, 2, 0), :fail_one(0), :fail_one(0), :expose(area, 5, 0)]
+  for step in opening { pair.take_step(step) }
+  expect pair.model.is_spent and pair.model.excess() == 0
+  for step in steps { pair.take_step(step) }
 }

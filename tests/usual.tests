@@ -40,10 +40,20 @@ test "a usual rate is kept through a save, and one that's out of range is refuse
 
 test "only the failures above the usual rate use up the allowance" {
   var planner = planner_for(50, 5000, 500_000)
-  _ = run_batch(edit planner, 9960, 40)
-  status = planner.status(end)
-  expect status.remaining == 50.0 and status.segments[0].pessimistic_rate == 0.00585
-  expect "{planner.preview(end)}" == "stage: web +70588"
+  batch = planner.record_exposure("web", 10_000, start)
+  for (failures, rate, excess, remaining, answer) in [
+    (40, 0.00585, 0, 50.0, "stage: web +70588"),
+    (50, 0.007033, 0, 50.0, "stage: web +24594"),
+    (70, 0.00935, 20, 30.0, "stage: web +6896"),
+    (100, 0.01275, 50, 0.0, "halt: the allowance is spent"),
+  ] {
+    planner.record_results(batch, Results { successes: 10_000 - failures, failures })
+    status = planner.status(end)
+    web = status.segments[0]
+    expect web.failures == failures and web.pessimistic_rate == rate
+    expect web.excess_failures == excess and status.remaining == remaining
+    expect "{planner.preview(end)}" == answer
+  }
 }
 
 test "the usual rate doesn't excuse subjects who are still in their waiting period" {
@@ -51,4 +61,112 @@ test "the usual rate doesn't excuse subjects who are still in their waiting peri
   _ = run_batch(edit planner, 9960, 40)
   expect planner.status(end - 1us).remaining == -9900.0
   expect planner.preview(end - 1us) is :wait(wait) and wait.until == end
+}
+
+test "one more failure stops a grant that took all that remained" {
+  var planner = planner_for(50, 5000, 500_000)
+  batch = run_batch(edit planner, 9950, 50)
+  expect "{planner.next_stage(end)}" == "stage: web +24594"
+  expect planner.preview(end) is :wait(wait) and not wait.stop_exposing
+
+  planner.record_results(batch, Results { successes: 9949, failures: 51 })
+  expect planner.status(end).remaining == -3.8771
+  expect planner.preview(end) is :wait(wait) and wait.stop_exposing
+  planner.release("web")
+  expect "{planner.preview(end)}" == "stage: web +22790"
+}
+
+test "a segment that does better than usual gets everybody, but pays for no other's harm" {
+  var planner = Planner.new(Policy { allowance: 10, waiting_period: 24h }, [
+    Segment { name: "web", population: 100_000, usual_per_million: 10_000 },
+    Segment { name: "phone" },
+  ])
+
+  _ = run_batch(edit planner, 19_950, 50)  // That's 150 fewer than usual.
+  phones = planner.record_exposure("phone", 100, start)
+  planner.record_results(phones, Results { successes: 88, failures: 0 })
+  expect planner.status(end).segments[1].overdue == 12 and planner.status(end).remaining == -2.0
+  expect planner.preview(end) is :wait(wait) and wait.missing_results == [phones]
+
+  for (successes, failures, remaining, answer) in [
+    (90, 0, 0.0, "stage: web +80000, phone +0"),
+    (94, 6, 4.0, "stage: web +80000, phone +13"),
+    (90, 10, 0.0, "halt: the allowance is spent"),
+  ] {
+    planner.record_results(phones, Results { successes, failures })
+    expect planner.status(end).remaining == remaining
+    expect "{planner.preview(end)}" == answer
+  }
+}
+
+fn excess_of(planner: Planner) -> Int { planner.status(end).segments[0].excess_failures }
+
+test "a spent allowance stays spent when the excess falls, until an allowance is named" {
+  var planner = planner_for(5, 10_000)
+  batch = run_batch(edit planner, 145, 5)
+  expect excess_of(planner) == 4 and planner.status(end).remaining == 1.5
+  expect "{planner.preview(end)}" == "stage: web +18"
+  planner.record_results(batch, Results { successes: 144, failures: 6 })
+  expect excess_of(planner) == 5 and planner.preview(end) == :halt(:allowance_spent)
+  expect planner.clear_halt(5) fails :allowance_still_spent
+
+  if each(false, true) { planner = json.decode_saved<Planner>(json.encode(planner)) }
+  _ = run_batch(edit planner, 1000, 0)
+  expect excess_of(planner) == 0 and planner.preview(end) == :halt(:allowance_spent)
+  planner = json.decode_saved<Planner>(json.encode(planner))
+  expect planner.preview(end) == :halt(:allowance_spent)
+  expect planner.clear_halt() fails :allowance_still_spent
+
+  planner.halt("slow")
+  expect planner.preview(end) == :halt(:requested("slow"))
+  expect planner.clear_halt() fails :allowance_still_spent
+  planner.clear_halt(5)
+  expect "{planner.preview(end)}" == "stage: web +3440"
+}
+
+test "overdue subjects and grants add nothing to the excess, and take nothing from it" {
+  var planner = planner_for(10, 5000)
+  batch = planner.record_exposure("web", 2000, start)
+  for (failures, overdue, excess) in [(0, 15, 0), (15, 0, 5)] {
+    planner.record_results(batch, Results { successes: 1985, failures })
+    expect planner.status(end).segments[0].overdue == overdue and excess_of(planner) == excess
+    expect planner.status(end).remaining == 5.0
+    expect "{planner.preview(end)}" == "stage: web +571"
+  }
+
+  _ = planner.next_stage(end)
+  expect excess_of(planner) == 5
+}
+
+const earlier_spent_save = `{"allowance":2,"waiting_period":86400,"confidence":"p95","ledgers":[`
+  + `{"name":"web","population":1000000000000,"reserved":0,"exposed":2,"batches":[`
+  + `{"exposed_at":"1970-01-01T00:00:00.000Z","size":2,"successes":0,"failures":2}]}],`
+  + `"stages_granted":0}`
+
+test "an earlier version's save restores with no usual rate, and its allowance still spent" {
+  var planner = json.decode_saved<Planner>(earlier_spent_save)
+  expect planner.status(end).segments[0].usual_per_million == 0
+  expect json.encode(planner) == earlier_spent_save
+  expect planner.preview(end) == :halt(:allowance_spent)
+
+  _ = planner.record_exposure("web", 1000, start)
+  expect planner.preview(end) == :halt(:allowance_spent)
+  expect json.encode(planner).ends_with(`"failures":0}]}],"stages_granted":0}`)
+  expect planner.clear_halt(each(none, 2)) fails :allowance_still_spent
+  planner.clear_halt(3)
+  expect planner.halted() is none
+}
+
+const spent_save = `{"allowance":2,"waiting_period":86400,"confidence":"p95","ledgers":[`
+  + `{"name":"web","population":500,"usual_per_million":100000,"reserved":0,"exposed":32,"batches":[`
+  + `{"exposed_at":"1970-01-01T00:00:00.000Z","size":2,"successes":0,"failures":2},`
+  + `{"exposed_at":"1970-01-01T00:00:00.000Z","size":30,"successes":30,"failures":0}]}],`
+  + `"stages_granted":0,"stays_spent":true}`
+
+test "a save says that the allowance stays spent, when its counts no longer show it" {
+  var planner = planner_for(2, 100_000, 500)
+  _ = run_batch(edit planner, 0, 2)
+  _ = run_batch(edit planner, 30, 0)
+  expect json.encode(planner) == spent_save
+  expect json.decode_saved<Planner>(spent_save) == planner
 }
