@@ -1,11 +1,14 @@
 // Sizes a stage from each segment's totals. It knows nothing of time or of names.
 
 import ./bound {
-  Confidence, Count, Rate, UsualPerMillion, failure_rate, million, one,
+  Confidence, Count, Rate, UsualPerMillion, failure_rate, max_count, million, one,
   worse_results_never_lower_the_rate,
 }
 
 part proofs/sizing
+
+// An amount of harm, in billionths.
+pub type Harm = i128 where 0 <= it <= max_count * one
 
 // A segment's totals at one moment. `committed` counts everybody who has the change or has been
 // granted it. Of those whose waiting period has ended, `successes` were reported as such, and
@@ -41,6 +44,8 @@ fn Tally.usual_rate(self) -> Int { @usual_per_million * (one / million) }
 // Each presumed failure costs one, and each unsettled subject the pessimistic rate, less what would
 // usually befall them all. It's negative if the segment does better than usual.
 fn Tally.balance(self, confidence: Confidence) -> i128 {
+  claim -max_count * one <= result <= max_count * one
+
   i128(@presumed_failures()) * one
     + i128(@unsettled()) * @rate(confidence)
     - i128(@committed) * @usual_rate()
@@ -50,7 +55,7 @@ fn Tally.balance(self, confidence: Confidence) -> i128 {
 fn Tally.price(self, confidence: Confidence) -> Int { @rate(confidence) - @usual_rate() }
 
 // A charge is never below 0, so that one segment can't pay for another's harm.
-pub fn Tally.charge(self, confidence: Confidence) -> i128 { max(@balance(confidence), 0) }
+pub fn Tally.charge(self, confidence: Confidence) -> Harm { max(@balance(confidence), 0) }
 
 // How much the charge would rise if this many more subjects were granted the change.
 pub spec fn Tally.added_charge(self, headcount: Int, confidence: Confidence) -> Int {
@@ -61,6 +66,7 @@ pub spec fn Tally.added_charge(self, headcount: Int, confidence: Confidence) -> 
 pub fn remaining(tallies: [Tally], allowance: Count, confidence: Confidence) -> i128 {
   claim result == allowance * one - tallies.sum(tally => tally.charge(confidence))
 
+  proof sum_bounds(tallies, tally => tally.charge(confidence), 0, max_count * one)
   i128(allowance) * one - tallies.sum(tally => tally.charge(confidence))
 }
 
@@ -179,8 +185,7 @@ fn share(budget: i128, seats: Size, seat: Size) -> i128 {
 }
 
 // Returns the most subjects, of those that are left, that raise the charge by no more than `share`.
-fn affordable(tally: Tally, share: i128, confidence: Confidence) -> Count {
-  require share >= 0
+fn affordable(tally: Tally, share: Harm, confidence: Confidence) -> Count {
   claim tally.added_charge(result, confidence) <= share and result <= tally.room()
   claim result == tally.room() or tally.added_charge(result + 1, confidence) > share
 

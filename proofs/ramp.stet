@@ -11,11 +11,9 @@ proof fn grants_fit(
   require grants.size == tallies.size, headcounts.size == tallies.size
   require every at, grant in grants { grant.headcount == headcounts[at] }
 
-  claim range_list(0, grants.size).sum(at => grants[at].headcount * tallies[at].rate(confidence))
+  claim range_list(0, grants.size)
+      .sum(at => tallies[at].added_charge(grants[at].headcount, confidence))
     == sizing.harm(headcounts, tallies, confidence)
-  claim if headcounts.any(headcount => headcount > 0) {
-    sizing.harm(headcounts, tallies, confidence) > 0
-  }
 }
 
 proof fn harm_is_what_is_charged(planner: Planner, now: Moment) {
@@ -35,23 +33,50 @@ proof fn a_stage_adds_its_harm(before: Planner, after: Planner, grants: [Grant],
   require after.ledgers.size == before.ledgers.size, grants.size == before.ledgers.size
   require every at, ledger in before.ledgers {
     after.ledgers[at].batches == ledger.batches
+      and after.ledgers[at].usual_per_million == ledger.usual_per_million
       and after.ledgers[at].reserved == ledger.reserved + grants[at].headcount
   }
 
   claim after.pessimistic_harm(now)
     == before.pessimistic_harm(now) + range_list(0, grants.size)
-      .sum(at => grants[at].headcount * tallies[at].rate(before.confidence))
+      .sum(at => tallies[at].added_charge(grants[at].headcount, before.confidence))
 
   prove every at, ledger in before.ledgers {
     after.harm_in(after.ledgers[at], now)
-      == before.harm_in(ledger, now) + grants[at].headcount * tallies[at].rate(before.confidence)
+      == before.harm_in(ledger, now)
+        + tallies[at].added_charge(grants[at].headcount, before.confidence)
+  } by {
+    a_grant_adds_its_harm(before, ledger, after.ledgers[at], tallies[at], grants[at].headcount, now)
   }
+}
+
+proof fn a_grant_adds_its_harm(
+  planner: Planner,
+  before: Ledger,
+  after: Ledger,
+  tally: Tally,
+  headcount: Int,
+  now: Moment,
+) {
+  require after.batches == before.batches, after.usual_per_million == before.usual_per_million
+  require after.reserved == before.reserved + headcount
+  require tally.usual_per_million == before.usual_per_million,
+    tally.committed == subjects_in(before)
+  require tally.successes == planner.matured_successes_in(before, now)
+  require tally.presumed_failures() == planner.presumed_failures_in(before, now)
+
+  claim planner.harm_in(after, now)
+    == planner.harm_in(before, now) + tally.added_charge(headcount, planner.confidence)
+
+  prove planner.rate_in(before, now) == tally.rate(planner.confidence)
+  prove planner.rate_in(after, now) == tally.rate(planner.confidence)
+  prove planner.unsettled_in(after, now) == tally.unsettled() + headcount
 }
 
 proof fn settled_tallies_leave_an_outcome(planner: Planner, now: Moment) {
   spec tallies = planner.tallies(now)
 
-  require planner.failures() < planner.allowance
+  require planner.excess() < planner.allowance
 
   claim if tallies.all(tally => not tally.awaits_results()) {
     sizing.remaining(tallies, planner.allowance, planner.confidence) >= one
@@ -59,10 +84,10 @@ proof fn settled_tallies_leave_an_outcome(planner: Planner, now: Moment) {
 
   if tallies.all(tally => not tally.awaits_results()) {
     prove every at, tally in tallies {
-      tally.charge(planner.confidence) == planner.ledgers[at].failures * one
+      tally.charge(planner.confidence) <= excess_in(planner.ledgers[at]) * one
     }
 
-    prove tallies.sum(tally => tally.charge(planner.confidence)) == planner.failures() * one
+    prove tallies.sum(tally => tally.charge(planner.confidence)) <= planner.excess() * one
   }
 }
 
@@ -76,6 +101,7 @@ proof fn the_unsettled_are_waited_for(planner: Planner, now: Moment) {
 // and no fewer failures in any other.
 spec fn Planner.is_no_better(self, worse: Ledger, ledger: Ledger, now: Moment) -> Bool {
   worse.population == ledger.population
+    and worse.usual_per_million == ledger.usual_per_million
     and worse.reserved == ledger.reserved
     and worse.batches.size == ledger.batches.size
     and every number, batch in ledger.batches {

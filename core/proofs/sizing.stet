@@ -13,7 +13,16 @@ spec fn headcount_at(
   if not (0 <= at < tallies.size and has_room(tallies[at]) and budget >= 0) { return 0 }
   seats = tallies.count(has_room)
   seat = seat_at(tallies[..at].count(has_room), seats, turn)
-  min(share_at(budget, seats, seat) / tallies[at].rate(confidence), tallies[at].room())
+  bought(tallies[at], share_at(budget, seats, seat), confidence)
+}
+
+spec fn bought(tally: Tally, share: Int, confidence: Confidence) -> Int {
+  if tally.price(confidence) <= 0 { return tally.room() }
+  min(spendable(tally, share, confidence) / tally.price(confidence), tally.room())
+}
+
+spec fn spendable(tally: Tally, share: Int, confidence: Confidence) -> Int {
+  share + max(-tally.balance(confidence), 0)
 }
 
 spec fn seat_at(rank: Int, seats: Int, turn: Int) -> Int {
@@ -64,13 +73,14 @@ proof fn one_more_headcount(
   require counts.size < tallies.size
 
   claim harm(counts + [count], tallies, confidence)
-    == harm(counts, tallies, confidence) + count * tallies[counts.size].rate(confidence)
+    == harm(counts, tallies, confidence) + tallies[counts.size].added_charge(count, confidence)
 }
 
 proof fn worse_tally_costs_more(tally: Tally, worse: Tally, confidence: Confidence) {
   require is_no_better(worse, tally)
 
   claim worse.rate(confidence) >= tally.rate(confidence)
+  claim worse.balance(confidence) >= tally.balance(confidence)
   claim worse.charge(confidence) >= tally.charge(confidence)
 
   worse_results_never_lower_the_rate(
@@ -115,7 +125,7 @@ proof fn worse_headcount(
   turn: Size,
 ) {
   require worse.size == tallies.size, every i, tally in tallies { is_no_better(worse[i], tally) }
-  require 0 <= at < tallies.size, 0 <= less <= budget
+  require 0 <= at < tallies.size, less <= budget
 
   claim headcount_at(worse, at, less, confidence, turn)
     <= headcount_at(tallies, at, budget, confidence, turn)
@@ -125,14 +135,16 @@ proof fn worse_headcount(
   same_seats(tallies, worse)
   worse_tally_costs_more(tallies[at], worse[at], confidence)
 
-  // The segment keeps its seat, so it has no larger a share, and pays no lower a rate.
-  less_budget_less_share(budget, less, seats, seat)
-  quotient_shrinks(
-    share_at(budget, seats, seat),
-    share_at(less, seats, seat),
-    tallies[at].rate(confidence),
-    worse[at].rate(confidence),
-  )
+  // The segment keeps its seat, so it has no more to spend, and pays no lower a price.
+  if less >= 0 and tallies[at].price(confidence) > 0 {
+    less_budget_less_share(budget, less, seats, seat)
+    quotient_shrinks(
+      spendable(tallies[at], share_at(budget, seats, seat), confidence),
+      spendable(worse[at], share_at(less, seats, seat), confidence),
+      tallies[at].price(confidence),
+      worse[at].price(confidence),
+    )
+  }
 }
 
 proof fn quotient_shrinks(amount: Int, less: Int, price: Int, higher: Int) {
