@@ -285,6 +285,9 @@ pub fn Planner.next_stage(edit self, now: Moment) -> Answer {
   // Once a stage is granted, it and all that came before it fit the allowance.
   claim if result is :stage(_) { @pessimistic_harm(now) <= @allowance * one }
 
+  // A grant never makes harm look smaller, so there's no stage while the allowance is exceeded.
+  claim @pessimistic_harm(now) >= (old self).pessimistic_harm(now)
+
   claim @ledgers.size == old @ledgers.size
   claim every at, before in old @ledgers {
     @ledgers[at].reserved == before.reserved + headcount_in(result, at)
@@ -351,6 +354,18 @@ pub fn Planner.preview(self, now: Moment) -> Answer {
     == (@halted() is none
       and @ledgers.all(ledger => room_in(ledger) == 0 and @is_settled(ledger, now)))
 
+  // While the allowance holds, a segment at or below its usual rate gets everybody that it has
+  // left.
+  claim if @halted() is none and @pessimistic_harm(now) <= @allowance * one {
+    every at, ledger in @ledgers {
+      if @rate_in(ledger, now) <= ledger.usual_per_million * 1000 {
+        headcount_in(result, at) == room_in(ledger)
+      }
+    }
+  } by {
+    harm_is_what_is_charged(self, now)
+  }
+
   // This ties the answer to `sizing`, whose lemma compares two stages.
   claim if @halted() is none {
     every at in 0..@ledgers.size {
@@ -390,6 +405,34 @@ pub proof fn silence_earns_no_more_than_bad_news(silent: Planner, told: Planner,
   }
 
   no_better_no_larger(told, silent, now)
+}
+
+// A segment that does better than usual never pays for another's harm. Whichever segments are
+// picked, their harm is charged in full and their failures halt the ramp, however well the rest do.
+pub proof fn no_segment_pays_for_another(planner: Planner, is_picked: [Bool], now: Moment) {
+  spec ledgers = planner.ledgers
+
+  require is_picked.size == ledgers.size
+
+  claim planner.pessimistic_harm(now) >= range_list(0, ledgers.size).sum(at => {
+    if is_picked[at] { planner.harm_above_usual_in(ledgers[at], now) } else { 0 }
+  })
+
+  claim planner.halted() is not none
+    or planner.allowance > range_list(0, ledgers.size).sum(at => {
+      if is_picked[at] { failures_above_usual_in(ledgers[at]) } else { 0 }
+    })
+}
+
+// With no usual rates, all harm is charged, and the allowance is spent just when the failures
+// reach it.
+pub proof fn with_no_usual_rates_every_failure_counts(planner: Planner, now: Moment) {
+  require planner.ledgers.all(ledger => ledger.usual_per_million == 0)
+
+  claim planner.pessimistic_harm(now)
+    == planner.ledgers.sum(ledger => planner.whole_harm_in(ledger, now))
+  claim planner.excess() == planner.failures()
+  claim planner.has_spent_allowance() == (planner.failures() >= planner.allowance)
 }
 
 // Records that `count` more subjects got the change. Their waiting period starts at `at`, so if

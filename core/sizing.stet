@@ -59,6 +59,9 @@ pub fn Tally.charge(self, confidence: Confidence) -> Harm { max(@balance(confide
 
 // How much the charge would rise if this many more subjects were granted the change.
 pub spec fn Tally.added_charge(self, headcount: Int, confidence: Confidence) -> Int {
+  // The price is only negative where the balance is too, so a grant never lowers a charge.
+  claim if headcount >= 0 { result >= 0 }
+
   max(@balance(confidence) + headcount * @price(confidence), 0) - @charge(confidence)
 }
 
@@ -188,6 +191,9 @@ fn share(budget: i128, seats: Size, seat: Size) -> i128 {
 fn affordable(tally: Tally, share: Harm, confidence: Confidence) -> Count {
   claim tally.added_charge(result, confidence) <= share and result <= tally.room()
   claim result == tally.room() or tally.added_charge(result + 1, confidence) > share
+  claim if tally.usual_per_million == 0 {
+    result == min(share / tally.rate(confidence), tally.room())
+  }
 
   price = tally.price(confidence)
   if price <= 0 { return tally.room() }

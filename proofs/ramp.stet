@@ -40,6 +40,9 @@ proof fn a_stage_adds_its_harm(before: Planner, after: Planner, grants: [Grant],
   claim after.pessimistic_harm(now)
     == before.pessimistic_harm(now) + range_list(0, grants.size)
       .sum(at => tallies[at].added_charge(grants[at].headcount, before.confidence))
+  claim if grants.all(grant => grant.headcount >= 0) {
+    after.pessimistic_harm(now) >= before.pessimistic_harm(now)
+  }
 
   prove every at, ledger in before.ledgers {
     after.harm_in(after.ledgers[at], now)
