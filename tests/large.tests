@@ -36,3 +36,33 @@ test "a caller who does as it's told takes 40 segments of a trillion to the end"
   expect planner.preview(now) == :done
   expect planner.status(now).segments.all(segment => segment.exposed == population)
 }
+
+test "the largest usual rate is exact among a trillion subjects" {
+  var planner = Planner.new(Policy { allowance: 1_000_000, waiting_period }, [
+    Segment { name: "all", usual_per_million: 999_999 },
+  ])
+
+  now = Moment.epoch()
+  expect "{planner.next_stage(now)}" == "stage: all +{population}"
+  batch = planner.record_exposure("all", population, now)
+  planner.record_results(batch, Results { successes: 1, failures: population - 1 })
+  expect planner.status(now).segments[0].excess_failures == 999_999
+  expect planner.preview(now + waiting_period) == :done
+  planner.record_results(batch, Results { successes: 0, failures: population })
+  expect planner.halted() == :allowance_spent
+}
+
+// Each exposure asks whether the allowance is spent. If that visited every batch, this would run
+// out of time.
+test "recording a batch doesn't slow down as batches pile up" {
+  var planner = Planner.new(Policy { allowance: 1, waiting_period }, [
+    Segment { name: "all", usual_per_million: 5000 },
+  ])
+
+  for _ in 0..500_000 {
+    batch = planner.record_exposure("all", 200, Moment.epoch())
+    planner.record_results(batch, Results { successes: 199, failures: 1 })
+  }
+
+  expect planner.halted() is none
+}
