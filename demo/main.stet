@@ -1,4 +1,5 @@
-// Rolls out two simulated changes: one that seldom fails, and one that often fails on phones.
+// Rolls out three simulated changes: one that seldom fails, one that often fails on phones, and a
+// harmless one in a service that fails now and then anyway.
 
 import ramp { Planner, Policy, Results, Segment }
 import random
@@ -15,11 +16,11 @@ fn simulate_results(count: Int, rate: F64, edit rng: random.Rng) -> Results {
   Results { successes: count - failures, failures }
 }
 
-fn roll_out(change: Change) {
+fn roll_out(change: Change, allowance: Int = 20, usual_per_million: Int = 0) {
   Console.print(change.title)
-  var planner = Planner.new(Policy { allowance: 20, waiting_period: 24h }, [
-    Segment { name: "web", population: 50_000 },
-    Segment { name: "phone", population: 20_000 },
+  var planner = Planner.new(Policy { allowance, waiting_period: 24h }, [
+    Segment { name: "web", population: 50_000, usual_per_million },
+    Segment { name: "phone", population: 20_000, usual_per_million },
   ])
 
   var rng = random.new(1), now = Moment.epoch()
@@ -43,4 +44,12 @@ fn roll_out(change: Change) {
 fn main() {
   roll_out(Change { title: "A sound change", web_rate: 0.00005, phone_rate: 0.0001 })
   roll_out(Change { title: "A change that's bad on phones", web_rate: 0.00005, phone_rate: 0.2 })
+
+  harmless = Change {
+    title: "A harmless change, where 0.5% usually fail",
+    web_rate: 0.005,
+    phone_rate: 0.005,
+  }
+
+  roll_out(harmless, allowance: 100, usual_per_million: 5000)
 }
