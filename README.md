@@ -25,19 +25,21 @@ fn main() {
 }
 ```
 
-demo/main.stet runs two ramps to their ends, and handles every answer. To build it, run `stet build demo/main.stet -o tmp/demo`.
+demo/main.stet runs three ramps to their ends, one of them with a usual rate, and handles every answer. To build it, run `stet build demo/main.stet -o tmp/demo`.
 
 | Call | What it does |
 |-|-|
-| `Planner.new(policy, segments)` | Starts a ramp. The policy's `confidence` is `:p80`, `:p90`, `:p95` (the default), `:p99` or `:p999`. A segment's population defaults to a trillion. |
+| `Planner.new(policy, segments)` | Starts a ramp. The policy's `confidence` is `:p80`, `:p90`, `:p95` (the default), `:p99` or `:p999`. A segment's population defaults to a trillion, and its `usual_per_million` to 0. |
 | `next_stage(now)` | Answers `:stage(grants)`, `:wait(wait)`, `:halt(why)` or `:done`. A stage is charged as soon as it's granted. A wait says when to ask again, which reports are missing, and whether to `stop_exposing`. |
 | `record_exposure(segment, count, at)` | Records that subjects got the change, and returns the id of their batch. Each call adds a batch. |
 | `record_results(batch, results)` | Sets a batch's **totals so far**, so it's safe to repeat. A success may later become a failure, but not the reverse. |
 | `release(segment)` | Gives back what was granted and won't be used. Nothing else takes a grant back, so it stays charged until you report it or call this. |
-| `halt(reason)` | Halts the ramp. Each reason is a halt of its own, reasons are compared exactly, and one that already stands changes nothing. The ramp also halts by itself when the reported failures reach the allowance. |
-| `clear_halt(new_allowance)` | Clears the halt that's shown, which is the oldest that was requested, if any was. Another may be behind it, so ask again. The new allowance is optional, unless the old one is spent. |
+| `halt(reason)` | Halts the ramp. Each reason is a halt of its own, reasons are compared exactly, and one that already stands changes nothing. The ramp also halts by itself when the excess failures reach the allowance. With no usual rates, those are all of the reported failures. |
+| `clear_halt(new_allowance)` | Clears the halt that's shown, which is the oldest that was requested, if any was. Another may be behind it, so ask again. The new allowance is optional, unless the old one is spent. It has to be above the excess failures as they are then, and may be the same as before. |
 | `set_population(segment, n)` | Resizes a segment. Use 0 to go on without it. |
 | `preview(now)`, `status(now)`, `outstanding(now)`, `halted()`, `find_batch(id)` | Show the next answer and what's behind it, and change nothing. |
+
+**Look at `halted()` just before you call `clear_halt`.** The call doesn't name a halt, and ends whichever is shown, even one that was requested since you last looked. A repeated call ends the next halt too.
 
 **While you use a grant, keep checking `outstanding(now).stop_exposing`.** Every wait has this flag. It's true when there's an unused grant, and either the ramp is halted or the remaining allowance is below 0. Then stop, record who already has the change, and `release` the rest.
 
@@ -45,23 +47,64 @@ demo/main.stet runs two ramps to their ends, and handles every answer. To build 
 
 A call that's refused fails with a `Problem`. Counts run from 0 to a trillion.
 
-Save a planner with `json.encode(planner)` after every call that changes it, and before you act on a stage. A halt or a failure that wasn't saved is lost in a crash. Restore it with `json.decode_saved<Planner>(text)`, and not with `json.decode`, which skips names that it doesn't know and so can drop a halt. Earlier versions' saves restore, with their halts. A planner is a plain value, and each copy would grant the same allowance, so keep one for each ramp.
+Save a planner with `json.encode(planner)` after every call that changes it, and before you act on a stage. A halt or a failure that wasn't saved is lost in a crash. Restore it with `json.decode_saved<Planner>(text)`, and not with `json.decode`, which skips names that it doesn't know and so can drop a halt. Earlier versions' saves restore, with their halts and with usual rates of 0. A planner is a plain value, and each copy would grant the same allowance, so keep one for each ramp.
 
-An answer takes time in proportion to the batches, about 10 ms for a million, or 20 ms for a wait that lists a grant. Making or restoring a planner, or reporting on every segment, grows with the square of the segments: about 0.2 s for 10,000, and 4 s for 40,000. Requesting halts grows with the square of the reasons that stand: 0.1 s for 10,000 in all.
+An answer takes time in proportion to the batches, about 5 ms for a million, or 10 ms for a wait that lists a grant. Making or restoring a planner, or reporting on every segment, grows with the square of the segments: about 0.2 s for 10,000, and 4 s for 40,000. Reporting takes about twice as long if they have usual rates. Requesting halts grows with the square of the reasons that stand: 0.1 s for 10,000 in all.
+
+## If some subjects fail anyway
+Give a segment its `usual_per_million`, from 0 to 999,999, and only the harm above that rate is charged to the change. No call changes it.
+
+```stet
+import my/ramp { Planner, Policy, Results, Segment }
+
+fn main() {
+  // With no change at all, 0.5% of these subjects fail.
+  web = Segment { name: "web", population: 700_000, usual_per_million: 5000 }
+  var planner = Planner.new(Policy { allowance: 200, waiting_period: 24h }, [web])
+
+  monday = Clock.now()
+  Console.print("{planner.next_stage(monday)}")  // A stage: 201 on the web.
+  batch = planner.record_exposure("web", 201, monday)
+  planner.record_results(batch, Results { successes: 200, failures: 1 })
+
+  tuesday = monday + 24h
+  Console.print("{planner.status(tuesday).segments[0].excess_failures}")  // 0, as 1 is usual.
+  Console.print("{planner.next_stage(tuesday)}")  // A stage: 7,383 on the web.
+}
+```
+
+A segment's *excess failures* are its reported failures less its usual ones, and never below 0. Its usual ones are the usual rate times all of its exposed subjects, matured or not, rounded down. The allowance is spent as soon as the segments' excess failures add up to it, and stays spent until you clear it, even if later exposures bring the excess down. `status` shows each segment's `usual_per_million` and `excess_failures`, and its `failures` and `pessimistic_rate` still count every failure.
+
+**The usual rate is taken as true, so one that's too high hides real harm.** If you say 0.6% where 0.5% is the truth, a change can harm 700 of 700,000 subjects at no charge. And once a segment's pessimistic rate is at or below its usual one, it's granted everybody that it has left.
+
+**The allowance has to cover chance.** The service above has about 3,500 failures with no change, give or take 60, and bad luck looks just like harm. This is how often its ramp finished, in 10,000 simulated ramps for each figure, with each stage reported in full before the next:
+
+| Allowance | A harmless change, failing at 0.5% | A change that fails at 0.55% | At 0.6% |
+|-|-|-|-|
+| 50 | 66% | never | never |
+| 100 | 93% | never | never |
+| 150 | 99.2% | 0.05% | never |
+| 200 | 99.95% | 0.7% | never |
+
+So allow about three times the square root of the usual failures that you expect. Several segments need more than one of their total size, since one's good luck doesn't make up for another's bad luck.
 
 ## How a stage is sized
 1. Each segment gets a pessimistic failure rate, from its `f` failures and its `n` results: `(f + sqrt(2fL) + L) / n`, where `L` is 3 at 95%. Overdue subjects count among the failures, and the results are those failures and the *matured* successes. With none, the rate is 100%.
-2. Each failure and each overdue subject costs 1. Each other subject who was granted or given the change, and isn't a matured success, costs the segment's rate.
-3. What's left of the allowance is dealt out, one bad outcome at a time, to the segments that have subjects left. They take turns at going first.
-4. Each segment gets as many subjects as its share pays for. What it can't use is left for the next call.
+2. Each failure and each overdue subject costs 1. Each other subject who was granted or given the change, and isn't a matured success, costs the segment's rate. A segment's *charge* is that total, less its usual rate for each subject who was granted or given the change, and never below 0. The ramp's pessimistic harm is the sum of the charges.
+3. What's left of the allowance is dealt out, one bad outcome at a time, to the segments that have subjects left. They take turns at going first. If less than 0 is left, there's no stage.
+4. Each segment gets the most subjects that raise its charge by no more than its share. What it can't use is left for the next call.
 
-**The allowance limits an estimate, and isn't a hard cap on failures.** A stage's pessimistic harm is its headcount times the rate, and luck can make the real count higher. With an allowance of 20 and 4,000 simulated ramps at each failure rate, 35% went past it at rates of 0.2% and 2%, 23% at a rate of 20%, and 2% at a rate of 50%. The halt came at under 21 failures on average, and at 37 in the worst. The confidence is for one segment at one decision, and assumes that its subjects fail independently, and that later ones are like earlier ones.
+**The allowance limits an estimate, and isn't a hard cap on failures.** With no usual rate, a stage's pessimistic harm is its headcount times the rate, and luck can make the real count higher. With an allowance of 20 and 4,000 simulated ramps at each failure rate, 35% went past it at rates of 0.2% and 2%, 23% at a rate of 20%, and 2% at a rate of 50%. The halt came at under 21 failures on average, and at 37 in the worst. The confidence is for one segment at one decision, and assumes that its subjects fail independently, and that later ones are like earlier ones.
 
 ## What's proved
 For any policy, any reports and any times:
-- **The policy is yours.** A planner starts with the allowance, waiting period, confidence and segments that you gave. No call changes the waiting period or the confidence. Only `clear_halt` changes the allowance, and only to the one that you name.
+- **The policy is yours.** A planner starts with the allowance, waiting period, confidence and segments that you gave. No call changes the waiting period, the confidence or a usual rate. Only `clear_halt` changes the allowance, and only to the one that you name.
 - **A success counts only once that waiting period has ended,** and reporting one early makes no stage larger before then. No call moves a batch's time.
-- **Once a stage is granted, the whole ramp's pessimistic harm fits the allowance.** That counts the stage, the failures, the overdue subjects, the unsettled exposures and the earlier grants. A grant stays charged until you report or release it, and no segment is granted more subjects than it has left.
+- **Once a stage is granted, the whole ramp's pessimistic harm fits the allowance.** That counts the stage, the failures, the overdue subjects, the unsettled exposures and the earlier grants, less what's usual in each segment. A stage never lowers that harm. A grant stays charged until you report or release it, and no segment is granted more subjects than it has left.
+- **A segment that does better than usual never pays for another's harm.** Take any of the segments. The ramp's pessimistic harm is at least their harm above the usual, and it's halted if their failures above the usual reach the allowance, however well the rest do.
+- **A segment whose pessimistic rate is at or below its usual one is granted everybody that it has left,** unless the ramp is halted or less than 0 remains.
+- **Once the excess failures reach the allowance, it stays spent until you clear it,** whatever you report meanwhile, and even behind a requested halt. Nothing else spends it. Clearing it takes a named allowance that's above the excess.
+- **With no usual rates, every failure counts.** Nothing is taken off the harm, and the allowance is spent exactly when the reported failures reach it.
 - **The rate is the formula above,** at your confidence. It's rounded up, by at most a billionth and two hundredths of a failure, and stops at 100%.
 - **More failures never give any segment a larger headcount,** whether or not they were successes before, unless the same report also adds a matured success. That's about the next stage. The stages after it can be larger, even if you ask for them at the same instant.
 - **Silence never earns more than bad news.** No segment's next stage is larger than if every overdue subject had been reported as a failure, unless that would have halted the ramp. Overdue subjects cause no halt, and don't affect clearing one.
@@ -73,15 +116,15 @@ For any policy, any reports and any times:
 - **Each valid call is accepted,** and a refused one changes nothing. A report, a release or a new population changes only the batch or segment that it names.
 - A planner reads back from its JSON unchanged, and no call panics.
 
-The claims are in ramp.stet and core/, and terms.stet defines the words that the planner's own use. They stop at the planner's calls. They take your reports and your `now` as true, and don't cover a copy of a planner, or a stale or edited save.
+The claims are in ramp.stet and core/, and terms.stet defines the words that the planner's own use. They stop at the planner's calls. They take your reports, your usual rates and your `now` as true, and don't cover a copy of a planner, or a stale or edited save.
 
 ## What's only tested
 - That the formula is a true confidence bound, and that `L` is right for each confidence. The rate is compared with the exact binomial bound, for up to 20,000 failures.
-- That what's left is dealt fairly and in turn, and that a wait lists its missing results in order and once each. Every answer is compared with a model that follows each subject, at each confidence and many waiting periods.
+- That what's left is dealt fairly and in turn, and that a wait lists its missing results in order and once each. Every answer is compared with a model that follows each subject, at each confidence and many waiting periods, with and without usual rates.
 - The defaults, which `Problem` a refusal gives, and the words that are printed.
-- That earlier versions' saves restore.
+- That earlier versions' saves restore, and that a ramp with no usual rates is saved as they saved it.
 - That no one damaged byte in a save ends a requested halt. A save has no checksum, so a changed number or a field that's been cut out can go unnoticed.
-- The failures that really happen in a simulated ramp.
+- The failures that really happen in a simulated ramp, and how often a harmless change finishes.
 
 ## What's checked as it runs
-- A saved planner is refused if it has an unknown field, its counts don't add up, its waiting period is negative, it has no segments or two with one name, or it has later halts but no first one.
+- A saved planner is refused if it has an unknown field, its counts don't add up, its waiting period is negative, it has no segments or two with one name, a usual rate is out of range, it has later halts but no first one, or it's marked as staying spent but has no usual rate.
