@@ -1,7 +1,7 @@
 # Notes
 
 ## Open questions about the spec
-None.
+- What should `set_usual_rate` do to an edited save that's marked `stays_spent`, though it has fewer failures than its allowance? No planner writes one, but it restores. Taking its last usual rate to 0 would either end its halt, against rule 4, or leave a halt that rule 15 rules out. So that one call is refused, as `allowance_still_spent`, until the halt is cleared.
 
 ## Rules that must always hold
 1. An exposure never counts as a success before its waiting period ends.
@@ -17,14 +17,18 @@ None.
 11. Silence never earns more than bad news: no segment's next stage is larger than if every overdue subject had been reported as a failure, unless that would have halted the ramp.
 12. A wait never lists an unused grant without telling me to stop, if the ramp is halted or its pessimistic harm exceeds the allowance.
 13. A segment that does better than usual never pays for another's harm, in the estimate or in the halt.
-14. Once the excess failures reach the allowance, the ramp is halted until I clear it, whatever I report meanwhile.
+14. Once the excess failures reach the allowance, the ramp is halted until I clear it, whatever I report or correct meanwhile.
 15. With no usual rates, every answer is as it was before there were any, and so is the save.
+16. Only `set_usual_rate` changes a usual rate, only in the segment that it names, and only to the rate that I give.
+17. A ramp in which I never call `set_usual_rate` answers and saves as it did before there was such a call.
 
-Pessimistic harm is the sum of the segments' charges. Each is less its usual rate for every subject who was granted or given the change, and is never below 0.
+Pessimistic harm is the sum of the segments' charges. Each is less its usual rate, as it was last set, for every subject who was granted or given the change, and is never below 0.
 
 ## Other rules
 - A halt comes only from a request, or from excess failures reaching the allowance. An estimate that's over the allowance gives a wait.
 - The excess failures are compared with the allowance after every call, so the order of reports matters. An exposure that's recorded before a failure can keep the allowance from being spent, and one that's recorded after it can't.
+- The order of corrections matters too. A lower usual rate can spend the allowance at once, and no higher one undoes that, in the same segment or another.
+- A correction doesn't look back. Only the excess failures as they are now can spend the allowance, and not what they would have been earlier at the new rate.
 - A success that's reported early needs no confirming, and counts when its waiting period ends.
 - An exposure is recorded even if it wasn't granted, exceeds the population or comes during a halt. It uses up its segment's grant first.
 - Times may come in any order. Each answer uses only the `now` that it's given, and a batch has matured at the very instant that its waiting period ends.
