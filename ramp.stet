@@ -152,8 +152,8 @@ pub type Planner {
   // take a new version of the save, and a planner in a caller's own record may not carry a version.
   requested_halt: Text?,
   later_halts: List<Text> = [],
-  // Whether an exposure may have brought the excess failures back below a spent allowance. That
-  // takes a usual rate, so a ramp with none never sets this, or saves it.
+  // Whether an exposure or a correction may have brought the excess failures back below a spent
+  // allowance. That takes a usual rate, so a ramp with none never has this set, or saves it.
   stays_spent: Bool = false,
 }
   claim @waiting_period >= 0s, "has a negative waiting period"
@@ -166,12 +166,12 @@ pub type Planner {
   claim @requested_halt is not none or @later_halts.is_empty(), "has later halts but no first one"
   claim not @stays_spent or @ledgers.any(ledger => ledger.usual_per_million > 0),
     "has stays_spent but no usual rate"
-  // The waiting period, the confidence and the usual rates stay as they were chosen, even when a
-  // halt is cleared.
+  // The waiting period and the confidence stay as they were chosen, even when a halt is cleared.
   claim every pub method {
     @waiting_period == old @waiting_period and @confidence == old @confidence
   }
-  claim every pub method {
+  // So do the usual rates, until the caller corrects one.
+  claim every pub method except [set_usual_rate] {
     every at, before in old @ledgers { @ledgers[at].usual_per_million == before.usual_per_million }
   }
   // A halt holds, and the allowance is fixed, until the caller clears it.
@@ -648,6 +648,20 @@ pub fn Planner.set_population(edit self, segment: Str, population: Int) fails Pr
 
   index = @index_of(segment)
   @ledgers[index].set_population(checked_count(population))
+}
+
+// Corrects a segment's usual rate, for all of its subjects, including those who already have the
+// change. A lower rate may spend the allowance at once, and a higher one ends no halt.
+pub fn Planner.set_usual_rate(edit self, segment: Str, per_million: Int) fails Problem {
+  index = @index_of(segment)
+  usual = checked_usual(per_million)
+  if usual == @ledgers[index].usual_per_million { return }
+
+  // The mark is kept only if the counts no longer show it, so a ramp with no usual rates has none.
+  was_spent = @is_spent()
+  @stays_spent = false
+  @ledgers[index].set_usual_rate(usual)
+  @stays_spent = was_spent and @excess_failures() < @allowance
 }
 
 // Returns a batch as it was last reported, whether or not it has matured.

@@ -127,6 +127,8 @@ pub fn Ledger.release(edit self) { @reserved = 0 }
 
 pub fn Ledger.set_population(edit self, population: Count) { @population = population }
 
+pub fn Ledger.set_usual_rate(edit self, usual: UsualPerMillion) { @usual_per_million = usual }
+
 // Adds a batch and returns its number. The batch needn't have been granted, since refusing it would
 // only hide subjects who already have the change.
 pub fn Ledger.expose(edit self, count: Int, at: Moment) -> Int {

@@ -1,0 +1,155 @@
+// Ramps whose usual rates are corrected along the way.
+
+import json
+import ramp { Grant, Planner, Policy, Results, Segment }
+
+const start = Moment.epoch()
+const end = start + 24h
+
+fn planner_for(allowance: Int, segments: [Segment]) -> Planner {
+  Planner.new(Policy { allowance, waiting_period: 24h }, segments)
+}
+
+fn run_batch(edit planner: Planner, segment: Str, successes: Int, failures: Int) {
+  batch = planner.record_exposure(segment, successes + failures, start)
+  planner.record_results(batch, Results { successes, failures })
+}
+
+fn restored(planner: Planner) -> Planner { json.decode_saved<Planner>(json.encode(planner)) }
+
+fn excesses(planner: Planner) -> List<Int> {
+  planner.status(end).segments.map(segment => segment.excess_failures)
+}
+
+test "a usual rate can be set, and taken back to 0" {
+  var planner = planner_for(10, [Segment { name: "web" }])
+  expect "{planner.preview(end)}" == "stage: web +10"
+  for (usual, answer) in [(100_000, "stage: web +11"), (0, "stage: web +10")] {
+    planner.set_usual_rate("web", usual)
+    expect planner.status(end).segments[0].usual_per_million == usual
+    expect "{planner.preview(end)}" == answer
+  }
+}
+
+test "an unknown segment is refused, and then a rate that's out of range" {
+  var planner = planner_for(10, [Segment { name: "web" }])
+  before = planner
+  usual = each(-1, 1_000_000)
+  expect planner.set_usual_rate("web", usual) fails :usual_rate_out_of_range(refused)
+    and refused == usual
+  expect planner.set_usual_rate("tablet", each(5000, -1)) fails :unknown_segment("tablet")
+  expect planner == before
+}
+
+fn fifty_failed_in_ten_thousand() -> Planner {
+  web = Segment { name: "web", population: 500_000, usual_per_million: 5000 }
+  var planner = planner_for(50, [web])
+  run_batch(edit planner, "web", 9950, 50)
+  planner
+}
+
+test "a correction covers the subjects who already have the change" {
+  var planner = fifty_failed_in_ten_thousand()
+  for (usual, excess, remaining, answer) in [
+    (4000, 10, 40.0, "stage: web +13188"),
+    (6000, 0, 50.0, "stage: web +58083"),
+    (5000, 0, 50.0, "stage: web +24594"),
+  ] {
+    planner.set_usual_rate("web", usual)
+    status = planner.status(end)
+    expect status.segments[0].pessimistic_rate == 0.007033
+    expect excesses(planner) == [excess] and status.remaining == remaining
+    expect "{planner.preview(end)}" == answer
+  }
+}
+
+test "a correction covers a grant, which may then no longer fit" {
+  var planner = fifty_failed_in_ten_thousand()
+  expect "{planner.next_stage(end)}" == "stage: web +24594"
+
+  planner.set_usual_rate("web", 4000)
+  expect planner.status(end).remaining == -34.593602
+  expect planner.preview(end) is :wait(wait)
+    and wait.unused_grants == [Grant { segment: "web", headcount: 24_594 }]
+    and wait.stop_exposing
+
+  planner.set_usual_rate("web", 6000)
+  expect planner.status(end).remaining == 34.594398
+  expect "{planner.preview(end)}" == "stage: web +33489"
+}
+
+test "a correction leaves the other segments' rates and excess failures alone" {
+  var planner =
+    planner_for(20, [Segment { name: "web", population: 100_000 }, Segment { name: "phone" }])
+
+  run_batch(edit planner, "web", 1990, 10)
+  run_batch(edit planner, "phone", 98, 2)
+  expect planner.status(end).remaining == 8.0
+  expect "{planner.preview(end)}" == "stage: web +385, phone +47"
+
+  planner.set_usual_rate("web", 5000)
+  expect planner.status(end).segments.map(segment => segment.usual_per_million) == [5000, 0]
+  expect excesses(planner) == [0, 2] and planner.status(end).remaining == 18.0
+  expect "{planner.preview(end)}" == "stage: web +1674, phone +106"
+}
+
+const earlier_save = `{"allowance":50,"waiting_period":86400,"confidence":"p95","ledgers":[`
+  + `{"name":"web","population":500000,"reserved":0,"exposed":2000,"batches":[`
+  + `{"exposed_at":"1970-01-01T00:00:00.000Z","size":2000,"successes":1990,"failures":10}]}],`
+  + `"stages_granted":0}`
+
+test "an earlier version's save can be given a usual rate, and is the same text without it" {
+  var planner = json.decode_saved<Planner>(earlier_save)
+  expect "{planner.preview(end)}" == "stage: web +3855"
+  planner.set_usual_rate("web", 5000)
+  expect "{planner.preview(end)}" == "stage: web +9302"
+  planner = restored(planner)
+  expect "{planner.preview(end)}" == "stage: web +9302"
+  planner.set_usual_rate("web", 0)
+  expect json.encode(planner) == earlier_save
+}
+
+test "a lower rate can spend the allowance, and a higher one ends no halt" {
+  var planner = fifty_failed_in_ten_thousand()
+  planner.set_usual_rate("web", 100)
+  expect excesses(planner) == [49] and planner.halted() is none
+  planner.set_usual_rate("web", each(99, 0))
+  expect excesses(planner) == [50] and planner.halted() == :allowance_spent
+
+  is_requested = each(false, true)
+  if is_requested { planner.halt("slow") }
+  for usual in [5000, 999_999, 5000] {
+    planner.set_usual_rate("web", usual)
+    planner = restored(planner)
+    expect excesses(planner) == [0]
+    expect planner.halted() == if is_requested { :requested("slow") } else { :allowance_spent }
+    expect planner.clear_halt() fails :allowance_still_spent
+  }
+
+  planner.clear_halt(50)
+  expect "{planner.preview(end)}" == "stage: web +24594"
+}
+
+test "a spent ramp whose rates go back to 0 is still spent, and is saved as if it never had any" {
+  var planner = planner_for(5, [Segment { name: "web" }, Segment { name: "phone" }])
+  run_batch(edit planner, "web", 997, 3)
+  run_batch(edit planner, "phone", 998, 2)
+  before = json.encode(planner)
+  for (segment, usual) in [("web", 5000), ("phone", 5000), ("web", 0), ("phone", 0)] {
+    planner.set_usual_rate(segment, usual)
+    planner = restored(planner)
+    expect planner.halted() == :allowance_spent
+  }
+
+  expect json.encode(planner) == before
+}
+
+test "giving the rate that a segment has changes nothing, even in a save that's marked as spent" {
+  var planner = planner_for(2, [Segment { name: "web", usual_per_million: 5000 }])
+  run_batch(edit planner, "web", 0, 2)
+  run_batch(edit planner, "web", each(1, 1000), 0)
+  before = json.encode(planner)
+  expect before.contains("stays_spent")
+  planner.set_usual_rate("web", 5000)
+  expect json.encode(planner) == before
+}
