@@ -657,6 +657,16 @@ pub fn Planner.set_usual_rate(edit self, segment: Str, per_million: Int) fails P
   usual = checked_usual(per_million)
   if usual == @ledgers[index].usual_per_million { return }
 
+  // With no usual rates, only the failures can show that the allowance is spent. They fall short
+  // only in an edited save, whose halt would then be lost.
+  leaves_no_rate =
+    usual == 0 and @ledgers.all(ledger => ledger.name == segment or ledger.usual_per_million == 0)
+  if leaves_no_rate
+      and @stays_spent
+      and @ledgers.sum(ledger => i128(ledger.failures)) < @allowance {
+    fail Problem.allowance_still_spent
+  }
+
   // The mark is kept only if the counts no longer show it, so a ramp with no usual rates has none.
   was_spent = @is_spent()
   @stays_spent = false

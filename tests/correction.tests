@@ -153,3 +153,22 @@ test "giving the rate that a segment has changes nothing, even in a save that's 
   planner.set_usual_rate("web", 5000)
   expect json.encode(planner) == before
 }
+
+// No planner writes this, since it has too few failures to have spent its allowance.
+const edited_save = `{"allowance":5,"waiting_period":86400,"confidence":"p95","ledgers":[`
+  + `{"name":"web","population":9,"usual_per_million":1,"reserved":0,"exposed":0,"batches":[]},`
+  + `{"name":"phone","population":9,"usual_per_million":1,"reserved":0,"exposed":0,"batches":[]}],`
+  + `"stages_granted":0,"stays_spent":true}`
+
+test "an edited save that's marked as spent keeps its last usual rate until its halt is cleared" {
+  var planner = json.decode_saved<Planner>(edited_save)
+  planner.set_usual_rate("phone", 0)
+  planner.set_usual_rate("web", 5000)
+  expect planner.set_usual_rate("web", 0) fails :allowance_still_spent
+  planner = restored(planner)
+  expect planner.halted() == :allowance_spent
+
+  planner.clear_halt(5)
+  planner.set_usual_rate("web", 0)
+  expect "{restored(planner).preview(end)}" == "stage: web +3, phone +2"
+}
