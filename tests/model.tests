@@ -306,6 +306,21 @@ fn Pair.take_step(edit self, step: Step) {
     :restart => @planner = json.decode_saved<Planner>(json.encode(@planner))
   }
 
+  @compare()
+}
+
+// This isn't a Step, so that some tests keep the usual rates that they start with.
+data Correction { area: Area, usual: Usual }
+
+fn Pair.correct(edit self, correction: Correction) {
+  @planner.set_usual_rate(correction.area.name, correction.usual.per_million)
+  @model.usuals[Int(correction.area)] = correction.usual.per_million
+  @compare()
+  expect json.decode_saved<Planner>(json.encode(@planner)) == @planner
+}
+
+// Ends each call: the model sees whether its allowance is spent, and then the two have to agree.
+fn Pair.compare(edit self) {
   if @model.excess() >= @model.allowance { @model.is_spent = true }
   expect @planner.preview(@now) == @model.answer(@now)
   expect @planner.status(@now) == @model.status(@now)
@@ -343,7 +358,7 @@ test "they agree with usual rates" (setup: Setup, usuals: Usuals, steps: List<St
 // Random steps seldom get far into a ramp, so this runs a healthy stage before each one.
 type FewSteps = List<Step> where it.size <= 8
 
-fn agree_well_into_a_ramp(setup: Setup, usuals: Usuals, steps: FewSteps) {
+fn Pair.run_healthy_stage(edit self, setup: Setup) {
   healthy: List<Step> = [
     :ask,
     :use_grant(:staff),
@@ -352,9 +367,13 @@ fn agree_well_into_a_ramp(setup: Setup, usuals: Usuals, steps: FewSteps) {
     :succeed_all,
     :pass_ticks(setup.ticks_to_wait),
   ]
+  for step in healthy { @take_step(step) }
+}
+
+fn agree_well_into_a_ramp(setup: Setup, usuals: Usuals, steps: FewSteps) {
   var pair = pair_for(setup, usuals)
   for step in steps {
-    for routine in healthy { pair.take_step(routine) }
+    pair.run_healthy_stage(setup)
     pair.take_step(step)
   }
 }
@@ -382,4 +401,41 @@ test "they agree once a spent allowance is above the excess again" (
   for step in opening { pair.take_step(step) }
   expect pair.model.is_spent and pair.model.excess() == 0
   for step in steps { pair.take_step(step) }
+}
+
+type FewStages = Int where 0 <= it <= 3
+type CorrectedSteps = List<(Correction, Step)> where it.size <= 8
+
+test "they agree when usual rates are corrected, early or well into a ramp" (
+  setup: Setup,
+  usuals: Usuals,
+  stages: FewStages,
+  steps: CorrectedSteps,
+) {
+  var pair = pair_for(setup, usuals)
+  for _ in 0..stages { pair.run_healthy_stage(setup) }
+  for (correction, step) in steps {
+    pair.correct(correction)
+    pair.take_step(step)
+  }
+}
+
+// Each area has one failure in three, so its excess is 0 from a usual rate of a half, and else 1.
+test "they agree when corrections move the excess across the allowance" (
+  setup: Setup,
+  steps: CorrectedSteps,
+) {
+  var pair = pair_for(Setup { ..setup, allowance: 2 }, [:half; 3])
+  for batch, area in Area.all {
+    pair.take_step(:expose(area, 3, 0))
+    pair.take_step(:fail_one(batch))
+  }
+
+  for (correction, step) in steps {
+    pair.correct(correction)
+    pair.take_step(step)
+  }
+
+  for area in Area.all { pair.correct(Correction { area, usual: :zero }) }
+  expect not json.encode(pair.planner).contains("stays_spent")
 }
