@@ -186,6 +186,10 @@ pub type Planner {
   claim every pub method {
     if @has_spent_allowance() { (old self).has_spent_allowance() or @excess() >= @allowance }
   }
+  // So only an edited save can be marked as staying spent with too few failures for that.
+  claim every pub method {
+    if (old self).has_earned_its_mark() { @has_earned_its_mark() }
+  }
   // A requested halt never ends unseen: it was the one that the planner was showing.
   claim every pub method {
     every reason in (old self).standing_reasons() {
@@ -251,6 +255,7 @@ pub fn Planner.new(policy: Policy, segments: [Segment]) -> Planner fails Problem
       and result.confidence == policy.confidence
       and result.standing_reasons().size == 0
       and result.has_spent_allowance() == (policy.allowance == 0)
+      and result.has_earned_its_mark()
       and result.ledgers.size == segments.size
       and every at, segment in segments { is_untouched(result.ledgers[at], segment) }
   }
@@ -653,6 +658,39 @@ pub fn Planner.set_population(edit self, segment: Str, population: Int) fails Pr
 // Corrects a segment's usual rate, for all of its subjects, including those who already have the
 // change. A lower rate may spend the allowance at once, and a higher one ends no halt.
 pub fn Planner.set_usual_rate(edit self, segment: Str, per_million: Int) fails Problem {
+  spec is_valid = (old self).has_segment(segment) and 0 <= per_million <= 999_999
+
+  // A valid call is accepted, unless it would take the last usual rate from an edited save.
+  claim if succeeds { is_valid }
+  claim if fails and is_valid { per_million == 0 and not (old self).has_earned_its_mark() }
+  claim if succeeds {
+    every at, before in old @ledgers {
+      @ledgers[at].usual_per_million
+        == if before.name == segment { per_million } else { before.usual_per_million }
+    }
+  }
+
+  // Giving the rate that the segment has changes nothing.
+  claim every before in old @ledgers {
+    if before.name == segment and before.usual_per_million == per_million {
+      identical(self, old self)
+    }
+  }
+
+  // Lowering a rate never hides a failure or any harm, and raising one never starts or ends a halt.
+  spec is_no_higher = every before in old @ledgers {
+    if before.name == segment { per_million <= before.usual_per_million }
+  }
+
+  claim if is_no_higher { @excess() >= (old self).excess() }
+  claim every now: Moment {
+    if is_no_higher { @pessimistic_harm(now) >= (old self).pessimistic_harm(now) }
+  } by {
+    if is_no_higher { lower_usual_rates_hide_no_harm(old self, self, now) }
+  }
+
+  claim if not is_no_higher { @halted() == (old self).halted() }
+
   index = @index_of(segment)
   usual = checked_usual(per_million)
   if usual == @ledgers[index].usual_per_million { return }

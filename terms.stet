@@ -80,6 +80,9 @@ spec fn Planner.excess(self) -> Int { @ledgers.sum(ledger => excess_in(ledger)) 
 // Whether the excess failures have reached the allowance, at any time since it was last named.
 spec fn Planner.has_spent_allowance(self) -> Bool { @stays_spent or @excess() >= @allowance }
 
+// Whether it has failures enough to have spent its allowance, if it's marked as staying spent.
+spec fn Planner.has_earned_its_mark(self) -> Bool { not @stays_spent or @failures() >= @allowance }
+
 spec fn Planner.matured_successes_in(self, ledger: Ledger, now: Moment) -> Int {
   ledger.batches.sum(batch => if @has_waited_for(batch, now) { batch.successes } else { 0 })
 }

@@ -149,3 +149,22 @@ proof fn no_better_no_larger(planner: Planner, worse: Planner, now: Moment) {
     tallies, worse_tallies, planner.allowance, planner.confidence, planner.stages_granted,
   )
 }
+
+proof fn lower_usual_rates_hide_no_harm(planner: Planner, lower: Planner, now: Moment) {
+  require lower.waiting_period == planner.waiting_period, lower.confidence == planner.confidence
+  require lower.ledgers.size == planner.ledgers.size
+  require every at, ledger in planner.ledgers {
+    lower.ledgers[at].batches == ledger.batches
+      and lower.ledgers[at].reserved == ledger.reserved
+      and lower.ledgers[at].usual_per_million <= ledger.usual_per_million
+  }
+
+  claim lower.pessimistic_harm(now) >= planner.pessimistic_harm(now)
+
+  prove every at, ledger in planner.ledgers {
+    lower.harm_in(lower.ledgers[at], now) >= planner.harm_in(ledger, now)
+  } by {
+    prove subjects_in(lower.ledgers[at]) == subjects_in(ledger)
+    prove lower.whole_harm_in(lower.ledgers[at], now) == planner.whole_harm_in(ledger, now)
+  }
+}
