@@ -165,6 +165,5 @@ proof fn lower_usual_rates_hide_no_harm(planner: Planner, lower: Planner, now: M
     lower.harm_in(lower.ledgers[at], now) >= planner.harm_in(ledger, now)
   } by {
     prove subjects_in(lower.ledgers[at]) == subjects_in(ledger)
-    prove lower.whole_harm_in(lower.ledgers[at], now) == planner.whole_harm_in(ledger, now)
   }
 }
