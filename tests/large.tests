@@ -66,3 +66,22 @@ test "recording a batch doesn't slow down as batches pile up" {
 
   expect planner.halted() is none
 }
+
+test "corrections are exact among a trillion subjects, from the least usual rate to the largest" {
+  var planner = Planner.new(Policy { allowance: population, waiting_period }, [
+    Segment { name: "all", usual_per_million: 999_999 },
+  ])
+
+  now = Moment.epoch()
+  batch = planner.record_exposure("all", population, now)
+  planner.record_results(batch, Results { successes: 0, failures: population })
+  for (usual, excess, is_halted) in [
+    (1, population - 1_000_000, false),
+    (0, population, true),
+    (999_999, 1_000_000, true),
+  ] {
+    planner.set_usual_rate("all", usual)
+    expect planner.status(now).segments[0].excess_failures == excess
+    expect (planner.halted() == :allowance_spent) == is_halted
+  }
+}
