@@ -37,6 +37,7 @@ demo/main.stet runs three ramps to their ends, one of them with a usual rate, an
 | `halt(reason)` | Halts the ramp. Each reason is a halt of its own, reasons are compared exactly, and one that already stands changes nothing. The ramp also halts by itself when the excess failures reach the allowance. With no usual rates, those are all of the reported failures. |
 | `clear_halt(new_allowance)` | Clears the halt that's shown, which is the oldest that was requested, if any was. Another may be behind it, so ask again. The new allowance is optional, unless the old one is spent. It has to be above the excess failures as they are then, and may be the same as before. |
 | `set_population(segment, n)` | Resizes a segment. Use 0 to go on without it. |
+| `set_usual_rate(segment, per_million)` | Corrects a segment's usual rate, at any point, for all of its subjects so far. A lower rate may halt the ramp at once, and a higher one ends no halt. |
 | `preview(now)`, `status(now)`, `outstanding(now)`, `halted()`, `find_batch(id)` | Show the next answer and what's behind it, and change nothing. |
 
 **Look at `halted()` just before you call `clear_halt`.** The call doesn't name a halt, and ends whichever is shown, even one that was requested since you last looked. A repeated call ends the next halt too.
@@ -49,10 +50,10 @@ A call that's refused fails with a `Problem`. Counts run from 0 to a trillion.
 
 Save a planner with `json.encode(planner)` after every call that changes it, and before you act on a stage. A halt or a failure that wasn't saved is lost in a crash. Restore it with `json.decode_saved<Planner>(text)`, and not with `json.decode`, which skips names that it doesn't know and so can drop a halt. Earlier versions' saves restore, with their halts and with usual rates of 0. A planner is a plain value, and each copy would grant the same allowance, so keep one for each ramp.
 
-An answer takes time in proportion to the batches, about 5 ms for a million, or 10 ms for a wait that lists a grant. Making or restoring a planner, or reporting on every segment, grows with the square of the segments: about 0.2 s for 10,000, and 4 s for 40,000. Reporting takes about twice as long if they have usual rates. Requesting halts grows with the square of the reasons that stand: 0.1 s for 10,000 in all.
+An answer takes time in proportion to the batches, about 5 ms for a million, or 10 ms for a wait that lists a grant. Making or restoring a planner, or reporting on every segment, grows with the square of the segments: about 0.2 s for 10,000, and 4 s for 40,000. Reporting takes about twice as long if they have usual rates. A correction takes time in proportion to the segments, about 0.3 ms for 40,000. Requesting halts grows with the square of the reasons that stand: 0.1 s for 10,000 in all.
 
 ## If some subjects fail anyway
-Give a segment its `usual_per_million`, from 0 to 999,999, and only the harm above that rate is charged to the change. No call changes it.
+Give a segment its `usual_per_million`, from 0 to 999,999, and only the harm above that rate is charged to the change. Only `set_usual_rate` changes it.
 
 ```stet
 import my/ramp { Planner, Policy, Results, Segment }
@@ -73,9 +74,14 @@ fn main() {
 }
 ```
 
-A segment's *excess failures* are its reported failures less its usual ones, and never below 0. Its usual ones are the usual rate times all of its exposed subjects, matured or not, rounded down. The allowance is spent as soon as the segments' excess failures add up to it, and stays spent until you clear it, even if later exposures bring the excess down. `status` shows each segment's `usual_per_million` and `excess_failures`, and its `failures` and `pessimistic_rate` still count every failure.
+A segment's *excess failures* are its reported failures less its usual ones, and never below 0. Its usual ones are the usual rate times all of its exposed subjects, matured or not, rounded down. The allowance is spent as soon as the segments' excess failures add up to it, and stays spent until you clear it, even if later exposures or a corrected rate bring the excess down. `status` shows each segment's `usual_per_million` and `excess_failures`, and its `failures` and `pessimistic_rate` still count every failure.
 
 **The usual rate is taken as true, so one that's too high hides real harm.** If you say 0.6% where 0.5% is the truth, a change can harm 700 of 700,000 subjects at no charge. And once a segment's pessimistic rate is at or below its usual one, it's granted everybody that it has left.
+
+**You can correct a guess** with `planner.set_usual_rate("web", 4000)`, up or down, and to or from 0. The new rate covers all of the segment's subjects, including those who were granted or given the change before, so its charge and its excess failures change at once. Your reports and grants stay as they are.
+- After you lower a rate, look at `outstanding(now).stop_exposing`, since a grant may no longer fit.
+- A lower rate can spend the allowance, and raising it again doesn't undo that. Call `clear_halt` with an allowance, which may be the same one if it's above the excess.
+- So to correct several segments, raise rates before you lower any.
 
 **The allowance has to cover chance.** The service above has about 3,500 failures with no change, give or take 60, and bad luck looks just like harm. This is how often its ramp finished, in 10,000 simulated ramps for each figure, with each stage reported in full before the next:
 
@@ -98,12 +104,13 @@ So allow about three times the square root of the usual failures that you expect
 
 ## What's proved
 For any policy, any reports and any times:
-- **The policy is yours.** A planner starts with the allowance, waiting period, confidence and segments that you gave. No call changes the waiting period, the confidence or a usual rate. Only `clear_halt` changes the allowance, and only to the one that you name.
+- **The policy is yours.** A planner starts with the allowance, waiting period, confidence and segments that you gave. No call changes the waiting period or the confidence. Only `clear_halt` changes the allowance, and only to the one that you name.
+- **Only `set_usual_rate` changes a usual rate,** only in the segment that it names, and only to the rate that you give. Batches, grants, populations, the allowance and whose turn it is stay as they are, and giving the rate that a segment has changes nothing. Lowering a rate never lowers the pessimistic harm or the excess failures, and raising one never starts or ends a halt.
 - **A success counts only once that waiting period has ended,** and reporting one early makes no stage larger before then. No call moves a batch's time.
 - **Once a stage is granted, the whole ramp's pessimistic harm fits the allowance.** That counts the stage, the failures, the overdue subjects, the unsettled exposures and the earlier grants, less what's usual in each segment. A stage never lowers that harm. A grant stays charged until you report or release it, and no segment is granted more subjects than it has left.
 - **A segment that does better than usual never pays for another's harm.** Take any of the segments. The ramp's pessimistic harm is at least their harm above the usual, and it's halted if their failures above the usual reach the allowance, however well the rest do.
 - **A segment whose pessimistic rate is at or below its usual one is granted everybody that it has left,** unless the ramp is halted or less than 0 remains.
-- **Once the excess failures reach the allowance, it stays spent until you clear it,** whatever you report meanwhile, and even behind a requested halt. Nothing else spends it. Clearing it takes a named allowance that's above the excess.
+- **Once the excess failures reach the allowance, it stays spent until you clear it,** whatever you report or correct meanwhile, and even behind a requested halt. Nothing else spends it. Clearing it takes a named allowance that's above the excess.
 - **With no usual rates, every failure counts.** Nothing is taken off the harm, and the allowance is spent exactly when the reported failures reach it.
 - **The rate is the formula above,** at your confidence. It's rounded up, by at most a billionth and two hundredths of a failure, and stops at 100%.
 - **More failures never give any segment a larger headcount,** whether or not they were successes before, unless the same report also adds a matured success. That's about the next stage. The stages after it can be larger, even if you ask for them at the same instant.
@@ -120,11 +127,12 @@ The claims are in ramp.stet and core/, and terms.stet defines the words that the
 
 ## What's only tested
 - That the formula is a true confidence bound, and that `L` is right for each confidence. The rate is compared with the exact binomial bound, for up to 20,000 failures.
-- That what's left is dealt fairly and in turn, and that a wait lists its missing results in order and once each. Every answer is compared with a model that follows each subject, at each confidence and many waiting periods, with and without usual rates.
+- That what's left is dealt fairly and in turn, and that a wait lists its missing results in order and once each. Every answer is compared with a model that follows each subject, at each confidence and many waiting periods, with and without usual rates, and as they're corrected.
 - The defaults, which `Problem` a refusal gives, and the words that are printed.
-- That earlier versions' saves restore, and that a ramp with no usual rates is saved as they saved it.
+- That earlier versions' saves restore, and that a ramp with no usual rates is saved as they saved it, even if it once had some.
 - That no one damaged byte in a save ends a requested halt. A save has no checksum, so a changed number or a field that's been cut out can go unnoticed.
 - The failures that really happen in a simulated ramp, and how often a harmless change finishes.
 
 ## What's checked as it runs
 - A saved planner is refused if it has an unknown field, its counts don't add up, its waiting period is negative, it has no segments or two with one name, a usual rate is out of range, it has later halts but no first one, or it's marked as staying spent but has no usual rate.
+- A save that was edited to stay spent, with fewer failures than its allowance, restores. But `set_usual_rate` won't take its last usual rate to 0 until you clear that halt, and fails with `allowance_still_spent`.

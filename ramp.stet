@@ -660,7 +660,7 @@ pub fn Planner.set_population(edit self, segment: Str, population: Int) fails Pr
 pub fn Planner.set_usual_rate(edit self, segment: Str, per_million: Int) fails Problem {
   spec is_valid = (old self).has_segment(segment) and 0 <= per_million <= 999_999
 
-  // A valid call is accepted, unless it would take the last usual rate from an edited save.
+  // A valid call is accepted, unless it gives a rate of 0 in an edited save.
   claim if succeeds { is_valid }
   claim if fails and is_valid { per_million == 0 and not (old self).has_earned_its_mark() }
   claim if succeeds {
