@@ -103,27 +103,43 @@ So allow about three times the square root of the usual failures that you expect
 **The allowance limits an estimate, and isn't a hard cap on failures.** With no usual rate, a stage's pessimistic harm is its headcount times the rate, and luck can make the real count higher. With an allowance of 20 and 4,000 simulated ramps at each failure rate, 35% went past it at rates of 0.2% and 2%, 23% at a rate of 20%, and 2% at a rate of 50%. The halt came at under 21 failures on average, and at 37 in the worst. The confidence is for one segment at one decision, and assumes that its subjects fail independently, and that later ones are like earlier ones.
 
 ## What's proved
-For any policy, any reports and any times:
-- **The policy is yours.** A planner starts with the allowance, waiting period, confidence and segments that you gave. No call changes the waiting period or the confidence. Only `clear_halt` changes the allowance, and only to the one that you name.
-- **Only `set_usual_rate` changes a usual rate,** only in the segment that it names, and only to the rate that you give. Batches, grants, populations, the allowance and whose turn it is stay as they are, and giving the rate that a segment has changes nothing. Lowering a rate never lowers the pessimistic harm or the excess failures, and raising one never starts or ends a halt.
-- **A success counts only once that waiting period has ended,** and reporting one early makes no stage larger before then. No call moves a batch's time.
-- **Once a stage is granted, the whole ramp's pessimistic harm fits the allowance.** That counts the stage, the failures, the overdue subjects, the unsettled exposures and the earlier grants, less what's usual in each segment. A stage never lowers that harm. A grant stays charged until you report or release it, and no segment is granted more subjects than it has left.
-- **A segment that does better than usual never pays for another's harm.** Take any of the segments. The ramp's pessimistic harm is at least their harm above the usual, and it's halted if their failures above the usual reach the allowance, however well the rest do.
-- **A segment whose pessimistic rate is at or below its usual one is granted everybody that it has left,** unless the ramp is halted or less than 0 remains.
-- **Once the excess failures reach the allowance, it stays spent until you clear it,** whatever you report or correct meanwhile, and even behind a requested halt. Nothing else spends it. Clearing it takes a named allowance that's above the excess.
-- **With no usual rates, every failure counts.** Nothing is taken off the harm, and the allowance is spent exactly when the reported failures reach it.
-- **The rate is the formula above,** at your confidence. It's rounded up, by at most a billionth and two hundredths of a failure, and stops at 100%.
-- **More failures never give any segment a larger headcount,** whether or not they were successes before, unless the same report also adds a matured success. That's about the next stage. The stages after it can be larger, even if you ask for them at the same instant.
-- **Silence never earns more than bad news.** No segment's next stage is larger than if every overdue subject had been reported as a failure, unless that would have halted the ramp. Overdue subjects cause no halt, and don't affect clearing one.
-- **A halted planner only answers with a halt,** which gives its cause, and no call but `clear_halt` ends one. No call drops a batch or lowers its failures.
-- **Each halt that you request holds until you clear it while it's the one shown.** The oldest is shown, even if the allowance is spent too, and `clear_halt` ends no other requested halt.
-- **A wait that lists an unused grant has `stop_exposing` set exactly when the ramp is halted or its pessimistic harm exceeds the allowance.** No other wait has it set.
-- **A ramp is never stuck.** A stage is never empty. It only waits if everybody has been granted the change, or less than one bad outcome is left to spend. A wait always names something. It lists just the unused grants and the batches that lack results, and the earliest end of a waiting period that matters. Unless it's halted, a ramp is done exactly when everybody is a reported failure or a matured success.
-- **`status` shows the numbers that a stage is held to,** with the rates and the remainder converted to floats.
-- **Each valid call is accepted,** and a refused one changes nothing. A report, a release or a new population changes only the batch or segment that it names.
-- A planner reads back from its JSON unchanged, and no call panics.
+These hold for any policy, any reports and any times.
 
-The claims are in ramp.stet and core/, and terms.stet defines the words that the planner's own use. They stop at the planner's calls. They take your reports, your usual rates and your `now` as true, and don't cover a copy of a planner, or a stale or edited save.
+Your settings:
+- **The policy is yours.** A planner starts with the allowance, waiting period, confidence and segments that you gave. No call changes the waiting period or the confidence. Only `clear_halt` changes the allowance, and only to the one that you name.
+- **Only `set_usual_rate` changes a usual rate,** only in the segment that it names, and only to the rate that you give. It leaves the batches, grants, populations, allowance and turns alone, and giving the same rate again changes nothing. Lowering a rate never lowers the pessimistic harm or the excess failures, and raising one never starts or ends a halt.
+
+Stages:
+- **A success counts only once its waiting period has ended,** and reporting one early makes no stage larger before then. But a segment's usual failures count every exposed subject at once, so with a usual rate, subjects who are still waiting can keep the allowance from being spent.
+- **When a stage is granted, the whole ramp's pessimistic harm fits the allowance,** with that stage and all earlier grants counted. Later failures or overdue subjects can take it over. A stage never lowers that harm, and never gives a segment more subjects than it has left.
+- **A grant stays charged until you release it or record exposures in its segment.** Every exposure is taken off the grant, even one that wasn't granted or that you record twice.
+- **The pessimistic rate is the formula above,** at your confidence. It's rounded up, by at most a billionth plus two hundredths of a failure, and stops at 100%.
+- **Reporting more failures never makes the next stage larger, in any segment,** unless the same report also adds a matured success. The stages after the next can be larger, even if you ask for them at the same instant.
+- **Silence never earns more than bad news.** No segment's next stage is larger than if every overdue subject had been reported as a failure, unless that would have halted the ramp.
+
+Usual rates:
+- **A segment that does better than usual never pays for another's harm.** Each segment's harm above its usual rate is charged in full, and its excess failures count in full, however well the others do.
+- **A segment whose pessimistic rate is at or below its usual one is granted everybody that it has left,** unless the ramp is halted or its pessimistic harm exceeds the allowance.
+- **With no usual rates, every failure counts.** Nothing is taken off the harm, and the allowance is spent exactly when the reported failures reach it.
+
+Halts:
+- **A halted planner only answers with a halt,** which gives its cause. No call but `clear_halt` ends one.
+- **Each halt that you request holds until you clear it while it's the one shown.** The oldest is shown, and `clear_halt` ends no other requested halt.
+- **Once the excess failures reach the allowance, it stays spent until you clear it,** whatever you report or correct meanwhile. Nothing else spends it, and overdue subjects play no part. To clear it, you have to give `clear_halt` an allowance above the excess. If a requested halt is shown, that call ends both, so you may never see that the allowance was spent.
+
+Waits:
+- **A ramp is never stuck with nothing to wait for.** A stage is never empty. A wait only comes if everybody has been granted the change, or less than one bad outcome is left to spend, and it always names something to wait for.
+- **A wait lists exactly the unused grants and the batches with overdue subjects.** Its `until` is the next end of a waiting period, leaving out batches that are empty or have all failed.
+- **`stop_exposing` is true exactly when there's an unused grant, and either the ramp is halted or its pessimistic harm exceeds the allowance.**
+- **Unless it's halted, a ramp is done exactly when everybody is a reported failure or a matured success.**
+
+Records:
+- **No call drops a batch, moves its time or lowers its failures.** A report, a release or a new population changes only the batch or segment that it names.
+- **`status` shows the numbers that a stage is held to,** with the rates and the remainder converted to floats.
+- **Each valid call is accepted,** a refused one changes nothing, and none panics.
+- **A planner reads back from its JSON unchanged.**
+
+The proofs take what you tell the planner as true: your counts, your usual rates, each exposure's time and `now`. They don't cover using two copies of a planner, or restoring a stale or edited save. The claims are in ramp.stet and core/, and terms.stet defines their terms.
 
 ## What's only tested
 - That the formula is a true confidence bound, and that `L` is right for each confidence. The rate is compared with the exact binomial bound, for up to 20,000 failures.
