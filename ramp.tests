@@ -273,6 +273,27 @@ test "a new allowance ends only the requested halt that's shown" {
   expect planner.next_stage(start) == stage_of(8)
 }
 
+test "requested halts are cleared one by one, and only then a spent allowance" {
+  var planner = planner_for(10), now = start + 24h
+  for reason in ["slow", "errors"] { planner.halt(reason) }
+  _ = planner.run_batch(88, 12)
+  for reason in ["slow", "errors"] {
+    expect planner.clear_halt(20) fails _
+    expect planner.halted() == :requested(reason)
+    planner.clear_halt()
+  }
+
+  expect planner.halted() == :allowance_spent
+  expect planner.clear_halt(12) fails :allowance_still_spent
+  planner.clear_halt(20)
+  expect planner.preview(now) == stage_of(34)
+
+  // Nothing is spent now, so an allowance may be named.
+  planner.halt("slow")
+  planner.clear_halt(30)
+  expect planner.preview(now) == stage_of(76)
+}
+
 test "a halt takes no grant back, and what happens during it is recorded" {
   var planner = planner_for(10)
   _ = planner.next_stage(start)

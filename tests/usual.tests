@@ -124,6 +124,23 @@ test "a spent allowance stays spent when the excess falls, until an allowance is
   expect "{planner.preview(end)}" == "stage: web +3440"
 }
 
+test "an allowance that was spent behind a requested halt is shown before it can be cleared" {
+  var planner = planner_for(5, 10_000)
+  planner.halt("slow")
+  _ = run_batch(edit planner, 144, 6)
+  _ = run_batch(edit planner, 1000, 0)
+  expect planner.preview(end) == :halt(:requested("slow"))
+  expect planner.clear_halt(5) fails _
+
+  planner.clear_halt()
+  expect planner.preview(end) == :halt(:allowance_spent)
+  planner = json.decode_saved<Planner>(json.encode(planner))
+  expect planner.preview(end) == :halt(:allowance_spent)
+  expect planner.clear_halt() fails :allowance_still_spent
+  planner.clear_halt(5)
+  expect "{planner.next_stage(end)}" == "stage: web +3440"
+}
+
 test "overdue subjects and grants add nothing to the excess, and take nothing from it" {
   var planner = planner_for(10, 5000)
   batch = planner.record_exposure("web", 2000, start)
