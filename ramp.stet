@@ -196,6 +196,12 @@ pub type Planner {
       @standing_reasons().has(reason) or (old self).halted() == :requested(reason)
     }
   }
+  // Nor does a spent allowance.
+  claim every pub method {
+    if (old self).has_spent_allowance() {
+      @has_spent_allowance() or (old self).halted() == :allowance_spent
+    }
+  }
   // No failure is forgotten.
   claim every pub method { @failures() >= (old self).failures() }
   // Nor is any segment or batch, and a batch's waiting period is never moved.
