@@ -7,7 +7,7 @@
 1. An exposure never counts as a success before its waiting period ends.
 2. No stage is granted whose pessimistic harm exceeds the remaining allowance, however often I ask.
 3. One more failure never makes the next stage larger, in any segment. That covers the next call, and not the total of repeated calls.
-4. A halt holds until I clear it. Each that I request holds until I clear it while it's the one shown, and is never hidden behind another kind.
+4. A halt holds until I clear it. No halt of either kind ends unless it's the one shown when I clear it, and one that I request is never hidden behind another kind.
 5. A failure that I reported is never forgotten.
 6. The estimate really is pessimistic: it's never below the exact bound for the confidence that I chose.
 7. A ramp that has allowance left, subjects left and nothing outstanding is never stuck.
@@ -38,7 +38,7 @@ Pessimistic harm is the sum of the segments' charges. Each is less its usual rat
 - A grant never expires, and its subjects aren't overdue until they've been exposed and have waited.
 - A waiting period that would end after the last `Moment`, in the year 20237, never ends. A wait names that last moment.
 - An allowance of 0 is accepted, and halts at once.
-- A halt comes before `done`, and a requested halt is reported before a spent allowance. While the allowance is spent, `clear_halt` is refused unless it names one above the excess failures, and then clears that and the oldest requested halt. It's also refused if there's no halt. Its refusal speaks of "the failures so far", even where it's the excess that counts.
+- A halt comes before `done`, and a requested halt is reported before a spent allowance. `clear_halt` is refused if there's no halt, and next for a count that's out of range, before any other reason. Its refusal speaks of "the failures so far", even where it's the excess that counts.
 - A reason that has been cleared can be requested again, and is then the newest. An empty reason is a reason like any other.
 - A save with no usual rates and at most one requested halt is written as earlier versions wrote it. The `json.decode_saved` of a version that lacks usual rates, or several halts, refuses a save that has them.
 - Segments are fixed when the planner is made. There has to be at least one, and their names are compared exactly.

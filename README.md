@@ -35,7 +35,7 @@ demo/main.stet runs three ramps to their ends, one of them with a usual rate, an
 | `record_results(batch, results)` | Sets a batch's **totals so far**, so it's safe to repeat. A success may later become a failure, but not the reverse. |
 | `release(segment)` | Gives back what was granted and won't be used. Nothing else takes a grant back, so it stays charged until you report it or call this. |
 | `halt(reason)` | Halts the ramp. Each reason is a halt of its own, reasons are compared exactly, and one that already stands changes nothing. The ramp also halts by itself when the excess failures reach the allowance. With no usual rates, those are all of the reported failures. |
-| `clear_halt(new_allowance)` | Clears the halt that's shown, which is the oldest that was requested, if any was. Another may be behind it, so ask again. The new allowance is optional, unless the old one is spent. It has to be above the excess failures as they are then, and may be the same as before. |
+| `clear_halt(new_allowance)` | Clears the halt that's shown, which is the oldest that was requested, if any was. Another may be behind it, so ask again. A spent allowance is shown last, and clearing it takes a new one. While it's behind a requested halt, naming one is refused as `allowance_spent_too`. With nothing spent, naming one is optional. It has to be above the excess failures as they are then, and may be the same as before. |
 | `set_population(segment, n)` | Resizes a segment. Use 0 to go on without it. |
 | `set_usual_rate(segment, per_million)` | Corrects a segment's usual rate, at any point, for all of its subjects so far. A lower rate may halt the ramp at once, and a higher one ends no halt. |
 | `preview(now)`, `status(now)`, `outstanding(now)`, `halted()`, `find_batch(id)` | Show the next answer and what's behind it, and change nothing. |
@@ -124,8 +124,8 @@ Usual rates:
 
 Halts:
 - **A halted planner only answers with a halt,** which gives its cause. No call but `clear_halt` ends one.
-- **Each halt that you request holds until you clear it while it's the one shown.** The oldest is shown, and `clear_halt` ends no other requested halt.
-- **Once the excess failures reach the allowance, it stays spent until you clear it,** whatever you report or correct meanwhile. Nothing else spends it, and overdue subjects play no part. To clear it, you have to give `clear_halt` an allowance above the excess. If a requested halt is shown, that call ends both, so you may never see that the allowance was spent.
+- **No halt of either kind ends unless it's the one shown when you clear it.** Requested halts are shown oldest first, and then a spent allowance.
+- **Once the excess failures reach the allowance, it stays spent until you clear it,** whatever you report or correct meanwhile. Nothing else spends it, and overdue subjects play no part. To clear it, you have to give `clear_halt` an allowance above the excess.
 
 Waits:
 - **A ramp is never stuck with nothing to wait for.** A stage is never empty. A wait only comes if everybody has been granted the change, or less than one bad outcome is left to spend, and it always names something to wait for.

@@ -585,10 +585,8 @@ pub fn Planner.outstanding(self, now: Moment) -> Wait {
   wait
 }
 
-// Returns why the ramp is halted, if it is.
-//
-// A requested halt comes first, since `clear_halt` would end it unseen. A spent allowance can wait
-// behind it, since that only ends if the caller names a new one.
+// Returns why the ramp is halted, if it is. Requested halts come first, oldest first, and a spent
+// allowance waits behind them.
 pub fn Planner.halted(self) -> Halt? {
   claim (result is not none) == (@standing_reasons().size > 0 or @has_spent_allowance())
   claim if result is some(halt) {
@@ -615,35 +613,47 @@ pub fn Planner.halt(edit self, reason: Str) {
   }
 }
 
-// Clears the halt that's shown, and no other requested one. It forgets no failures, so if the
-// allowance is spent, this needs a `new_allowance`, which is the total for the whole ramp and has
-// to exceed the excess failures as they are now. It may be the same as the old one.
+// Clears the halt that's shown, and no other. It forgets no failures, so a spent allowance needs a
+// `new_allowance`, which is the total for the whole ramp and has to exceed the excess failures as
+// they are now. It may be the same as the old one. While the spent allowance is behind a requested
+// halt, naming one is refused.
 pub fn Planner.clear_halt(edit self, new_allowance: Int? = none) fails Problem {
   spec before = (old self).standing_reasons()
+  spec hides_a_spent_allowance = before.size > 0 and (old self).has_spent_allowance()
   claim if succeeds {
     @standing_reasons() == before[min(1, before.size)..]
-      and (@halted() is none) == (before.size <= 1)
+      and (@halted() is none) == (before.size <= 1 and not hides_a_spent_allowance)
   } else {
     identical(self, old self)
   }
 
   // Any halt can be cleared, and the allowance is then exactly what the caller asked for.
-  spec wanted = new_allowance else old @allowance
   claim succeeds
-    == ((old self).halted() is not none
-      and is_count(wanted)
-      and wanted > (old self).excess()
-      and (new_allowance is not none or not (old self).has_spent_allowance()))
-  claim if succeeds { @allowance == wanted and not @has_spent_allowance() }
+    == if new_allowance is some(wanted) {
+      (old self).halted() is not none
+        and not hides_a_spent_allowance
+        and is_count(wanted)
+        and wanted > (old self).excess()
+    } else {
+      before.size > 0
+    }
 
-  if @halted() is none { fail Problem.not_halted }
-  allowance = checked_count(new_allowance else @allowance)
-  if @excess_failures() >= allowance or (@stays_spent and new_allowance is none) {
+  claim if succeeds {
+    @allowance == (new_allowance else old @allowance)
+      and @has_spent_allowance() == hides_a_spent_allowance
+  }
+
+  shown = @halted() else fail Problem.not_halted
+  if new_allowance is some(named) {
+    allowance = checked_count(named)
+    if shown is :requested(_) and @is_spent() { fail Problem.allowance_spent_too }
+    if @excess_failures() >= allowance { fail Problem.allowance_still_spent }
+    @allowance = allowance
+    @stays_spent = false
+  } else if shown == :allowance_spent {
     fail Problem.allowance_still_spent
   }
 
-  @allowance = allowance
-  @stays_spent = false
   @requested_halt = if @later_halts.is_empty() { none } else { @later_halts.remove(0) }
 }
 

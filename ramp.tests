@@ -260,11 +260,11 @@ test "each reason is a halt of its own, and the oldest is shown" {
 }
 
 test "a new allowance ends only the requested halt that's shown" {
-  var planner = planner_for(2)
+  var planner = planner_for(3)
   planner.halt("slow")
   planner.halt("data loss")
   _ = planner.run_batch(0, 2)
-  expect planner.clear_halt() fails :allowance_still_spent
+  expect planner.clear_halt(2) fails :allowance_still_spent
   expect planner.halted() == :requested("slow")
   planner.clear_halt(10)
   expect planner.status(start).allowance == 10
@@ -278,7 +278,7 @@ test "requested halts are cleared one by one, and only then a spent allowance" {
   for reason in ["slow", "errors"] { planner.halt(reason) }
   _ = planner.run_batch(88, 12)
   for reason in ["slow", "errors"] {
-    expect planner.clear_halt(20) fails _
+    expect planner.clear_halt(20) fails :allowance_spent_too
     expect planner.halted() == :requested(reason)
     planner.clear_halt()
   }
@@ -308,10 +308,15 @@ test "clearing a spent allowance takes a larger one, and the failures still coun
   var planner = planner_for(2)
   _ = planner.run_batch(0, 3)
   planner.halt("looking into it")
+  expect planner.clear_halt(each(3, 5)) fails :allowance_spent_too
+  expect planner.clear_halt(each(-1, max_count + 1)) fails :count_out_of_range(_)
+  expect planner.halted() == :requested("looking into it")
+  planner.clear_halt()
+
   expect planner.clear_halt() fails :allowance_still_spent
   expect planner.clear_halt(new_allowance: 3) fails :allowance_still_spent
   expect planner.clear_halt(new_allowance: -1) fails :count_out_of_range(-1)
-  expect planner.halted() == :requested("looking into it")
+  expect planner.halted() == :allowance_spent
   planner.clear_halt(new_allowance: 5)
   expect planner.next_stage(start) == stage_of(2)
 }
@@ -432,7 +437,7 @@ fn Planner.clear_every_halt(edit self) -> List<Text> {
   var reasons = List<Text>()
   while @halted() is some(:requested(reason)) {
     reasons.push(reason)
-    @clear_halt(max_count)
+    @clear_halt()
   }
 
   reasons
@@ -522,6 +527,8 @@ test "a refusal says what was wrong" {
   expect "{Problem.fewer_failures(2)}" == "the batch's failures can't fall below the 2 recorded"
   expect "{Problem.usual_rate_out_of_range(-1)}"
     == "a usual rate of -1 per million isn't from 0 to 999999"
+  expect "{Problem.allowance_spent_too}"
+    == "the allowance is spent too: clear the halt that's shown first, without naming an allowance"
   expect "{Problem.not_halted}" == "there's no halt to clear"
   expect "{Problem.allowance_still_spent}"
     == "clearing the halt takes an allowance above the failures so far"

@@ -14,6 +14,7 @@ pub type Problem =
   | not_halted
   | allowance_still_spent
   | usual_rate_out_of_range(Int)
+  | allowance_spent_too
 
 pub Problem is Shown {
   fn text(self) -> Text {
@@ -30,6 +31,8 @@ pub Problem is Shown {
       :allowance_still_spent => "clearing the halt takes an allowance above the failures so far"
       :usual_rate_out_of_range(usual) =>
         "a usual rate of {usual} per million isn't from 0 to 999999"
+      :allowance_spent_too =>
+        "the allowance is spent too: clear the halt that's shown first, without naming an allowance"
     }
   }
 }

@@ -123,9 +123,14 @@ test "a lower rate can spend the allowance, and a higher one ends no halt" {
     planner = restored(planner)
     expect excesses(planner) == [0]
     expect planner.halted() == if is_requested { :requested("slow") } else { :allowance_spent }
-    expect planner.clear_halt() fails :allowance_still_spent
+    if is_requested {
+      expect planner.clear_halt(50) fails :allowance_spent_too
+    } else {
+      expect planner.clear_halt() fails :allowance_still_spent
+    }
   }
 
+  if is_requested { planner.clear_halt() }
   planner.clear_halt(50)
   expect "{planner.preview(end)}" == "stage: web +24594"
 }

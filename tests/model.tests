@@ -259,6 +259,27 @@ fn Pair.pick(self, n: Int) -> BatchId? {
   if @batches.is_empty() { none } else { @batches[n % @batches.size] }
 }
 
+fn Pair.clear(edit self, new_allowance: Int?) {
+  is_requested = not @model.reasons.is_empty()
+  allowance = new_allowance else @model.allowance
+  if not is_requested and not @model.is_spent {
+    expect @planner.clear_halt(new_allowance) fails :not_halted
+  } else if is_requested and @model.is_spent {
+    if new_allowance is none {
+      @planner.clear_halt()
+      _ = @model.reasons.remove(0)
+    } else {
+      expect @planner.clear_halt(new_allowance) fails :allowance_spent_too
+    }
+  } else if allowance <= @model.excess() or (@model.is_spent and new_allowance is none) {
+    expect @planner.clear_halt(new_allowance) fails :allowance_still_spent
+  } else {
+    @planner.clear_halt(new_allowance)
+    @model.allowance = allowance
+    if is_requested { _ = @model.reasons.remove(0) } else { @model.is_spent = false }
+  }
+}
+
 fn Pair.take_step(edit self, step: Step) {
   match step {
     :ask => if @planner.next_stage(@now) is :stage(grants) {
@@ -290,19 +311,7 @@ fn Pair.take_step(edit self, step: Step) {
       @planner.halt(reason.words)
       @model.reasons.push_unique(reason.words)
     }
-    :clear(extra) => {
-      new_allowance = extra.map(more => @model.allowance + more)
-      allowance = new_allowance else @model.allowance
-      lacks_a_name = @model.is_spent and new_allowance is none
-      if @model.answer(@now) is :halt(shown) and allowance > @model.excess() and not lacks_a_name {
-        @planner.clear_halt(new_allowance)
-        @model.allowance = allowance
-        @model.is_spent = false
-        @model.reasons.retain(reason => shown != :requested(reason))
-      } else {
-        expect @planner.clear_halt(new_allowance) fails _
-      }
-    }
+    :clear(extra) => @clear(extra.map(more => @model.allowance + more))
     :restart => @planner = json.decode_saved<Planner>(json.encode(@planner))
   }
 

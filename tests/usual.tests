@@ -119,7 +119,8 @@ test "a spent allowance stays spent when the excess falls, until an allowance is
 
   planner.halt("slow")
   expect planner.preview(end) == :halt(:requested("slow"))
-  expect planner.clear_halt() fails :allowance_still_spent
+  expect planner.clear_halt(5) fails :allowance_spent_too
+  planner.clear_halt()
   planner.clear_halt(5)
   expect "{planner.preview(end)}" == "stage: web +3440"
 }
@@ -130,7 +131,7 @@ test "an allowance that was spent behind a requested halt is shown before it can
   _ = run_batch(edit planner, 144, 6)
   _ = run_batch(edit planner, 1000, 0)
   expect planner.preview(end) == :halt(:requested("slow"))
-  expect planner.clear_halt(5) fails _
+  expect planner.clear_halt(5) fails :allowance_spent_too
 
   planner.clear_halt()
   expect planner.preview(end) == :halt(:allowance_spent)
