@@ -1,7 +1,7 @@
 // Ramps whose subjects sometimes fail with no change at all.
 
 import json
-import ramp { BatchId, Planner, Policy, Results, Segment }
+import ramp { BatchId, Planner, Policy, Results, Segment, Wait }
 
 const start = Moment.epoch()
 const end = start + 24h
@@ -97,6 +97,33 @@ test "a segment that does better than usual gets everybody, but pays for no othe
     expect planner.status(end).remaining == remaining
     expect "{planner.preview(end)}" == answer
   }
+}
+
+test "silence releases nobody where bad news would halt, and stops a grant" {
+  (phone_usual, remaining) = each((0, 0.0), (50_000, 0.5))
+  var planner = Planner.new(Policy { allowance: 10, waiting_period: 24h }, [
+    Segment { name: "web", population: 700_000, usual_per_million: 5000 },
+    Segment { name: "phone", usual_per_million: phone_usual },
+  ])
+
+  _ = run_batch(edit planner, 600, 0)
+  phones = planner.record_exposure("phone", 10, start)
+  expect planner.status(end).remaining == remaining
+  expect planner.next_stage(end) == :wait(Wait {
+    until: none,
+    missing_results: [phones],
+    unused_grants: [],
+    stop_exposing: false,
+  })
+
+  planner.record_results(phones, Results { successes: 1, failures: 0 })
+  expect "{planner.next_stage(end)}" == "stage: web +699400, phone +0"
+  expect not planner.outstanding(end).stop_exposing
+
+  planner.record_results(phones, Results { successes: 0, failures: 0 })
+  expect planner.status(end).remaining == remaining
+  expect planner.preview(end) is :wait(wait) and wait.stop_exposing
+  expect planner.halted() is none
 }
 
 fn excess_of(planner: Planner) -> Int { planner.status(end).segments[0].excess_failures }
