@@ -407,12 +407,18 @@ pub fn Planner.preview(self, now: Moment) -> Answer {
   }
 }
 
-// Silence never earns more than bad news, unless the bad news would have halted the ramp.
+// Silence never earns more than bad news. Where the bad news would halt the ramp, there's no stage,
+// and no grant goes on being used.
 pub proof fn silence_earns_no_more_than_bad_news(silent: Planner, told: Planner, now: Moment) {
-  require told.has_failed_the_overdue_of(silent, now), told.halted() is none
+  require told.has_failed_the_overdue_of(silent, now)
 
   claim every at in 0..silent.ledgers.size {
     headcount_in(silent.preview(now), at) <= headcount_in(told.preview(now), at)
+  }
+
+  claim if told.halted() is not none {
+    (silent.halted() is not none or silent.preview(now) is :wait(_))
+      and silent.outstanding(now).stop_exposing == (unused_grants_in(silent.ledgers).size > 0)
   }
 
   no_better_no_larger(told, silent, now)

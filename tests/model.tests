@@ -48,6 +48,15 @@ fn Model.excess_in(self, area: Area) -> Int {
 
 fn Model.excess(self) -> Int { Area.all.sum(area => @excess_in(area)) }
 
+// Whether the allowance would be spent if every overdue subject were reported as a failure.
+fn Model.would_halt_on_bad_news(self, now: Moment) -> Bool {
+  subjects = @subjects.map(subject => {
+    if subject.is_overdue(now) { Subject { ..subject, outcome: :failure } } else { subject }
+  })
+
+  Model { ..self, subjects }.excess() >= @allowance
+}
+
 fn Model.room(self, area: Area) -> Int {
   max(@populations[Int(area)] - @in_area(area).size - @granted[Int(area)], 0)
 }
@@ -108,7 +117,7 @@ fn Model.most_within(self, area: Area, share: Int, now: Moment) -> Int {
 fn Model.headcounts(self, now: Moment) -> List<Int> {
   open = Area.all.filter(area => @room(area) > 0)
   var shares = [0; 3], left = @allowance * billion - @harm(now), next = @stages
-  if left < 0 { return [0, 0, 0] }
+  if left < 0 or @would_halt_on_bad_news(now) { return [0, 0, 0] }
   while left > 0 and not open.is_empty() {
     shares[Int(open[next % open.size])] += min(left, billion)
     left -= billion
@@ -144,7 +153,8 @@ fn Model.outstanding(self, now: Moment) -> Wait {
 
   unused_grants = grants_of(@granted).filter(grant => grant.headcount > 0)
   is_halted = not @reasons.is_empty() or @is_spent
-  stop_exposing = not unused_grants.is_empty() and (is_halted or @harm(now) > @allowance * billion)
+  stop_exposing = not unused_grants.is_empty()
+    and (is_halted or @harm(now) > @allowance * billion or @would_halt_on_bad_news(now))
   Wait { until: ends.min(), missing_results, unused_grants, stop_exposing }
 }
 
