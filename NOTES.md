@@ -14,8 +14,8 @@
 8. The waiting period and the confidence are the ones that I gave, for the whole ramp.
 9. The status shows the numbers that the planner really uses.
 10. A call that's refused changes nothing.
-11. Silence never earns more than bad news: no segment's next stage is larger than if every overdue subject had been reported as a failure, unless that would have halted the ramp.
-12. A wait never lists an unused grant without telling me to stop, if the ramp is halted or its pessimistic harm exceeds the allowance.
+11. Silence never earns more than bad news: no segment's next stage is larger than if every overdue subject had been reported as a failure. There's no exception: where bad news would halt the ramp, there's no stage.
+12. A wait never lists an unused grant without telling me to stop, if the ramp is halted, if bad news of its overdue subjects would halt it, or if its pessimistic harm exceeds the allowance.
 13. A segment that does better than usual never pays for another's harm, in the estimate or in the halt.
 14. Once the excess failures reach the allowance, the ramp is halted until I clear it, whatever I report or correct meanwhile.
 15. With no usual rates, every answer is as it was before there were any, and so is the save.

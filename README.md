@@ -42,9 +42,9 @@ demo/main.stet runs three ramps to their ends, one of them with a usual rate, an
 
 **Look at `halted()` just before you call `clear_halt`.** The call doesn't name a halt, and ends whichever is shown, even one that was requested since you last looked. A repeated call ends the next halt too.
 
-**While you use a grant, keep checking `outstanding(now).stop_exposing`.** Every wait has this flag. It's true when there's an unused grant, and either the ramp is halted or the remaining allowance is below 0. Then stop, record who already has the change, and `release` the rest.
+**While you use a grant, keep checking `outstanding(now).stop_exposing`.** Every wait has this flag. It's true when there's an unused grant, and the ramp is halted, the remaining allowance is below 0, or bad news would halt the ramp. Then stop, record who already has the change, and `release` the rest.
 
-**Report every result by the end of its waiting period.** From that instant, a subject with no result is *overdue*, and the estimate takes it for a failure, since the change may be what silenced it. So a late report can hold up every segment. If some of your subjects drop out harmlessly, report them as successes. An overdue subject causes no halt, and a later report may make it a success or a failure. `status` counts them for each segment.
+**Report every result by the end of its waiting period.** From that instant, a subject with no result is *overdue*, and the estimate takes it for a failure, since the change may be what silenced it. So a late report can hold up every segment. *Bad news would halt* the ramp if reporting every overdue subject as a failure would bring the excess failures up to the allowance. There's then no stage, whatever remains, and the answer is a wait. If some of your subjects drop out harmlessly, report them as successes. An overdue subject causes no halt, and a later report may make it a success or a failure. `status` counts them for each segment.
 
 A call that's refused fails with a `Problem`. Counts run from 0 to a trillion.
 
@@ -97,7 +97,7 @@ So allow about three times the square root of the usual failures that you expect
 ## How a stage is sized
 1. Each segment gets a pessimistic failure rate, from its `f` failures and its `n` results: `(f + sqrt(2fL) + L) / n`, where `L` is 3 at 95%. Overdue subjects count among the failures, and the results are those failures and the *matured* successes. With none, the rate is 100%.
 2. Each failure and each overdue subject costs 1. Each other subject who was granted or given the change, and isn't a matured success, costs the segment's rate. A segment's *charge* is that total, less its usual rate for each subject who was granted or given the change, and never below 0. The ramp's pessimistic harm is the sum of the charges.
-3. What's left of the allowance is dealt out, one bad outcome at a time, to the segments that have subjects left. They take turns at going first. If less than 0 is left, there's no stage.
+3. What's left of the allowance is dealt out, one bad outcome at a time, to the segments that have subjects left. They take turns at going first. If less than 0 is left, or bad news would halt the ramp, there's no stage.
 4. Each segment gets the most subjects that raise its charge by no more than its share. What it can't use is left for the next call.
 
 **The allowance limits an estimate, and isn't a hard cap on failures.** With no usual rate, a stage's pessimistic harm is its headcount times the rate, and luck can make the real count higher. With an allowance of 20 and 4,000 simulated ramps at each failure rate, 35% went past it at rates of 0.2% and 2%, 23% at a rate of 20%, and 2% at a rate of 50%. The halt came at under 21 failures on average, and at 37 in the worst. The confidence is for one segment at one decision, and assumes that its subjects fail independently, and that later ones are like earlier ones.
@@ -115,11 +115,11 @@ Stages:
 - **A grant stays charged until you release it or record exposures in its segment.** Every exposure is taken off the grant, even one that wasn't granted or that you record twice.
 - **The pessimistic rate is the formula above,** at your confidence. It's rounded up, by at most a billionth plus two hundredths of a failure, and stops at 100%.
 - **Reporting more failures never makes the next stage larger, in any segment,** unless the same report also adds a matured success. The stages after the next can be larger, even if you ask for them at the same instant.
-- **Silence never earns more than bad news.** No segment's next stage is larger than if every overdue subject had been reported as a failure, unless that would have halted the ramp.
+- **Silence never earns more than bad news.** No segment's next stage is larger than if every overdue subject had been reported as a failure. If that would halt the ramp, there's no stage, and unless it's halted already, the answer is a wait.
 
 Usual rates:
 - **A segment that does better than usual never pays for another's harm.** Each segment's harm above its usual rate is charged in full, and its excess failures count in full, however well the others do.
-- **A segment whose pessimistic rate is at or below its usual one is granted everybody that it has left,** unless the ramp is halted or its pessimistic harm exceeds the allowance.
+- **A segment whose pessimistic rate is at or below its usual one is granted everybody that it has left,** unless the ramp is halted, bad news would halt it, or its pessimistic harm exceeds the allowance.
 - **With no usual rates, every failure counts.** Nothing is taken off the harm, and the allowance is spent exactly when the reported failures reach it.
 
 Halts:
@@ -128,9 +128,9 @@ Halts:
 - **Once the excess failures reach the allowance, it stays spent until you clear it,** whatever you report or correct meanwhile. Nothing else spends it, and overdue subjects play no part. To clear it, you have to give `clear_halt` an allowance above the excess.
 
 Waits:
-- **A ramp is never stuck with nothing to wait for.** A stage is never empty. A wait only comes if everybody has been granted the change, or less than one bad outcome is left to spend, and it always names something to wait for.
+- **A ramp is never stuck with nothing to wait for.** A stage is never empty. A wait only comes if everybody has been granted the change, less than one bad outcome is left to spend, or bad news would halt the ramp. It always names something to wait for.
 - **A wait lists exactly the unused grants and the batches with overdue subjects.** Its `until` is the next end of a waiting period, leaving out batches that are empty or have all failed.
-- **`stop_exposing` is true exactly when there's an unused grant, and either the ramp is halted or its pessimistic harm exceeds the allowance.**
+- **`stop_exposing` is true exactly when there's an unused grant, and the ramp is halted, bad news would halt it, or its pessimistic harm exceeds the allowance.**
 - **Unless it's halted, a ramp is done exactly when everybody is a reported failure or a matured success.**
 
 Records:

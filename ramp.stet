@@ -76,8 +76,8 @@ pub data Wait {
   missing_results: List<BatchId>,
   // Grants that still need `record_exposure` or `release`.
   unused_grants: List<Grant>,
-  // Whether those grants should be released and not used, since the ramp is halted or its
-  // pessimistic harm exceeds the allowance.
+  // Whether those grants should be released and not used. That's so if the ramp is halted, or
+  // would be if its overdue subjects had failed, or if its pessimistic harm exceeds the allowance.
   stop_exposing: Bool,
 }
 
@@ -324,10 +324,14 @@ pub fn Planner.next_stage(edit self, now: Moment) -> Answer {
 // Returns what `next_stage` would, but grants nothing. It's for showing, and not for acting on.
 pub fn Planner.preview(self, now: Moment) -> Answer {
   spec totals = @tallies(now)
+  spec may_grant = @halted() is none and @presumed_excess(now) < @allowance
 
   // It answers with a halt exactly when there is one, and gives that halt's cause.
   claim (result is :halt(_)) == (@halted() is not none)
   claim if result is :halt(why) { @halted() == why }
+
+  // There's no stage where bad news of the overdue subjects would halt the ramp.
+  claim if result is :stage(_) { may_grant }
 
   // A stage always grants somebody the change, so asking until there's none comes to an end.
   claim if result is :stage(grants) { grants.any(grant => grant.headcount > 0) }
@@ -351,12 +355,14 @@ pub fn Planner.preview(self, now: Moment) -> Answer {
   }
 
   // It's never stuck. A wait always names something to wait for, and only comes if everybody has
-  // been granted the change, or if less than one bad outcome is left to spend.
+  // been granted the change, if less than one bad outcome is left to spend, or if bad news of the
+  // overdue subjects would halt the ramp.
   claim if result is :wait(wait) {
     wait == @outstanding(now)
       and not is_for_nothing(wait)
       and (@ledgers.all(ledger => room_in(ledger) == 0)
-        or @pessimistic_harm(now) > (@allowance - 1) * one)
+        or @pessimistic_harm(now) > (@allowance - 1) * one
+        or @presumed_excess(now) >= @allowance)
   }
 
   // Counted from the batches, no grant exceeds its segment, and `done` leaves nobody out.
@@ -367,7 +373,7 @@ pub fn Planner.preview(self, now: Moment) -> Answer {
 
   // While the allowance holds, a segment at or below its usual rate gets everybody that it has
   // left.
-  claim if @halted() is none and @pessimistic_harm(now) <= @allowance * one {
+  claim if may_grant and @pessimistic_harm(now) <= @allowance * one {
     every at, ledger in @ledgers {
       if @rate_in(ledger, now) <= ledger.usual_per_million * 1000 {
         headcount_in(result, at) == room_in(ledger)
@@ -378,7 +384,7 @@ pub fn Planner.preview(self, now: Moment) -> Answer {
   }
 
   // This ties the answer to `sizing`, whose lemma compares two stages.
-  claim if @halted() is none {
+  claim if may_grant {
     every at in 0..@ledgers.size {
       headcount_in(result, at)
         == sizing.headcounts(totals, @allowance, @confidence, @stages_granted)[at]
@@ -389,7 +395,8 @@ pub fn Planner.preview(self, now: Moment) -> Answer {
 
   tallies = @tallies(now)
   headcounts = sizing.headcounts(tallies, @allowance, @confidence, @stages_granted)
-  if headcounts.any(headcount => headcount > 0) {
+  proof bad_news_is_the_presumed_excess(self, now)
+  if headcounts.any(headcount => headcount > 0) and not @bad_news_would_halt(tallies) {
     grants = List.filled_by(@ledgers.size, at => Grant {
       segment: @ledgers[at].name,
       headcount: headcounts[at],
@@ -401,6 +408,7 @@ pub fn Planner.preview(self, now: Moment) -> Answer {
     :done
   } else {
     proof settled_tallies_leave_an_outcome(self, now)
+    proof only_the_overdue_add_to_the_excess(self, now)
     proof harm_is_what_is_charged(self, now)
     proof the_unsettled_are_waited_for(self, now)
     :wait(@outstanding(now))
@@ -421,7 +429,8 @@ pub proof fn silence_earns_no_more_than_bad_news(silent: Planner, told: Planner,
       and silent.outstanding(now).stop_exposing == (unused_grants_in(silent.ledgers).size > 0)
   }
 
-  no_better_no_larger(told, silent, now)
+  bad_news_gives_the_presumed_excess(silent, told, now)
+  if told.halted() is none { no_better_no_larger(told, silent, now) }
 }
 
 // A segment that does better than usual never pays for another's harm. Whichever segments are
@@ -550,11 +559,13 @@ pub fn Planner.outstanding(self, now: Moment) -> Wait {
   claim every ledger in @ledgers { @lists_missing(result, ledger, ledger.batches.size, now) }
   claim every id in result.missing_results { @is_missing(id, now) }
 
-  // It never lists a grant without saying to stop, if the ramp is halted or over its allowance. Nor
-  // does it say so otherwise.
+  // It never lists a grant without saying to stop, if the ramp is halted or over its allowance, or
+  // if bad news would halt it. Nor does it say so otherwise.
   claim result.stop_exposing
     == (result.unused_grants.size > 0
-      and (@halted() is not none or @pessimistic_harm(now) > @allowance * one))
+      and (@halted() is not none
+        or @pessimistic_harm(now) > @allowance * one
+        or @presumed_excess(now) >= @allowance))
 
   // It names the earliest end of a waiting period that's running, if there is one.
   claim every ledger in @ledgers { @is_no_later(result, ledger.batches, now) }
@@ -585,9 +596,7 @@ pub fn Planner.outstanding(self, now: Moment) -> Wait {
     }
   }
 
-  proof harm_is_what_is_charged(self, now)
-  wait.stop_exposing = not wait.unused_grants.is_empty()
-    and (@halted() is not none or sizing.remaining(@tallies(now), @allowance, @confidence) < 0)
+  wait.stop_exposing = not wait.unused_grants.is_empty() and @must_stop_exposing(now)
   wait
 }
 
@@ -798,6 +807,28 @@ fn Planner.tallies(self, now: Moment) -> List<Tally> {
   }
 
   @ledgers.map(ledger => ledger.tally(now, @waiting_period))
+}
+
+fn Planner.must_stop_exposing(self, now: Moment) -> Bool {
+  claim result
+    == (@halted() is not none
+      or @pessimistic_harm(now) > @allowance * one
+      or @presumed_excess(now) >= @allowance)
+
+  if @halted() is not none { return true }
+  tallies = @tallies(now)
+  proof harm_is_what_is_charged(self, now)
+  proof bad_news_is_the_presumed_excess(self, now)
+  sizing.remaining(tallies, @allowance, @confidence) < 0 or @bad_news_would_halt(tallies)
+}
+
+// Whether the allowance would be spent if every overdue subject were reported as a failure.
+fn Planner.bad_news_would_halt(self, tallies: [Tally]) -> Bool {
+  require tallies.size == @ledgers.size
+
+  excesses =
+    List.filled_by(tallies.size, at => @ledgers[at].excess_of(tallies[at].presumed_failures()))
+  excesses.sum(excess => i128(excess)) >= @allowance
 }
 
 fn Planner.excess_failures(self) -> i128 {

@@ -68,14 +68,26 @@ spec fn failures_in(ledger: Ledger) -> Int { ledger.batches.sum(batch => batch.f
 spec fn Planner.failures(self) -> Int { @ledgers.sum(ledger => failures_in(ledger)) }
 
 // The usual failures are rounded down, and take no account of grants or of time.
+spec fn usual_failures_in(ledger: Ledger) -> Int {
+  ledger.batches.sum(batch => batch.size) * ledger.usual_per_million / 1_000_000
+}
+
 spec fn failures_above_usual_in(ledger: Ledger) -> Int {
-  failures_in(ledger)
-    - ledger.batches.sum(batch => batch.size) * ledger.usual_per_million / 1_000_000
+  failures_in(ledger) - usual_failures_in(ledger)
 }
 
 spec fn excess_in(ledger: Ledger) -> Int { max(failures_above_usual_in(ledger), 0) }
 
 spec fn Planner.excess(self) -> Int { @ledgers.sum(ledger => excess_in(ledger)) }
+
+// What the excess failures would be, if every overdue subject were reported as a failure.
+spec fn Planner.presumed_excess(self, now: Moment) -> Int {
+  @ledgers.sum(ledger => @presumed_excess_in(ledger, now))
+}
+
+spec fn Planner.presumed_excess_in(self, ledger: Ledger, now: Moment) -> Int {
+  max(@presumed_failures_in(ledger, now) - usual_failures_in(ledger), 0)
+}
 
 // Whether the excess failures have reached the allowance, at any time since it was last named.
 spec fn Planner.has_spent_allowance(self) -> Bool { @stays_spent or @excess() >= @allowance }

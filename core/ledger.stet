@@ -111,10 +111,12 @@ pub fn Ledger.tally(self, now: Moment, waiting_period: Duration) -> Tally {
   }
 }
 
-// The reported failures beyond those that are usual among everybody who has the change. It's never
-// below 0, so that one segment can't make up for another's failures.
-pub fn Ledger.excess_failures(self) -> Count {
-  max(@failures - @exposed * @usual_per_million / million, 0)
+pub fn Ledger.excess_failures(self) -> Count { @excess_of(@failures) }
+
+// How many of these failures are beyond those that are usual among everybody who has the change.
+// It's never below 0, so that one segment can't make up for another's failures.
+pub fn Ledger.excess_of(self, failures: Count) -> Count {
+  max(failures - @exposed * @usual_per_million / million, 0)
 }
 
 pub fn Ledger.reserve(edit self, headcount: Count) {

@@ -26,6 +26,35 @@ proof fn harm_is_what_is_charged(planner: Planner, now: Moment) {
   }
 }
 
+proof fn bad_news_is_the_presumed_excess(planner: Planner, now: Moment) {
+  spec tallies = planner.tallies(now)
+
+  claim planner.bad_news_would_halt(tallies) == (planner.presumed_excess(now) >= planner.allowance)
+
+  prove every at, ledger in planner.ledgers {
+    planner.presumed_excess_in(ledger, now) == ledger.excess_of(tallies[at].presumed_failures())
+  }
+}
+
+proof fn only_the_overdue_add_to_the_excess(planner: Planner, now: Moment) {
+  claim if planner.tallies(now).all(tally => tally.overdue == 0) {
+    planner.presumed_excess(now) == planner.excess()
+  }
+}
+
+proof fn bad_news_gives_the_presumed_excess(silent: Planner, told: Planner, now: Moment) {
+  require told.has_failed_the_overdue_of(silent, now)
+
+  claim told.excess() == silent.presumed_excess(now)
+
+  prove every at, ledger in silent.ledgers {
+    excess_in(told.ledgers[at]) == silent.presumed_excess_in(ledger, now)
+  } by {
+    prove failures_in(told.ledgers[at]) == silent.presumed_failures_in(ledger, now)
+    prove told.ledgers[at].exposed == ledger.exposed
+  }
+}
+
 proof fn a_stage_adds_its_harm(before: Planner, after: Planner, grants: [Grant], now: Moment) {
   spec tallies = before.tallies(now)
 
@@ -124,6 +153,7 @@ proof fn no_better_in_total(planner: Planner, worse: Ledger, ledger: Ledger, now
   claim subjects_in(worse) == subjects_in(ledger)
   claim planner.presumed_failures_in(worse, now) >= planner.presumed_failures_in(ledger, now)
   claim planner.matured_successes_in(worse, now) <= planner.matured_successes_in(ledger, now)
+  claim planner.presumed_excess_in(worse, now) >= planner.presumed_excess_in(ledger, now)
 }
 
 proof fn no_better_no_larger(planner: Planner, worse: Planner, now: Moment) {
@@ -145,6 +175,13 @@ proof fn no_better_no_larger(planner: Planner, worse: Planner, now: Moment) {
     no_better_in_total(planner, worse.ledgers[at], planner.ledgers[at], now)
   }
 
+  prove every at, ledger in planner.ledgers {
+    worse.presumed_excess_in(worse.ledgers[at], now) >= planner.presumed_excess_in(ledger, now)
+  } by {
+    no_better_in_total(planner, worse.ledgers[at], ledger, now)
+  }
+
+  prove worse.presumed_excess(now) >= planner.presumed_excess(now)
   sizing.worse_tallies_never_enlarge_a_stage(
     tallies, worse_tallies, planner.allowance, planner.confidence, planner.stages_granted,
   )

@@ -89,7 +89,8 @@ test "a segment that does better than usual gets everybody, but pays for no othe
   expect planner.preview(end) is :wait(wait) and wait.missing_results == [phones]
 
   for (successes, failures, remaining, answer) in [
-    (90, 0, 0.0, "stage: web +80000, phone +0"),
+    (90, 0, 0.0, "wait for the results of 1 batch"),
+    (91, 0, 1.0, "stage: web +80000, phone +0"),
     (94, 6, 4.0, "stage: web +80000, phone +13"),
     (90, 10, 0.0, "halt: the allowance is spent"),
   ] {
@@ -124,6 +125,14 @@ test "silence releases nobody where bad news would halt, and stops a grant" {
   expect planner.status(end).remaining == remaining
   expect planner.preview(end) is :wait(wait) and wait.stop_exposing
   expect planner.halted() is none
+}
+
+test "silence that would halt is a wait, even if the usual failures' fractions leave 1 or more" {
+  segments = ["web", "phone", "tablet"].map(name => Segment { name, usual_per_million: 500_000 })
+  var planner = Planner.new(Policy { allowance: 3, waiting_period: 24h }, segments)
+  batches = segments.map(segment => planner.record_exposure(segment.name, 1, start))
+  expect planner.status(end).remaining == 1.5
+  expect planner.preview(end) is :wait(wait) and wait.missing_results == batches
 }
 
 fn excess_of(planner: Planner) -> Int { planner.status(end).segments[0].excess_failures }
