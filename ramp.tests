@@ -235,6 +235,41 @@ test "a grant stops fitting when subjects become overdue, and fits again once th
   expect not planner.outstanding(end).stop_exposing
 }
 
+test "a wait says to stop using a grant that its segment no longer has the subjects for" {
+  var planner = Planner.new(Policy { allowance: 10, waiting_period: 24h }, [
+    Segment { name: "web" },
+    Segment { name: "phone" },
+  ])
+
+  now = start + 24h
+  expect "{planner.next_stage(now)}" == "stage: web +5, phone +5"
+  _ = planner.record_exposure("phone", 2, now)
+  unused = [Grant { segment: "web", headcount: 5 }, Grant { segment: "phone", headcount: 3 }]
+  for (population, must_stop) in [(5, false), (4, true), (0, true)] {
+    planner.set_population("phone", population)
+    expect planner.next_stage(now) is :wait(wait)
+      and wait.stop_exposing == must_stop
+      and wait.unused_grants == unused
+  }
+
+  planner.release("phone")
+  expect not planner.outstanding(now).stop_exposing
+  expect "{planner.next_stage(now)}" == "stage: web +3, phone +0"
+}
+
+test "a dropped segment's grant stays charged, and holds up no stage" {
+  var planner = Planner.new(Policy { allowance: 10, waiting_period: 24h }, [
+    Segment { name: "web" },
+    Segment { name: "phone" },
+  ])
+
+  _ = planner.next_stage(start)
+  planner.release("web")
+  planner.set_population("phone", 0)
+  expect "{planner.next_stage(start)}" == "stage: web +5, phone +0"
+  expect planner.outstanding(start).stop_exposing
+}
+
 test "a requested halt outlasts time and good news, until it's cleared" {
   var planner = planner_for(10)
   planner.halt("latency")
