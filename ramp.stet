@@ -559,6 +559,9 @@ pub fn Planner.outstanding(self, now: Moment) -> Wait {
   claim every ledger in @ledgers { @lists_missing(result, ledger, ledger.batches.size, now) }
   claim every id in result.missing_results { @is_missing(id, now) }
 
+  // Unless it says to stop, every grant can be used in full without exceeding a population.
+  claim result.stop_exposing or @ledgers.all(ledger => has_subjects_for_its_grant(ledger))
+
   // It never lists a grant without saying to stop, if the ramp is halted or over its allowance, or
   // if bad news would halt it. Nor does it say so otherwise.
   claim result.stop_exposing

@@ -43,6 +43,10 @@ spec fn subjects_in(ledger: Ledger) -> Int {
 
 spec fn room_in(ledger: Ledger) -> Int { max(ledger.population - subjects_in(ledger), 0) }
 
+spec fn has_subjects_for_its_grant(ledger: Ledger) -> Bool {
+  ledger.reserved == 0 or subjects_in(ledger) <= ledger.population
+}
+
 spec fn Planner.unsettled_in(self, ledger: Ledger, now: Moment) -> Int {
   subjects_in(ledger) - @matured_successes_in(ledger, now) - @presumed_failures_in(ledger, now)
 }

@@ -153,8 +153,16 @@ fn Model.outstanding(self, now: Moment) -> Wait {
 
   unused_grants = grants_of(@granted).filter(grant => grant.headcount > 0)
   is_halted = not @reasons.is_empty() or @is_spent
+  lacks_subjects = Area.all.any(area => {
+    granted = @granted[Int(area)]
+    granted > 0 and granted + @in_area(area).size > @populations[Int(area)]
+  })
+
   stop_exposing = not unused_grants.is_empty()
-    and (is_halted or @harm(now) > @allowance * billion or @would_halt_on_bad_news(now))
+    and (is_halted
+      or lacks_subjects
+      or @harm(now) > @allowance * billion
+      or @would_halt_on_bad_news(now))
   Wait { until: ends.min(), missing_results, unused_grants, stop_exposing }
 }
 
