@@ -15,7 +15,7 @@
 9. The status shows the numbers that the planner really uses.
 10. A call that's refused changes nothing.
 11. Silence never earns more than bad news: no segment's next stage is larger than if every overdue subject had been reported as a failure. There's no exception: where bad news would halt the ramp, there's no stage.
-12. A wait never lists an unused grant without telling me to stop, if the ramp is halted, if bad news of its overdue subjects would halt it, or if its pessimistic harm exceeds the allowance.
+12. A wait never lists an unused grant without telling me to stop, if the ramp is halted, if bad news of its overdue subjects would halt it, if its pessimistic harm exceeds the allowance, or if some segment's unused grant and exposed subjects exceed its population.
 13. A segment that does better than usual never pays for another's harm, in the estimate or in the halt.
 14. Once the excess failures reach the allowance, the ramp is halted until I clear it, whatever I report or correct meanwhile.
 15. With no usual rates, every answer is as it was before there were any, and so is the save.
@@ -34,7 +34,7 @@ Pessimistic harm is the sum of the segments' charges. Each is less its usual rat
 - Times may come in any order. Each answer uses only the `now` that it's given, and a batch has matured at the very instant that its waiting period ends.
 - A failure counts whenever it's reported, even long after the waiting period. One that was reported by mistake can't be taken back.
 - With a waiting period of 0, a subject is overdue from its exposure until it's reported.
-- `stop_exposing` covers every segment's grant. It isn't remembered, so it's false again once the grants fit and there's no halt.
+- `stop_exposing` covers every segment's grant, even if only one exceeds its population. It isn't remembered, so it's false again once its cause has gone.
 - A grant never expires, and its subjects aren't overdue until they've been exposed and have waited.
 - A waiting period that would end after the last `Moment`, in the year 20237, never ends. A wait names that last moment.
 - An allowance of 0 is accepted, and halts at once.

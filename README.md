@@ -36,13 +36,16 @@ demo/main.stet runs three ramps to their ends, one of them with a usual rate, an
 | `release(segment)` | Gives back what was granted and won't be used. Nothing else takes a grant back, so it stays charged until you report it or call this. |
 | `halt(reason)` | Halts the ramp. Each reason is a halt of its own, reasons are compared exactly, and one that already stands changes nothing. The ramp also halts by itself when the excess failures reach the allowance. With no usual rates, those are all of the reported failures. |
 | `clear_halt(new_allowance)` | Clears the halt that's shown, which is the oldest that was requested, if any was. Another may be behind it, so ask again. A spent allowance is shown last, and clearing it takes a new one. While it's behind a requested halt, naming one is refused as `allowance_spent_too`. With nothing spent, naming one is optional. It has to be above the excess failures as they are then, and may be the same as before. |
-| `set_population(segment, n)` | Resizes a segment. Use 0 to go on without it. |
+| `set_population(segment, n)` | Resizes a segment. Use 0 to go on without it. Its grant stays charged until it's released or used, so look at `stop_exposing`. |
 | `set_usual_rate(segment, per_million)` | Corrects a segment's usual rate, at any point, for all of its subjects so far. A lower rate may halt the ramp at once, and a higher one ends no halt. |
 | `preview(now)`, `status(now)`, `outstanding(now)`, `halted()`, `find_batch(id)` | Show the next answer and what's behind it, and change nothing. |
 
 **Look at `halted()` just before you call `clear_halt`.** The call doesn't name a halt, and ends whichever is shown, even one that was requested since you last looked. A repeated call ends the next halt too.
 
-**While you use a grant, keep checking `outstanding(now).stop_exposing`.** Every wait has this flag. It's true when there's an unused grant, and the ramp is halted, the remaining allowance is below 0, or bad news would halt the ramp. Then stop, record who already has the change, and `release` the rest.
+**While you use a grant, keep checking `outstanding(now).stop_exposing`.** Every wait has this flag. When it's true, stop, record who already has the change, and `release` the rest. It's true when there's an unused grant, and one of these holds:
+- The ramp is halted, or bad news would halt it (see below).
+- The remaining allowance is below 0.
+- Some segment's unused grant, with its exposed subjects, exceeds its population. That holds up no stage, so you may only see it in `outstanding`.
 
 **Report every result by the end of its waiting period.** From that instant, a subject with no result is *overdue*, and the estimate takes it for a failure, since the change may be what silenced it. So a late report can hold up every segment. *Bad news would halt* the ramp if reporting every overdue subject as a failure would bring the excess failures up to the allowance. There's then no stage, whatever remains, and the answer is a wait. If some of your subjects drop out harmlessly, report them as successes. An overdue subject causes no halt, and a later report may make it a success or a failure. `status` counts them for each segment.
 
@@ -130,7 +133,7 @@ Halts:
 Waits:
 - **A ramp is never stuck with nothing to wait for.** A stage is never empty. A wait only comes if everybody has been granted the change, less than one bad outcome is left to spend, or bad news would halt the ramp. It always names something to wait for.
 - **A wait lists exactly the unused grants and the batches with overdue subjects.** Its `until` is the next end of a waiting period, leaving out batches that are empty or have all failed.
-- **`stop_exposing` is true exactly when there's an unused grant, and the ramp is halted, bad news would halt it, or its pessimistic harm exceeds the allowance.**
+- **`stop_exposing` is true exactly when there's an unused grant, and the ramp is halted, bad news would halt it, its pessimistic harm exceeds the allowance, or some segment's unused grant would take it past its population.**
 - **Unless it's halted, a ramp is done exactly when everybody is a reported failure or a matured success.**
 
 Records:

@@ -77,7 +77,8 @@ pub data Wait {
   // Grants that still need `record_exposure` or `release`.
   unused_grants: List<Grant>,
   // Whether those grants should be released and not used. That's so if the ramp is halted, or
-  // would be if its overdue subjects had failed, or if its pessimistic harm exceeds the allowance.
+  // would be if its overdue subjects had failed, if its pessimistic harm exceeds the allowance, or
+  // if some segment no longer has the subjects for its grant.
   stop_exposing: Bool,
 }
 
@@ -562,13 +563,14 @@ pub fn Planner.outstanding(self, now: Moment) -> Wait {
   // Unless it says to stop, every grant can be used in full without exceeding a population.
   claim result.stop_exposing or @ledgers.all(ledger => has_subjects_for_its_grant(ledger))
 
-  // It never lists a grant without saying to stop, if the ramp is halted or over its allowance, or
-  // if bad news would halt it. Nor does it say so otherwise.
+  // Nor does it list a grant without saying to stop, if the ramp is halted or over its allowance,
+  // or if bad news would halt it. It says so for no other reason.
   claim result.stop_exposing
     == (result.unused_grants.size > 0
       and (@halted() is not none
         or @pessimistic_harm(now) > @allowance * one
-        or @presumed_excess(now) >= @allowance))
+        or @presumed_excess(now) >= @allowance
+        or not @ledgers.all(ledger => has_subjects_for_its_grant(ledger))))
 
   // It names the earliest end of a waiting period that's running, if there is one.
   claim every ledger in @ledgers { @is_no_later(result, ledger.batches, now) }
@@ -676,7 +678,7 @@ pub fn Planner.clear_halt(edit self, new_allowance: Int? = none) fails Problem {
 }
 
 // Changes how many subjects a segment has. With 0, it's granted no more, and its exposures and
-// failures still count.
+// failures still count. So does its grant, and if that no longer fits, a wait says to stop.
 pub fn Planner.set_population(edit self, segment: Str, population: Int) fails Problem {
   claim succeeds == ((old self).has_segment(segment) and is_count(population))
   claim if succeeds {
@@ -816,9 +818,10 @@ fn Planner.must_stop_exposing(self, now: Moment) -> Bool {
   claim result
     == (@halted() is not none
       or @pessimistic_harm(now) > @allowance * one
-      or @presumed_excess(now) >= @allowance)
+      or @presumed_excess(now) >= @allowance
+      or not @ledgers.all(ledger => has_subjects_for_its_grant(ledger)))
 
-  if @halted() is not none { return true }
+  if @halted() is not none or @ledgers.any(ledger => ledger.is_overgranted()) { return true }
   tallies = @tallies(now)
   proof harm_is_what_is_charged(self, now)
   proof bad_news_is_the_presumed_excess(self, now)

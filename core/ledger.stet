@@ -119,6 +119,9 @@ pub fn Ledger.excess_of(self, failures: Count) -> Count {
   max(failures - @exposed * @usual_per_million / million, 0)
 }
 
+// Whether using all of its unused grant would take the segment past its population.
+pub fn Ledger.is_overgranted(self) -> Bool { @reserved > 0 and @exposed + @reserved > @population }
+
 pub fn Ledger.reserve(edit self, headcount: Count) {
   require @exposed + @reserved + headcount <= max_count
 
