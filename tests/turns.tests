@@ -1,0 +1,115 @@
+// Which segment leads a stage, where there's too little allowance for them all.
+
+import json
+import ramp { Grant, Planner, Policy, Results, Segment }
+
+const start = Moment.epoch()
+const end = start + 24h
+const million = 1_000_000
+
+fn planner_for(allowance: Int, segments: [Segment]) -> Planner {
+  Planner.new(Policy { allowance, waiting_period: 24h }, segments)
+}
+
+fn restored(planner: Planner) -> Planner { json.decode_saved<Planner>(json.encode(planner)) }
+
+fn run_batch(edit planner: Planner, segment: Str, successes: Int, at: Moment, failures: Int = 0) {
+  batch = planner.record_exposure(segment, successes + failures, at)
+  planner.record_results(batch, Results { successes, failures })
+}
+
+// Takes a stage if there is one, and returns the grants that aren't empty.
+fn take_stage(edit planner: Planner, now: Moment) -> List<Grant> {
+  :stage(grants) = planner.next_stage(now) else return []
+  grants.filter(grant => grant.headcount > 0)
+}
+
+fn words_for(grants: [Grant]) -> Text {
+  grants.map(grant => "{grant.segment} +{grant.headcount}").join(", ")
+}
+
+// Exposes the whole of the next stage, and reports it all as successes.
+fn run_stage(edit planner: Planner, now: Moment) -> List<Grant> {
+  grants = take_stage(edit planner, now)
+  for grant in grants { run_batch(edit planner, grant.segment, grant.headcount, now) }
+  grants
+}
+
+fn release_stage(edit planner: Planner) -> Text {
+  grants = take_stage(edit planner, end)
+  for grant in grants { planner.release(grant.segment) }
+  words_for(grants)
+}
+
+test "a segment keeps its turn when another runs out of subjects" {
+  var planner = planner_for(1, [
+    Segment { name: "web", population: 1000 },
+    Segment { name: "staff", population: 1 },
+    Segment { name: "phone", population: 1000 },
+  ])
+
+  for day, leader in ["web", "staff", "phone", "web", "phone"] {
+    expect words_for(run_stage(edit planner, end + day * 24h)) == "{leader} +1"
+  }
+}
+
+test "segments whose subjects come and go each get their turns" {
+  names = ["a", "b", "c", "d"]
+  var planner = planner_for(1, names.map(name => Segment { name }))
+  for day in 0..60 {
+    for at, name in names {
+      planner.set_population(name, if at / 2 == day % 2 { million } else { 0 })
+    }
+
+    expect run_stage(edit planner, end + day * 24h) is [grant]
+      and grant.segment == ["a", "c", "b", "d"][day % 4]
+  }
+
+  expect planner.status(end).segments.map(segment => segment.exposed) == [66, 66, 66, 66]
+}
+
+test "a turn isn't used up by what another segment left over" {
+  var planner = planner_for(10, ["web", "phone"].map(name => Segment { name, population: million }))
+  run_batch(edit planner, "web", 3000, start)
+  run_batch(edit planner, "phone", 291, start, failures: 9)
+  var days = List<Text>()
+  while planner.status(end).segments[0].exposed < million and days.size < 200 {
+    now = end + days.size * 24h
+    var grants = List<Grant>()
+    while planner.preview(now) is :stage(_) { grants.append(run_stage(edit planner, now)) }
+    days.push(words_for(grants))
+  }
+
+  expect days[..3] == ["web +1000", "phone +15, web +43", "web +1347"]
+  expect days.size == 39
+}
+
+// The web has had its turn, and 0.6 remains. That pays for 60 subjects in either segment.
+fn with_a_fraction_left() -> Planner {
+  var planner = planner_for(1, [Segment { name: "web" }, Segment { name: "phone" }])
+  for name in ["web", "phone"] { run_batch(edit planner, name, 300, start) }
+  expect words_for(take_stage(edit planner, end)) == "web +100"
+  _ = planner.record_exposure("web", 40, end)
+  planner.release("web")
+  expect planner.status(end).remaining == 0.6
+  planner
+}
+
+test "a turn lasts until its stages have had 1 between them, even across saves" {
+  var planner = with_a_fraction_left()
+  for stage in ["phone +60", "phone +60", "web +60"] {
+    expect release_stage(edit planner) == stage
+    planner = restored(planner)
+  }
+}
+
+const earlier_save = `{"allowance":1,"waiting_period":86400,"confidence":"p95","ledgers":[`
+  + `{"name":"web","population":1000000000000,"reserved":0,"exposed":0,"batches":[]},`
+  + `{"name":"phone","population":1000000000000,"reserved":0,"exposed":0,"batches":[]},`
+  + `{"name":"tablet","population":1000000000000,"reserved":0,"exposed":0,"batches":[]}],`
+  + `"stages_granted":4}`
+
+test "in an earlier version's save, the queue has moved on once for each stage" {
+  var planner = json.decode_saved<Planner>(earlier_save)
+  for stage in ["phone +1", "tablet +1", "web +1"] { expect release_stage(edit planner) == stage }
+}
