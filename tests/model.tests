@@ -25,7 +25,9 @@ data Model {
   subjects: List<Subject> = [],
   granted: List<Int> = [0, 0, 0],
   populations: List<Int> = Area.all.map(area => area.population),
-  stages: Int = 0,
+  queue: List<Area> = [:staff, :beta, :public],
+  // For each area, what remained before each stage that it has led in this turn.
+  led_with: List<List<Int>> = [[], [], []],
   reasons: List<Text> = [],
   is_spent: Bool,
 }
@@ -114,14 +116,30 @@ fn Model.most_within(self, area: Area, share: Int, now: Moment) -> Int {
   fits
 }
 
+fn Model.leader(self) -> Area? { @queue.first_where(area => @room(area) > 0) }
+
+fn Model.grant(edit self, grants: [Grant], now: Moment) {
+  leader = @leader() else panic("somebody was granted the change")
+  @led_with[Int(leader)].push(@allowance * billion - @harm(now))
+  if @led_with[Int(leader)].sum() >= billion {
+    @led_with[Int(leader)].clear()
+    @queue = @queue.filter(area => area != leader) + [leader]
+  }
+
+  for at, grant in grants { @granted[at] += grant.headcount }
+}
+
 fn Model.headcounts(self, now: Moment) -> List<Int> {
-  open = Area.all.filter(area => @room(area) > 0)
-  var shares = [0; 3], left = @allowance * billion - @harm(now), next = @stages
+  leader = @leader() else return [0, 0, 0]
+  var shares = [0; 3], left = @allowance * billion - @harm(now), next = Int(leader)
   if left < 0 or @would_halt_on_bad_news(now) { return [0, 0, 0] }
-  while left > 0 and not open.is_empty() {
-    shares[Int(open[next % open.size])] += min(left, billion)
-    left -= billion
-    next += 1
+  while left > 0 {
+    if @room(Area.all[next]) > 0 {
+      shares[next] += min(left, billion)
+      left -= billion
+    }
+
+    next = (next + 1) % 3
   }
 
   Area.all.map(area => @most_within(area, shares[Int(area)], now))
@@ -301,8 +319,7 @@ fn Pair.clear(edit self, new_allowance: Int?) {
 fn Pair.take_step(edit self, step: Step) {
   match step {
     :ask => if @planner.next_stage(@now) is :stage(grants) {
-      for at, grant in grants { @model.granted[at] += grant.headcount }
-      @model.stages += 1
+      @model.grant(grants, @now)
       expect @model.harm(@now) <= @model.allowance * billion
     }
     :expose(area, count, ticks_ago) => @expose(area, count, @now - ticks_ago * @tick)

@@ -113,3 +113,48 @@ test "in an earlier version's save, the queue has moved on once for each stage" 
   var planner = json.decode_saved<Planner>(earlier_save)
   for stage in ["phone +1", "tablet +1", "web +1"] { expect release_stage(edit planner) == stage }
 }
+
+type Percent = Int where 0 <= it <= 100
+
+// What a caller does around one request for a stage. It releases what it doesn't expose.
+data Round { is_dropped: [Bool; 4], starts_a_day: Bool, restarts: Bool, percent_exposed: Percent }
+
+// With an allowance of 1, only the leader gets a share, so the turns can be told from outside.
+test "while a segment has subjects left, no other finishes two turns before it finishes one" (
+  rounds: List<Round>,
+) {
+  names = ["a", "b", "c", "d"]
+  var planner = planner_for(1, names.map(name => Segment { name })), now = end
+  for name in names { run_batch(edit planner, name, 300, start) }
+
+  // What each has led with in this turn, in billionths, and who has finished a turn while it
+  // waited.
+  var led_with = [0.0; 4], passed_by = List.filled(4, List<Int>())
+  for round in rounds {
+    if round.starts_a_day { now += 24h }
+    if round.restarts { planner = restored(planner) }
+    for at, is_dropped in round.is_dropped {
+      planner.set_population(names[at], if is_dropped { 0 } else { million * million })
+      if is_dropped { passed_by[at].clear() }
+    }
+
+    remaining = planner.status(now).remaining
+    grants = take_stage(edit planner, now)
+    if grants.is_empty() { continue }
+    expect grants.size == 1
+    grant = grants[0]
+    run_batch(edit planner, grant.segment, grant.headcount * round.percent_exposed / 100, now)
+    planner.release(grant.segment)
+
+    leader = names.find(grant.segment) else panic("a grant names a segment")
+    led_with[leader] += (remaining * 1e9).round()
+    if led_with[leader] < 1e9 { continue }
+    led_with[leader] = 0.0
+    passed_by[leader].clear()
+    for at, is_dropped in round.is_dropped {
+      if at == leader or is_dropped { continue }
+      expect not passed_by[at].has(leader)
+      passed_by[at].push(leader)
+    }
+  }
+}
