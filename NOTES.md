@@ -21,6 +21,9 @@
 15. With no usual rates, every answer is as it was before there were any, and so is the save.
 16. Only `set_usual_rate` changes a usual rate, only in the segment that it names, and only to the rate that I give.
 17. A ramp in which I never call `set_usual_rate` answers and saves as it did before there was such a call.
+18. While a segment has subjects left, no other finishes two turns before it finishes one.
+
+Rules 4, 11, 12 and 18, and README.md's rules for turns, clearing halts and refusals, outrank 15 and 17.
 
 Pessimistic harm is the sum of the segments' charges. Each is less its usual rate, as it was last set, for every subject who was granted or given the change, and is never below 0.
 
@@ -40,7 +43,8 @@ Pessimistic harm is the sum of the segments' charges. Each is less its usual rat
 - An allowance of 0 is accepted, and halts at once.
 - A halt comes before `done`, and a requested halt is reported before a spent allowance. `clear_halt` is refused if there's no halt, and next for a count that's out of range, before any other reason. Its refusal speaks of "the failures so far", even where it's the excess that counts.
 - A reason that has been cleared can be requested again, and is then the newest. An empty reason is a reason like any other.
-- A save with no usual rates and at most one requested halt is written as earlier versions wrote it. The `json.decode_saved` of a version that lacks usual rates, or several halts, refuses a save that has them.
+- A save has a `queue` only if its count of stages doesn't imply it. One with no `queue`, no usual rates and at most one requested halt is written as earlier versions wrote it. The `json.decode_saved` of a version that lacks the queue, usual rates or several halts refuses a save that has them.
+- A stage counts toward its leader's turn even if the leader is granted nobody, or releases its grant. A wait doesn't count. A segment that runs out of subjects partway through a turn goes on from there when it next leads.
 - Segments are fixed when the planner is made. There has to be at least one, and their names are compared exactly.
 - Rates are rounded up to a billionth, so a headcount may be one less than the formula gives, and more than one less where the rate is tiny or only just above the usual one.
 - A segment that's at or below its usual rate is still dealt a share while it has subjects left, and what it doesn't use is left for the next call.

@@ -100,8 +100,14 @@ So allow about three times the square root of the usual failures that you expect
 ## How a stage is sized
 1. Each segment gets a pessimistic failure rate, from its `f` failures and its `n` results: `(f + sqrt(2fL) + L) / n`, where `L` is 3 at 95%. Overdue subjects count among the failures, and the results are those failures and the *matured* successes. With none, the rate is 100%.
 2. Each failure and each overdue subject costs 1. Each other subject who was granted or given the change, and isn't a matured success, costs the segment's rate. A segment's *charge* is that total, less its usual rate for each subject who was granted or given the change, and never below 0. The ramp's pessimistic harm is the sum of the charges.
-3. What's left of the allowance is dealt out, one bad outcome at a time, to the segments that have subjects left. They take turns at going first. If less than 0 is left, or bad news would halt the ramp, there's no stage.
+3. What's left of the allowance is dealt out, one bad outcome at a time, to the segments that have subjects left. The deal starts with the stage's leader, and goes round in the listed order. If less than 0 is left, or bad news would halt the ramp, there's no stage.
 4. Each segment gets the most subjects that raise its charge by no more than its share. What it can't use is left for the next call.
+
+**The segments take turns at leading,** which matters most when fewer bad outcomes remain than there are segments.
+- The segments queue for the lead, at first in the order that you listed them. The first in the queue that has subjects left leads a stage.
+- Its turn is over once the amounts that remained before the stages that it led in this turn add up to 1 or more. It then goes to the back, and its next turn counts from 0.
+- Nothing else changes the queue, so a segment with no subjects left keeps its place.
+- A save keeps all of this. In an earlier version's save, the queue is the listed order, with its front moved to the back once for each stage granted.
 
 **The allowance limits an estimate, and isn't a hard cap on failures.** With no usual rate, a stage's pessimistic harm is its headcount times the rate, and luck can make the real count higher. With an allowance of 20 and 4,000 simulated ramps at each failure rate, 35% went past it at rates of 0.2% and 2%, 23% at a rate of 20%, and 2% at a rate of 50%. The halt came at under 21 failures on average, and at 37 in the worst. The confidence is for one segment at one decision, and assumes that its subjects fail independently, and that later ones are like earlier ones.
 
@@ -148,10 +154,10 @@ The proofs take what you tell the planner as true: your counts, your usual rates
 - That the formula is a true confidence bound, and that `L` is right for each confidence. The rate is compared with the exact binomial bound, for up to 20,000 failures.
 - That what's left is dealt fairly and in turn, and that a wait lists its missing results in order and once each. Every answer is compared with a model that follows each subject, at each confidence and many waiting periods, with and without usual rates, and as they're corrected.
 - The defaults, which `Problem` a refusal gives, and the words that are printed.
-- That earlier versions' saves restore, and that a ramp with no usual rates is saved as they saved it, even if it once had some.
+- That earlier versions' saves restore, and that a ramp with no usual rates is saved as they saved it, even if it once had some, so long as its count of stages implies its queue.
 - That no one damaged byte in a save ends a requested halt. A save has no checksum, so a changed number or a field that's been cut out can go unnoticed.
 - The failures that really happen in a simulated ramp, and how often a harmless change finishes.
 
 ## What's checked as it runs
-- A saved planner is refused if it has an unknown field, its counts don't add up, its waiting period is negative, it has no segments or two with one name, a usual rate is out of range, it has later halts but no first one, or it's marked as staying spent but has no usual rate.
+- A saved planner is refused if it has an unknown field, its counts don't add up, its waiting period is negative, it has no segments or two with one name, a usual rate is out of range, it has later halts but no first one, its queue doesn't hold each segment once with less than a whole turn, or it's marked as staying spent but has no usual rate.
 - A save that was edited to stay spent, with fewer failures than its allowance, restores. But `set_usual_rate` won't take its last usual rate to 0 until you clear that halt, and fails with `allowance_still_spent`.

@@ -14,6 +14,7 @@ import ./core/bound { max_count, one }
 import ./core/ledger { Ledger }
 import ./core/problem { checked_count, checked_usual }
 import ./core/sizing { Tally }
+import ./core/turns { Place }
 
 part terms, proofs/ramp
 
@@ -156,6 +157,9 @@ pub type Planner {
   // Whether an exposure or a correction may have brought the excess failures back below a spent
   // allowance. That takes a usual rate, so a ramp with none never has this set, or saves it.
   stays_spent: Bool = false,
+  // The queue for the lead, unless it's the one that `stages_granted` implies. That's how earlier
+  // versions' saves are read, which have only the count. Read it with `queue()`.
+  explicit_queue: List<Place>? = none,
 }
   claim @waiting_period >= 0s, "has a negative waiting period"
   claim @ledgers.size > 0, "has no segments"
@@ -167,6 +171,9 @@ pub type Planner {
   claim @requested_halt is not none or @later_halts.is_empty(), "has later halts but no first one"
   claim not @stays_spent or @ledgers.any(ledger => ledger.usual_per_million > 0),
     "has stays_spent but no usual rate"
+  // allow(slow-guard): segments are named by hand, so there are few of them.
+  claim if @explicit_queue is some(queue) { turns.has_each_once(queue, @ledgers.size) },
+    "has a queue that doesn't hold each segment once"
   // The waiting period and the confidence stay as they were chosen, even when a halt is cleared.
   claim every pub method {
     @waiting_period == old @waiting_period and @confidence == old @confidence
@@ -222,7 +229,9 @@ pub type Planner {
     @standing_reasons() == (old self).standing_reasons()
   }
   // The segments' turns only move on with a stage.
-  claim every pub method except [next_stage] { @stages_granted == old @stages_granted }
+  claim every pub method except [next_stage] {
+    @stages_granted == old @stages_granted and @explicit_queue == old @explicit_queue
+  }
   // A call that's refused changes nothing.
   claim every pub method {
     if fails { identical(self, old self) }
@@ -231,6 +240,7 @@ pub type Planner {
 // A ramp outlasts a process, so a planner can be saved whole, with its grants and its halts.
 // Restore it with `json.decode_saved`, since `json.decode` would skip a halt whose name is damaged.
 pub Planner is Json {
+  explicit_queue as "queue"
   is_saved = true
   omits_defaults = true
 }
@@ -309,12 +319,13 @@ pub fn Planner.next_stage(edit self, now: Moment) -> Answer {
   spec stages = old @stages_granted + (if result is :stage(_) { 1 } else { 0 })
   claim @stages_granted == if stages <= 1 << 56 { stages } else { 0 }
 
-  answer = @preview(now)
-  if answer is :stage(grants) {
-    for at, grant in grants { @ledgers[at].reserve(grant.headcount) }
+  if @halted() is some(halt) { return :halt(halt) }
 
-    // The count only says whose turn it is, so it can start again.
-    @stages_granted = Size.of(@stages_granted + 1) else 0
+  tallies = @tallies(now)
+  answer = @answer_for(tallies, now)
+  if answer is :stage(grants) {
+    @record_lead(sizing.remaining(tallies, @allowance, @confidence))
+    for at, grant in grants { @ledgers[at].reserve(grant.headcount) }
     proof harm_is_what_is_charged(old self, now)
     proof a_stage_adds_its_harm(old self, self, grants, now)
   }
@@ -385,35 +396,41 @@ pub fn Planner.preview(self, now: Moment) -> Answer {
   }
 
   // This ties the answer to `sizing`, whose lemma compares two stages.
-  claim if may_grant {
+  claim if may_grant and @leading_place() is some(place) {
     every at in 0..@ledgers.size {
       headcount_in(result, at)
-        == sizing.headcounts(totals, @allowance, @confidence, @stages_granted)[at]
+        == sizing.headcounts(totals, @allowance, @confidence, @queue()[place].segment)[at]
     }
   }
 
   if @halted() is some(halt) { return :halt(halt) }
+  @answer_for(@tallies(now), now)
+}
 
-  tallies = @tallies(now)
-  headcounts = sizing.headcounts(tallies, @allowance, @confidence, @stages_granted)
+// The answer of a ramp that isn't halted.
+fn Planner.answer_for(self, tallies: [Tally], now: Moment) -> Answer {
+  proved require tallies == @tallies(now), @halted() is none
+
   proof bad_news_is_the_presumed_excess(self, now)
-  if headcounts.any(headcount => headcount > 0) and not @bad_news_would_halt(tallies) {
-    grants = List.filled_by(@ledgers.size, at => Grant {
-      segment: @ledgers[at].name,
-      headcount: headcounts[at],
-    })
+  if @leading_place() is some(place) and not @bad_news_would_halt(tallies) {
+    headcounts = sizing.headcounts(tallies, @allowance, @confidence, @queue()[place].segment)
+    if headcounts.any(headcount => headcount > 0) {
+      grants = List.filled_by(@ledgers.size, at => Grant {
+        segment: @ledgers[at].name,
+        headcount: headcounts[at],
+      })
 
-    proof grants_fit(grants, headcounts, tallies, @confidence)
-    :stage(grants)
-  } else if tallies.all(tally => tally.room() == 0 and not tally.awaits_results()) {
-    :done
-  } else {
-    proof settled_tallies_leave_an_outcome(self, now)
-    proof only_the_overdue_add_to_the_excess(self, now)
-    proof harm_is_what_is_charged(self, now)
-    proof the_unsettled_are_waited_for(self, now)
-    :wait(@outstanding(now))
+      proof grants_fit(grants, headcounts, tallies, @confidence)
+      return :stage(grants)
+    }
   }
+
+  if tallies.all(tally => tally.room() == 0 and not tally.awaits_results()) { return :done }
+  proof settled_tallies_leave_an_outcome(self, now)
+  proof only_the_overdue_add_to_the_excess(self, now)
+  proof harm_is_what_is_charged(self, now)
+  proof the_unsettled_are_waited_for(self, now)
+  :wait(@outstanding(now))
 }
 
 // Silence never earns more than bad news. Where the bad news would halt the ramp, there's no stage,
@@ -812,6 +829,33 @@ fn Planner.tallies(self, now: Moment) -> List<Tally> {
   }
 
   @ledgers.map(ledger => ledger.tally(now, @waiting_period))
+}
+
+fn Planner.queue(self) -> List<Place> {
+  claim turns.has_each_once(result, @ledgers.size)
+
+  @explicit_queue else turns.rotated(@ledgers.size, @stages_granted)
+}
+
+// Returns the first place in the queue whose segment has subjects left.
+fn Planner.leading_place(self) -> Size? {
+  claim (result is none) == @ledgers.all(ledger => room_in(ledger) == 0)
+
+  proof pigeonhole_in_range(@queue(), place => place.segment, 0, @ledgers.size)
+  @queue().find_where(place => @ledgers[place.segment].has_room())
+}
+
+// Moves the queue on for a stage that's about to be granted, with this much of the allowance left.
+fn Planner.record_lead(edit self, remaining: sizing.Harm) {
+  proved require @leading_place() is not none
+
+  var queue = @queue()
+  turns.lead(edit queue, @leading_place() else never, remaining)
+
+  // The count only stands for a queue, so it can start again.
+  @stages_granted = Size.of(@stages_granted + 1) else 0
+  is_implied = queue == turns.rotated(@ledgers.size, @stages_granted)
+  @explicit_queue = if is_implied { none } else { queue }
 }
 
 fn Planner.must_stop_exposing(self, now: Moment) -> Bool {

@@ -119,6 +119,9 @@ pub fn Ledger.excess_of(self, failures: Count) -> Count {
   max(failures - @exposed * @usual_per_million / million, 0)
 }
 
+// Whether some of its subjects are still to be granted the change.
+pub fn Ledger.has_room(self) -> Bool { @exposed + @reserved < @population }
+
 // Whether using all of its unused grant would take the segment past its population.
 pub fn Ledger.is_overgranted(self) -> Bool { @reserved > 0 and @exposed + @reserved > @population }
 

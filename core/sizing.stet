@@ -80,7 +80,7 @@ pub spec fn harm(headcounts: [Count], tallies: [Tally], confidence: Confidence) 
 }
 
 // Returns each segment's headcount. The segments that have room share what's left of the allowance,
-// and each gets as many subjects as its share pays for. `turn` rotates which is served first. If
+// and each gets as many subjects as its share pays for. The one at `leader` is served first. If
 // the allowance is exceeded, nobody is granted the change, even where that would cost nothing.
 //
 // No share may depend on a rate. If what a risky segment can't use went to a safer one, a failure
@@ -89,36 +89,39 @@ pub fn headcounts(
   tallies: [Tally],
   allowance: Count,
   confidence: Confidence,
-  turn: Size,
+  leader: Size,
 ) -> List<Count> {
   spec left = remaining(tallies, allowance, confidence)
+
+  require leader < tallies.size, has_room(tallies[leader])
 
   claim result.size == tallies.size
   claim every i, tally in tallies { result[i] <= tally.room() }
   claim harm(result, tallies, confidence) <= max(left, 0)
   claim if left < 0 { result.all(count => count == 0) }
-  claim if left >= one and tallies.any(has_room) { result.any(count => count > 0) }
+  claim if left >= one { result[leader] > 0 }
   claim every i in 0..tallies.size {
-    result[i] == headcount_at(tallies, i, left, confidence, turn)
+    result[i] == headcount_at(tallies, i, left, confidence, leader)
   }
 
   budget = remaining(tallies, allowance, confidence)
   if budget < 0 { return List.filled(tallies.size, 0) }
   seats = tallies.count(has_room)
+  first = tallies[..leader].count(has_room)
   var counts = List<Count>(), rank = 0
   for at, tally in tallies {
     invariant counts.size == at and rank == tallies[..at].count(has_room)
     invariant every i in 0..at {
-      counts[i] == headcount_at(tallies, i, budget, confidence, turn)
+      counts[i] == headcount_at(tallies, i, budget, confidence, leader)
     }
 
-    invariant harm(counts, tallies, confidence) <= dealt_by_rank(budget, seats, rank, turn)
-    invariant if budget >= one and seats > 0 and rank > turn % seats { counts.any(n => n > 0) }
+    invariant harm(counts, tallies, confidence) <= dealt_by_rank(budget, seats, rank, first)
+    invariant if budget >= one and at > leader { counts[leader] > 0 }
 
     var count: Count = 0
     if has_room(tally) {
-      proof one_more_share(budget, seats, rank, turn)
-      count = affordable(tally, share(budget, seats, seat_of(rank, seats, turn)), confidence)
+      proof one_more_share(budget, seats, rank, first)
+      count = affordable(tally, share(budget, seats, seat_of(rank, seats, first)), confidence)
       rank += 1
     }
 
@@ -126,7 +129,7 @@ pub fn headcounts(
     counts.push(count)
   }
 
-  proof the_deal_ends_with_the_budget(budget, seats, turn)
+  proof the_deal_ends_with_the_budget(budget, seats, first)
   counts
 }
 
@@ -136,23 +139,24 @@ pub proof fn worse_tallies_never_enlarge_a_stage(
   worse: [Tally],
   allowance: Count,
   confidence: Confidence,
-  turn: Size,
+  leader: Size,
 ) {
   require worse.size == tallies.size, every i, tally in tallies { is_no_better(worse[i], tally) }
+  require leader < tallies.size, has_room(tallies[leader])
 
   claim every i in 0..tallies.size {
-    headcounts(worse, allowance, confidence, turn)[i]
-      <= headcounts(tallies, allowance, confidence, turn)[i]
+    headcounts(worse, allowance, confidence, leader)[i]
+      <= headcounts(tallies, allowance, confidence, leader)[i]
   }
 
   spec budget = remaining(tallies, allowance, confidence)
   spec less = remaining(worse, allowance, confidence)
   worse_tallies_cost_more(tallies, worse, confidence)
   prove every i in 0..tallies.size {
-    headcount_at(worse, i, less, confidence, turn)
-      <= headcount_at(tallies, i, budget, confidence, turn)
+    headcount_at(worse, i, less, confidence, leader)
+      <= headcount_at(tallies, i, budget, confidence, leader)
   } by {
-    worse_headcount(tallies, worse, i, budget, less, confidence, turn)
+    worse_headcount(tallies, worse, i, budget, less, confidence, leader)
   }
 }
 
@@ -168,11 +172,10 @@ pub spec fn is_no_better(worse: Tally, tally: Tally) -> Bool {
 
 fn has_room(tally: Tally) -> Bool { tally.room() > 0 }
 
-// A segment's place in the deal. Each turn, the next segment has the first.
-fn seat_of(rank: Size, seats: Size, turn: Size) -> Size {
-  require rank < seats
+// A segment's place in the deal, which starts at the rank `first` and goes round.
+fn seat_of(rank: Size, seats: Size, first: Size) -> Size {
+  require rank < seats, first <= seats
 
-  first = turn % seats
   if rank >= first { rank - first } else { rank - first + seats }
 }
 

@@ -27,14 +27,14 @@ test "unsettled subjects are charged at the pessimistic rate" {
 
 test "a segment gets no more than it has room for, and a full one takes no share" {
   expect headcounts([untried(2), untried()], 10, :p95, 0) == [2, 5]
-  expect headcounts([untried(0), untried()], 10, :p95, 0) == [0, 10]
+  expect headcounts([untried(0), untried()], 10, :p95, 1) == [0, 10]
 }
 
-test "segments take turns at an allowance that's too small for them all" {
+test "an allowance that's too small for them all is dealt from the leader, in the listed order" {
   tallies = [untried(), untried(0), untried(), untried()]
   expect headcounts(tallies, 2, :p95, 0) == [1, 0, 1, 0]
-  expect headcounts(tallies, 2, :p95, 1) == [0, 0, 1, 1]
-  expect headcounts(tallies, 2, :p95, 2) == [1, 0, 0, 1]
+  expect headcounts(tallies, 2, :p95, 2) == [0, 0, 1, 1]
+  expect headcounts(tallies, 2, :p95, 3) == [1, 0, 0, 1]
 }
 
 test "a failure in a risky segment gives nothing to a safe one" {
@@ -44,6 +44,6 @@ test "a failure in a risky segment gives nothing to a safe one" {
 
 test "the largest counts don't overflow" {
   everybody = Tally { ..untried(), committed: max_count }
-  expect headcounts([everybody, everybody, untried()], max_count, :p999, 0) == [0, 0, 0]
+  expect headcounts([everybody, everybody, untried()], max_count, :p999, 2) == [0, 0, 0]
   expect headcounts([settled(max_count / 2)], max_count, :p80, 0) == [max_count / 2]
 }

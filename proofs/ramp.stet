@@ -182,9 +182,16 @@ proof fn no_better_no_larger(planner: Planner, worse: Planner, now: Moment) {
   }
 
   prove worse.presumed_excess(now) >= planner.presumed_excess(now)
-  sizing.worse_tallies_never_enlarge_a_stage(
-    tallies, worse_tallies, planner.allowance, planner.confidence, planner.stages_granted,
-  )
+  prove worse.leading_place() == planner.leading_place()
+  if planner.leading_place() is some(place) {
+    sizing.worse_tallies_never_enlarge_a_stage(
+      tallies,
+      worse_tallies,
+      planner.allowance,
+      planner.confidence,
+      planner.queue()[place].segment,
+    )
+  }
 }
 
 proof fn lower_usual_rates_hide_no_harm(planner: Planner, lower: Planner, now: Moment) {

@@ -114,6 +114,55 @@ test "in an earlier version's save, the queue has moved on once for each stage" 
   for stage in ["phone +1", "tablet +1", "web +1"] { expect release_stage(edit planner) == stage }
 }
 
+test "a segment that runs out of subjects keeps its place, and its part of a turn" {
+  var planner = with_a_fraction_left()
+  expect release_stage(edit planner) == "phone +60"
+  planner.set_population("phone", 0)
+  for _ in 0..3 { expect release_stage(edit planner) == "web +60" }
+
+  // Each has led with 0.6 in this turn.
+  planner = restored(planner)
+  planner.set_population("phone", million)
+  for stage in ["phone +60", "web +60", "phone +60", "phone +60"] {
+    expect release_stage(edit planner) == stage
+  }
+}
+
+const saved_queue = `"stages_granted":5,"queue":[`
+  + `{"segment":1,"led_with":0},{"segment":0,"led_with":0},{"segment":2,"led_with":0}]`
+
+const save_with_a_queue = earlier_save.replace(`"stages_granted":4`, saved_queue)
+
+test "a save has a queue only if its count of stages doesn't imply it" {
+  var planner = json.decode_saved<Planner>(earlier_save)
+  expect release_stage(edit planner) == "phone +1"
+  expect json.encode(planner) == earlier_save.replace(`granted":4`, `granted":5`)
+
+  planner = json.decode_saved<Planner>(earlier_save)
+  planner.set_population("phone", 0)
+  expect release_stage(edit planner) == "tablet +1"
+  planner.set_population("phone", million * million)
+  expect json.encode(planner) == save_with_a_queue
+  expect restored(planner) == planner
+}
+
+test "a saved queue is refused unless it has each segment once, with less than a whole turn" {
+  last = `,{"segment":2,"led_with":0}`
+  damaged = each(
+    "",
+    last + last,
+    `,{"segment":1,"led_with":0}`,
+    `,{"segment":3,"led_with":0}`,
+    `,{"segment":-1,"led_with":0}`,
+    `,{"segment":2,"led_with":1000000000}`,
+    `,{"segment":2,"led_with":-1}`,
+  )
+
+  expect json.decode_saved<Planner>(save_with_a_queue.replace(last, damaged)) fails json.Error {
+    ..,
+  }
+}
+
 type Percent = Int where 0 <= it <= 100
 
 // What a caller does around one request for a stage. It releases what it doesn't expose.

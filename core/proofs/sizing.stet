@@ -8,12 +8,17 @@ spec fn headcount_at(
   at: Int,
   budget: i128,
   confidence: Confidence,
-  turn: Size,
+  leader: Size,
 ) -> Int {
   if not (0 <= at < tallies.size and has_room(tallies[at]) and budget >= 0) { return 0 }
   seats = tallies.count(has_room)
-  seat = seat_at(tallies[..at].count(has_room), seats, turn)
+  seat = seat_at(rank_of(tallies, at), seats, rank_of(tallies, leader))
   bought(tallies[at], share_at(budget, seats, seat), confidence)
+}
+
+// How many of the segments before this one have room.
+spec fn rank_of(tallies: [Tally], at: Int) -> Int {
+  if 0 <= at <= tallies.size { tallies[..at].count(has_room) } else { 0 }
 }
 
 spec fn bought(tally: Tally, share: Int, confidence: Confidence) -> Int {
@@ -25,9 +30,8 @@ spec fn spendable(tally: Tally, share: Int, confidence: Confidence) -> Int {
   share + max(-tally.balance(confidence), 0)
 }
 
-spec fn seat_at(rank: Int, seats: Int, turn: Int) -> Int {
-  if seats <= 0 { return 0 }
-  if rank >= turn % seats { rank - turn % seats } else { rank - turn % seats + seats }
+spec fn seat_at(rank: Int, seats: Int, first: Int) -> Int {
+  if rank >= first { rank - first } else { rank - first + seats }
 }
 
 spec fn share_at(budget: Int, seats: Int, seat: Int) -> Int {
@@ -42,26 +46,25 @@ spec fn dealt(budget: Int, seats: Int, seat: Int) -> Int {
 }
 
 // The total of the shares of the first `rank` segments that have room, wherever they sit.
-spec fn dealt_by_rank(budget: Int, seats: Int, rank: Int, turn: Int) -> Int {
+spec fn dealt_by_rank(budget: Int, seats: Int, rank: Int, first: Int) -> Int {
   if seats <= 0 { return 0 }
-  first = turn % seats
   dealt(budget, seats, seats - first + min(rank, first))
     - dealt(budget, seats, seats - first)
     + dealt(budget, seats, max(rank - first, 0))
 }
 
-proof fn one_more_share(budget: Int, seats: Int, rank: Int, turn: Size) {
-  require budget >= 0, 0 <= rank < seats
+proof fn one_more_share(budget: Int, seats: Int, rank: Int, first: Size) {
+  require budget >= 0, 0 <= rank < seats, first <= seats
 
-  claim dealt_by_rank(budget, seats, rank + 1, turn)
-    == dealt_by_rank(budget, seats, rank, turn)
-      + share_at(budget, seats, seat_at(rank, seats, turn))
+  claim dealt_by_rank(budget, seats, rank + 1, first)
+    == dealt_by_rank(budget, seats, rank, first)
+      + share_at(budget, seats, seat_at(rank, seats, first))
 }
 
-proof fn the_deal_ends_with_the_budget(budget: Int, seats: Int, turn: Size) {
-  require budget >= 0
+proof fn the_deal_ends_with_the_budget(budget: Int, seats: Int, first: Size) {
+  require budget >= 0, first <= seats
 
-  claim dealt_by_rank(budget, seats, seats, turn) <= budget
+  claim dealt_by_rank(budget, seats, seats, first) <= budget
 }
 
 proof fn one_more_headcount(
@@ -122,16 +125,16 @@ proof fn worse_headcount(
   budget: i128,
   less: i128,
   confidence: Confidence,
-  turn: Size,
+  leader: Size,
 ) {
   require worse.size == tallies.size, every i, tally in tallies { is_no_better(worse[i], tally) }
   require 0 <= at < tallies.size, less <= budget
 
-  claim headcount_at(worse, at, less, confidence, turn)
-    <= headcount_at(tallies, at, budget, confidence, turn)
+  claim headcount_at(worse, at, less, confidence, leader)
+    <= headcount_at(tallies, at, budget, confidence, leader)
 
   spec seats = tallies.count(has_room)
-  spec seat = seat_at(tallies[..at].count(has_room), seats, turn)
+  spec seat = seat_at(rank_of(tallies, at), seats, rank_of(tallies, leader))
   same_seats(tallies, worse)
   worse_tally_costs_more(tallies[at], worse[at], confidence)
 
