@@ -230,7 +230,7 @@ pub type Planner {
   }
   // The segments' turns only move on with a stage.
   claim every pub method except [next_stage] {
-    @stages_granted == old @stages_granted and @explicit_queue == old @explicit_queue
+    @stages_granted == old @stages_granted and @queue() == (old self).queue()
   }
   // A call that's refused changes nothing.
   claim every pub method {
@@ -277,6 +277,11 @@ pub fn Planner.new(policy: Policy, segments: [Segment]) -> Planner fails Problem
       and every at, segment in segments { is_untouched(result.ledgers[at], segment) }
   }
 
+  // The segments queue in the order that they were listed.
+  claim if succeeds {
+    every at, place in result.queue() { place.segment == at and place.led_with == 0 }
+  }
+
   if policy.waiting_period < 0s { fail Problem.negative_waiting_period }
   if segments.is_empty() { fail Problem.no_segments }
   var ledgers = List<Ledger>()
@@ -316,6 +321,14 @@ pub fn Planner.next_stage(edit self, now: Moment) -> Answer {
       and @ledgers[at].batches == before.batches
   }
 
+  // The first in the queue that has subjects left leads a stage, and goes to the back once it has
+  // led with 1 or more. Any other answer leaves the queue alone.
+  claim if result is :stage(_) {
+    any at in 0..@ledgers.size { (old self).is_led_from(at, self, now) }
+  } else {
+    identical(self, old self)
+  }
+
   spec stages = old @stages_granted + (if result is :stage(_) { 1 } else { 0 })
   claim @stages_granted == if stages <= 1 << 56 { stages } else { 0 }
 
@@ -344,6 +357,15 @@ pub fn Planner.preview(self, now: Moment) -> Answer {
 
   // There's no stage where bad news of the overdue subjects would halt the ramp.
   claim if result is :stage(_) { may_grant }
+
+  // If a whole bad outcome remains, the leader is granted somebody.
+  claim if may_grant and @pessimistic_harm(now) <= (@allowance - 1) * one {
+    every at, place in @queue() {
+      if @is_leading(at) { headcount_in(result, place.segment) > 0 }
+    }
+  } by {
+    harm_is_what_is_charged(self, now)
+  }
 
   // A stage always grants somebody the change, so asking until there's none comes to an end.
   claim if result is :stage(grants) { grants.any(grant => grant.headcount > 0) }
@@ -840,6 +862,7 @@ fn Planner.queue(self) -> List<Place> {
 // Returns the first place in the queue whose segment has subjects left.
 fn Planner.leading_place(self) -> Size? {
   claim (result is none) == @ledgers.all(ledger => room_in(ledger) == 0)
+  claim if result is some(at) { @is_leading(at) }
 
   proof pigeonhole_in_range(@queue(), place => place.segment, 0, @ledgers.size)
   @queue().find_where(place => @ledgers[place.segment].has_room())

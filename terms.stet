@@ -142,6 +142,32 @@ spec fn Planner.standing_reasons(self) -> [Text] {
   if @requested_halt is some(reason) { [reason] + @later_halts } else { @later_halts }
 }
 
+// The segment in this place leads if it has subjects left, and none that's ahead of it has any.
+spec fn Planner.is_leading(self, at: Int) -> Bool {
+  0 <= at < @queue().size
+    and room_in(@ledgers[@queue()[at].segment]) > 0
+    and every ahead in 0..at { room_in(@ledgers[@queue()[ahead].segment]) == 0 }
+}
+
+// What the segment in this place would have led with in this turn, if it led a stage now.
+spec fn Planner.turn_total(self, at: Int, now: Moment) -> Int {
+  if not (0 <= at < @queue().size) { return 0 }
+  @queue()[at].led_with + @allowance * one - @pessimistic_harm(now)
+}
+
+// Whether `after` has the queue that follows a stage which the segment in this place leads now.
+spec fn Planner.is_led_from(self, at: Int, after: Planner, now: Moment) -> Bool {
+  if not @is_leading(at) or after.queue().size != @queue().size { return false }
+  segment = @queue()[at].segment
+  if @turn_total(at, now) >= one {
+    after.queue() == @queue().without(at) + [Place { segment, led_with: 0 }]
+  } else {
+    after.queue()[at].segment == segment
+      and after.queue()[at].led_with == @turn_total(at, now)
+      and every other, place in @queue() { other == at or after.queue()[other] == place }
+  }
+}
+
 spec fn is_count(number: Int) -> Bool { 0 <= number <= 1_000_000_000_000 }
 
 spec fn Planner.has_segment(self, name: Str) -> Bool { @ledgers.any(ledger => ledger.name == name) }
