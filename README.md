@@ -126,6 +126,10 @@ Stages:
 - **Reporting more failures never makes the next stage larger, in any segment,** unless the same report also adds a matured success. The stages after the next can be larger, even if you ask for them at the same instant.
 - **Silence never earns more than bad news.** No segment's next stage is larger than if every overdue subject had been reported as a failure. If that would halt the ramp, there's no stage, and unless it's halted already, the answer is a wait.
 
+Turns:
+- **The queue starts in the listed order, and only a stage changes it,** by the rule above. If the stage has 1 or more to deal out, its leader is granted somebody. How the rest is dealt is only tested.
+- **While a segment has subjects left, no other finishes two turns before it finishes one,** whatever calls you make meanwhile.
+
 Usual rates:
 - **A segment that does better than usual never pays for another's harm.** Each segment's harm above its usual rate is charged in full, and its excess failures count in full, however well the others do.
 - **A segment whose pessimistic rate is at or below its usual one is granted everybody that it has left,** unless the ramp is halted, bad news would halt it, or its pessimistic harm exceeds the allowance.
@@ -152,9 +156,9 @@ The proofs take what you tell the planner as true: your counts, your usual rates
 
 ## What's only tested
 - That the formula is a true confidence bound, and that `L` is right for each confidence. The rate is compared with the exact binomial bound, for up to 20,000 failures.
-- That what's left is dealt fairly and in turn, and that a wait lists its missing results in order and once each. Every answer is compared with a model that follows each subject, at each confidence and many waiting periods, with and without usual rates, and as they're corrected.
+- That what's left is dealt evenly, going round from the leader, and that a wait lists its missing results in order and once each. Every answer is compared with a model that follows each subject, at each confidence and many waiting periods, with and without usual rates, and as they're corrected.
 - The defaults, which `Problem` a refusal gives, and the words that are printed.
-- That earlier versions' saves restore, and that a ramp with no usual rates is saved as they saved it, even if it once had some, so long as its count of stages implies its queue.
+- That earlier versions' saves restore, with the queue that their count of stages implies, and that a ramp with no usual rates is saved as they saved it, even if it once had some, so long as its count of stages implies its queue.
 - That no one damaged byte in a save ends a requested halt. A save has no checksum, so a changed number or a field that's been cut out can go unnoticed.
 - The failures that really happen in a simulated ramp, and how often a harmless change finishes.
 

@@ -230,7 +230,7 @@ pub type Planner {
   }
   // The segments' turns only move on with a stage.
   claim every pub method except [next_stage] {
-    @stages_granted == old @stages_granted and @queue() == (old self).queue()
+    @stages_granted == old @stages_granted and (old self).can_become(self, none)
   }
   // A call that's refused changes nothing.
   claim every pub method {
@@ -324,7 +324,7 @@ pub fn Planner.next_stage(edit self, now: Moment) -> Answer {
   // The first in the queue that has subjects left leads a stage, and goes to the back once it has
   // led with 1 or more. Any other answer leaves the queue alone.
   claim if result is :stage(_) {
-    any at in 0..@ledgers.size { (old self).is_led_from(at, self, now) }
+    (old self).can_become(self, now)
   } else {
     identical(self, old self)
   }
@@ -471,6 +471,33 @@ pub proof fn silence_earns_no_more_than_bad_news(silent: Planner, told: Planner,
 
   bad_news_gives_the_presumed_excess(silent, told, now)
   if told.halted() is none { no_better_no_larger(told, silent, now) }
+}
+
+// While a segment has subjects left, no other finishes two turns before it finishes one. `planners`
+// is a ramp before and after each of some calls, and `stages` says which of those granted a stage.
+pub proof fn no_segment_is_passed_twice(
+  planners: [Planner],
+  stages: [Moment?],
+  waiting: Int,
+  other: Int,
+) {
+  spec last = stages.size - 1
+
+  require planners.size == stages.size + 1, last > 0
+  require every call, stage in stages {
+    planners[call].can_become(planners[call + 1], stage)
+      and planners[call].has_subjects_left_in(waiting)
+  }
+
+  require planners[0].ends_the_turn_of(other, stages[0])
+  require planners[last].ends_the_turn_of(other, stages[last])
+
+  claim any call, stage in stages { planners[call].ends_the_turn_of(waiting, stage) }
+
+  if every call, stage in stages { not planners[call].ends_the_turn_of(waiting, stage) } {
+    a_waiting_segment_stays_ahead(planners, stages, waiting, other, last)
+    nobody_leads_from_behind(planners[last], stages[last], waiting, other)
+  }
 }
 
 // A segment that does better than usual never pays for another's harm. Whichever segments are

@@ -168,6 +168,28 @@ spec fn Planner.is_led_from(self, at: Int, after: Planner, now: Moment) -> Bool 
   }
 }
 
+// Whether `after` can be this planner one call later, as far as its queue goes. `stage` is the time
+// of the stage that the call granted, if it granted one.
+spec fn Planner.can_become(self, after: Planner, stage: Moment?) -> Bool {
+  after.ledgers.size == @ledgers.size
+    and if stage is some(now) {
+      any at in 0..@ledgers.size { @is_led_from(at, after, now) }
+    } else {
+      after.queue() == @queue()
+    }
+}
+
+// Whether that stage ends the turn of the segment at this position in the listed order.
+spec fn Planner.ends_the_turn_of(self, segment: Int, stage: Moment?) -> Bool {
+  stage is some(now) and any at, place in @queue() {
+    place.segment == segment and @is_leading(at) and @turn_total(at, now) >= one
+  }
+}
+
+spec fn Planner.has_subjects_left_in(self, segment: Int) -> Bool {
+  0 <= segment < @ledgers.size and room_in(@ledgers[segment]) > 0
+}
+
 spec fn is_count(number: Int) -> Bool { 0 <= number <= 1_000_000_000_000 }
 
 spec fn Planner.has_segment(self, name: Str) -> Bool { @ledgers.any(ledger => ledger.name == name) }

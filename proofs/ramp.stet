@@ -211,3 +211,75 @@ proof fn lower_usual_rates_hide_no_harm(planner: Planner, lower: Planner, now: M
     prove subjects_in(lower.ledgers[at]) == subjects_in(ledger)
   }
 }
+
+spec fn Planner.is_ahead(self, segment: Int, other: Int) -> Bool {
+  every at, place in @queue() {
+    every later in at..@queue().size {
+      place.segment != other or @queue()[later].segment != segment
+    }
+  }
+}
+
+proof fn a_finished_turn_goes_behind(
+  before: Planner,
+  after: Planner,
+  stage: Moment?,
+  waiting: Int,
+  other: Int,
+) {
+  require before.can_become(after, stage), before.ends_the_turn_of(other, stage), waiting != other
+
+  claim after.is_ahead(waiting, other)
+}
+
+proof fn only_its_own_turn_puts_a_segment_behind(
+  before: Planner,
+  after: Planner,
+  stage: Moment?,
+  waiting: Int,
+  other: Int,
+) {
+  require before.can_become(after, stage), before.is_ahead(waiting, other)
+  require not before.ends_the_turn_of(waiting, stage)
+
+  claim after.is_ahead(waiting, other)
+}
+
+proof fn nobody_leads_from_behind(planner: Planner, stage: Moment?, waiting: Int, other: Int) {
+  require planner.is_ahead(waiting, other), planner.has_subjects_left_in(waiting)
+
+  claim not planner.ends_the_turn_of(other, stage)
+
+  pigeonhole_in_range(planner.queue(), place => place.segment, 0, planner.ledgers.size)
+}
+
+proof fn a_waiting_segment_stays_ahead(
+  planners: [Planner],
+  stages: [Moment?],
+  waiting: Int,
+  other: Int,
+  calls: Int,
+) {
+  require planners.size == stages.size + 1, 1 <= calls <= stages.size
+  require every call, stage in stages {
+    planners[call].can_become(planners[call + 1], stage)
+      and not planners[call].ends_the_turn_of(waiting, stage)
+  }
+
+  require planners[0].ends_the_turn_of(other, stages[0])
+
+  claim planners[calls].is_ahead(waiting, other)
+
+  if calls == 1 {
+    a_finished_turn_goes_behind(planners[0], planners[1], stages[0], waiting, other)
+  } else {
+    a_waiting_segment_stays_ahead(planners, stages, waiting, other, calls - 1)
+    only_its_own_turn_puts_a_segment_behind(
+      planners[calls - 1],
+      planners[calls],
+      stages[calls - 1],
+      waiting,
+      other,
+    )
+  }
+}
