@@ -135,6 +135,18 @@ test "a lower rate can spend the allowance, and a higher one ends no halt" {
   expect "{planner.preview(end)}" == "stage: web +24594"
 }
 
+test "a refusal to clear a halt asks for an allowance above the excess, and not the failures" {
+  var planner = planner_for(50, [Segment { name: "web", usual_per_million: 5000 }])
+  run_batch(edit planner, "web", 19_900, 100)
+  for usual in [500, 5000] { planner.set_usual_rate("web", usual) }
+  expect planner.halted() == :allowance_spent and excesses(planner) == [0]
+  expect planner.clear_halt(each(none, 0)) fails problem
+    and "{problem}" == "to clear the halt, name an allowance above the excess failures"
+
+  planner.clear_halt(50)
+  expect "{planner.next_stage(end)}" == "stage: web +36363"
+}
+
 test "a spent ramp whose rates go back to 0 is still spent, and is saved as if it never had any" {
   var planner = planner_for(5, [Segment { name: "web" }, Segment { name: "phone" }])
   run_batch(edit planner, "web", 997, 3)
