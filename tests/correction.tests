@@ -147,6 +147,33 @@ test "a refusal to clear a halt asks for an allowance above the excess, and not 
   expect "{planner.next_stage(end)}" == "stage: web +36363"
 }
 
+type Usual = Int where 0 <= it <= 999_999
+
+// Reads a refusal as its user would, and looks up the number that it says to go above.
+fn number_named_in(refusal: Str, planner: Planner) -> Int {
+  if refusal.contains("above the excess failures") { return excesses(planner).sum() }
+  expect refusal.contains("above the failures")
+  planner.status(end).segments.sum(segment => segment.failures)
+}
+
+test "a refusal names just the number that a new allowance has to be above" (
+  outcomes: [(u8, u8, Usual); 2],
+) {
+  names = ["web", "phone"]
+  var planner = planner_for(0, names.map(name => Segment { name }))
+  for at, (successes, failures, usual) in outcomes {
+    run_batch(edit planner, names[at], successes, failures)
+    planner.set_usual_rate(names[at], usual)
+  }
+
+  var refusal = ""
+  planner.clear_halt() catch problem { refusal = "{problem}" }
+  number = number_named_in(refusal, planner)
+  expect planner.clear_halt(number) fails :allowance_still_spent
+  planner.clear_halt(number + 1)
+  expect planner.halted() is none
+}
+
 test "a spent ramp whose rates go back to 0 is still spent, and is saved as if it never had any" {
   var planner = planner_for(5, [Segment { name: "web" }, Segment { name: "phone" }])
   run_batch(edit planner, "web", 997, 3)
