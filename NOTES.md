@@ -41,7 +41,7 @@ Pessimistic harm is the sum of the segments' charges. Each is less its usual rat
 - A grant never expires, and its subjects aren't overdue until they've been exposed and have waited.
 - A waiting period that would end after the last `Moment`, in the year 20237, never ends. A wait names that last moment.
 - An allowance of 0 is accepted, and halts at once.
-- A halt comes before `done`, and a requested halt is reported before a spent allowance. `clear_halt` is refused if there's no halt, and next for a count that's out of range, before any other reason. Its refusal speaks of "the failures so far", even where it's the excess that counts.
+- A halt comes before `done`, and a requested halt is reported before a spent allowance. `clear_halt` is refused if there's no halt, and next for a count that's out of range, before any other reason.
 - A reason that has been cleared can be requested again, and is then the newest. An empty reason is a reason like any other.
 - A save has a `queue` only if its count of stages doesn't imply it. One with no `queue`, no usual rates and at most one requested halt is written as earlier versions wrote it. The `json.decode_saved` of a version that lacks the queue, usual rates or several halts refuses a save that has them.
 - A stage counts toward its leader's turn even if the leader is granted nobody, or releases its grant. A wait doesn't count. A segment that runs out of subjects partway through a turn goes on from there when it next leads.

@@ -566,7 +566,7 @@ test "a refusal says what was wrong" {
     == "the allowance is spent too: clear the halt that's shown first, without naming an allowance"
   expect "{Problem.not_halted}" == "there's no halt to clear"
   expect "{Problem.allowance_still_spent}"
-    == "clearing the halt takes an allowance above the failures so far"
+    == "to clear the halt, name an allowance above the excess failures"
 }
 
 test "an answer prints as a line for a log" {

@@ -28,7 +28,7 @@ pub Problem is Shown {
       :too_many_results(size) => "there are more results than the batch's {size} subjects"
       :fewer_failures(recorded) => "the batch's failures can't fall below the {recorded} recorded"
       :not_halted => "there's no halt to clear"
-      :allowance_still_spent => "clearing the halt takes an allowance above the failures so far"
+      :allowance_still_spent => "to clear the halt, name an allowance above the excess failures"
       :usual_rate_out_of_range(usual) =>
         "a usual rate of {usual} per million isn't from 0 to 999999"
       :allowance_spent_too =>
