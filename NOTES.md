@@ -1,7 +1,7 @@
 # Notes
 
 ## Open questions about the spec
-- What should `set_usual_rate` do to an edited save that's marked `stays_spent`, though it has fewer failures than its allowance? No planner writes one, but it restores. Taking its last usual rate to 0 would either end its halt, against rule 4, or leave a halt that rule 15 rules out. So that one call is refused, as `allowance_still_spent`, until the halt is cleared.
+None.
 
 ## Rules that must always hold
 1. An exposure never counts as a success before its waiting period ends.
