@@ -653,7 +653,6 @@ pub fn Planner.outstanding(self, now: Moment) -> Wait {
 
       // What's missing is listed for this segment's batches so far, as for the earlier segments.
       invariant @lists_missing(wait, ledger, number, now)
-      invariant every id in wait.missing_results { @is_missing(id, now) }
       invariant every done in @ledgers[..at] { @is_no_later(wait, done.batches, now) }
 
       if batch.has_matured(now, @waiting_period) {

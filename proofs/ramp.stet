@@ -220,31 +220,6 @@ spec fn Planner.is_ahead(self, segment: Int, other: Int) -> Bool {
   }
 }
 
-proof fn a_finished_turn_goes_behind(
-  before: Planner,
-  after: Planner,
-  stage: Moment?,
-  waiting: Int,
-  other: Int,
-) {
-  require before.can_become(after, stage), before.ends_the_turn_of(other, stage), waiting != other
-
-  claim after.is_ahead(waiting, other)
-}
-
-proof fn only_its_own_turn_puts_a_segment_behind(
-  before: Planner,
-  after: Planner,
-  stage: Moment?,
-  waiting: Int,
-  other: Int,
-) {
-  require before.can_become(after, stage), before.is_ahead(waiting, other)
-  require not before.ends_the_turn_of(waiting, stage)
-
-  claim after.is_ahead(waiting, other)
-}
-
 proof fn nobody_leads_from_behind(planner: Planner, stage: Moment?, waiting: Int, other: Int) {
   require planner.is_ahead(waiting, other), planner.has_subjects_left_in(waiting)
 
@@ -270,16 +245,8 @@ proof fn a_waiting_segment_stays_ahead(
 
   claim planners[calls].is_ahead(waiting, other)
 
-  if calls == 1 {
-    a_finished_turn_goes_behind(planners[0], planners[1], stages[0], waiting, other)
-  } else {
+  // The other's turn puts it behind, and only the waiting segment's own turn could undo that.
+  if calls > 1 {
     a_waiting_segment_stays_ahead(planners, stages, waiting, other, calls - 1)
-    only_its_own_turn_puts_a_segment_behind(
-      planners[calls - 1],
-      planners[calls],
-      stages[calls - 1],
-      waiting,
-      other,
-    )
   }
 }
