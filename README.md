@@ -51,7 +51,7 @@ demo/main.stet runs three ramps to their ends, one of them with a usual rate, an
 
 A call that's refused fails with a `Problem`. Counts run from 0 to a trillion.
 
-Save a planner with `json.encode(planner)` after every call that changes it, and before you act on a stage. A halt or a failure that wasn't saved is lost in a crash. Restore it with `json.decode_saved<Planner>(text)`, and not with `json.decode`, which skips names that it doesn't know and so can drop a halt. Earlier versions' saves restore, with their halts and with usual rates of 0. A planner is a plain value, and each copy would grant the same allowance, so keep one for each ramp.
+Save a planner with `json.encode(planner)` after every call that changes it, and before you act on a stage. A halt or a failure that wasn't saved is lost in a crash. Restore it with `json.decode_saved<Planner>(text)`, and not with `json.decode`, which skips names that it doesn't know and so can drop a halt. Earlier versions' saves restore, with their halts, and with usual rates of 0 if they had none. If you accepted your saved types before this package had a queue, `stet build` stops at `old-bytes` until you run `stet accept` with `saved:same`. A planner is a plain value, and each copy would grant the same allowance, so keep one for each ramp.
 
 An answer takes time in proportion to the batches, about 5 ms for a million, or 10 ms for a wait that lists a grant. Making or restoring a planner, or reporting on every segment, grows with the square of the segments: about 0.2 s for 10,000, and 4 s for 40,000. Reporting takes about twice as long if they have usual rates. A correction takes time in proportion to the segments, about 0.3 ms for 40,000. Requesting halts grows with the square of the reasons that stand: 0.1 s for 10,000 in all.
 
