@@ -1,24 +1,14 @@
-const start = Moment.from_seconds(1_800_000_000)
-
-fn planner_for(allowance: Int, population: Int = max_count) -> Planner {
-  Planner.new(Policy { allowance, waiting_period: 24h }, [Segment { name: "web", population }])
-}
-
-fn stage_of(headcount: Int) -> Answer { :stage([Grant { segment: "web", headcount }]) }
-
-fn Planner.run_batch(edit self, successes: Int, failures: Int, at: Moment = start) -> BatchId {
-  batch = @record_exposure("web", successes + failures, at)
-  @record_results(batch, Results { successes, failures })
-  batch
+import ./tests/helpers {
+  end, phone, planner_for, restored, run_batch, stage_of, start, trillion, web,
 }
 
 test "stages grow as successes mature, until everybody has the change" {
-  var planner = planner_for(10, 1000), now = start
+  var planner = planner_for(10, [Segment { ..web, population: 1000 }]), now = start
 
   // Each is 10 / (3 / successes). Rates round up, so the fourth is just short of 620.
   for headcount in [10, 33, 143, 619, 195] {
     expect planner.next_stage(now) == stage_of(headcount)
-    _ = planner.run_batch(headcount, 0, now)
+    _ = run_batch(edit planner, "web", headcount, 0, now)
     now += 24h
     expect planner.next_stage(now - 1us) is :wait(_)
   }
@@ -35,8 +25,8 @@ test "asking twice doesn't grant the same allowance twice, and a preview grants 
 
 test "a stage can overlap one that hasn't matured, if both fit" {
   var planner = planner_for(10)
-  _ = planner.run_batch(300, 0)
-  _ = planner.run_batch(400, 0, start + 24h)
+  _ = run_batch(edit planner, "web", 300, 0)
+  _ = run_batch(edit planner, "web", 400, 0, end)
 
   // The rate is 1%, so the 400 are charged as 4 bad outcomes.
   expect planner.next_stage(start + 25h) == stage_of(600)
@@ -44,17 +34,16 @@ test "a stage can overlap one that hasn't matured, if both fit" {
 
 test "a late failure shrinks the next stage" {
   var planner = planner_for(10)
-  batch = planner.run_batch(300, 0)
+  batch = run_batch(edit planner, "web", 300, 0)
   expect planner.preview(start + 48h) == stage_of(1000)
   planner.record_results(batch, Results { successes: 299, failures: 1 })
   expect planner.preview(start + 48h) == stage_of(418)
 }
 
 test "a subject is overdue from the end of its waiting period, until it has a result" {
-  var planner = planner_for(20, 1_000_000)
+  var planner = planner_for(20, [Segment { ..web, population: 1_000_000 }])
   batch = planner.record_exposure("web", 20, start)
   planner.record_results(batch, Results { successes: 4, failures: 0 })
-  end = start + 24h
   expect planner.preview(end - 1us) is :wait(wait) and wait.until == end
   expect planner.status(end - 1us).segments[0] is SegmentStatus { overdue: 0, unsettled: 20, .. }
 
@@ -70,14 +59,10 @@ test "a subject is overdue from the end of its waiting period, until it has a re
 }
 
 test "overdue subjects hold up every segment as failures would, but cause no halt" {
-  var planner = Planner.new(Policy { allowance: 10, waiting_period: 24h }, [
-    Segment { name: "web" },
-    Segment { name: "phone" },
-  ])
+  var planner = planner_for(10, [web, phone])
 
   batch = planner.record_exposure("web", 300, start)
   planner.record_results(batch, Results { successes: 288, failures: 0 })
-  end = start + 24h
   late = planner.status(end)
   expect late.segments[0].overdue == 12 and late.segments[0].pessimistic_rate == 0.0783
   expect late.remaining == -2.0
@@ -99,18 +84,18 @@ test "overdue subjects hold up every segment as failures would, but cause no hal
 }
 
 test "overdue subjects don't keep a halt from being cleared, but do keep a ramp from being done" {
-  var planner = planner_for(2, 5)
+  var planner = planner_for(2, [Segment { ..web, population: 5 }])
   batch = planner.record_exposure("web", 5, start)
   planner.halt("latency")
   planner.clear_halt()
-  expect planner.next_stage(start + 24h) is :wait(wait) and wait.missing_results == [batch]
+  expect planner.next_stage(end) is :wait(wait) and wait.missing_results == [batch]
   planner.record_results(batch, Results { successes: 4, failures: 1 })
-  expect planner.next_stage(start + 24h) == :done
+  expect planner.next_stage(end) == :done
 }
 
 // Asks once a day. This share of each batch succeeds, and the rest is never heard from.
 fn exposed_in_a_month(percent_heard: Int) -> Int {
-  var planner = planner_for(20, 1_000_000)
+  var planner = planner_for(20, [Segment { ..web, population: 1_000_000 }])
   for day in 0..30 {
     now = start + day * 24h
     answer = planner.next_stage(now)
@@ -131,30 +116,27 @@ test "silence stalls a ramp with no halt, even if one subject in five reports a 
 }
 
 test "each segment has its own rate" {
-  var planner = Planner.new(Policy { allowance: 4, waiting_period: 0s, confidence: :p99 }, [
-    Segment { name: "web" },
-    Segment { name: "phone" },
-  ])
+  var planner =
+    Planner.new(Policy { allowance: 4, waiting_period: 0s, confidence: :p99 }, [web, phone])
 
-  _ = planner.run_batch(461, 0)
+  _ = run_batch(edit planner, "web", 461, 0)
   expect planner.next_stage(start)
     == :stage([Grant { segment: "web", headcount: 200 }, Grant { segment: "phone", headcount: 2 }])
 }
 
 test "it halts when the failures reach the allowance" {
   var planner = planner_for(3)
-  _ = planner.run_batch(1000, 2)
-  expect planner.preview(start + 24h) is :stage(_)
-  _ = planner.run_batch(0, 1)
-  expect planner.next_stage(start + 24h) == :halt(:allowance_spent)
+  _ = run_batch(edit planner, "web", 1000, 2)
+  expect planner.preview(end) is :stage(_)
+  _ = run_batch(edit planner, "web", 0, 1)
+  expect planner.next_stage(end) == :halt(:allowance_spent)
   expect planner_for(0).preview(start) == :halt(:allowance_spent)
 }
 
 test "a plan that makes no sense is refused" {
   policy = Policy { allowance: 5, waiting_period: 1h }
-  web = Segment { name: "web" }
-  expect planner_for(each(-1, max_count + 1)) fails :count_out_of_range(_)
-  expect planner_for(5, -1) fails :count_out_of_range(-1)
+  expect planner_for(each(-1, trillion + 1)) fails :count_out_of_range(_)
+  expect planner_for(5, [Segment { ..web, population: -1 }]) fails :count_out_of_range(-1)
   expect Planner.new(Policy { ..policy, waiting_period: -1us }, [
     web,
   ]) fails :negative_waiting_period
@@ -182,7 +164,7 @@ test "a wait says what it's waiting for" {
   later = planner.record_exposure("web", 6, start + 2h)
   earlier = planner.record_exposure("web", 4, start)
   expect planner.preview(start + 3h) == :wait(Wait { ..nothing, until: start + 24h })
-  expect planner.preview(start + 24h)
+  expect planner.preview(end)
     == :wait(Wait { ..nothing, until: start + 26h, missing_results: [earlier] })
   expect planner.preview(start + 99h)
     == :wait(Wait { ..nothing, missing_results: [later, earlier] })
@@ -199,7 +181,7 @@ test "the unused part of a grant can be released" {
 
 test "a wait says to stop using a grant that no longer fits, which stays until it's released" {
   var planner = planner_for(10)
-  batch = planner.run_batch(300, 0)
+  batch = run_batch(edit planner, "web", 300, 0)
   now = start + 24h
   expect planner.next_stage(now) == stage_of(1000)
   expect planner.status(now).remaining == 0.0
@@ -224,10 +206,9 @@ test "a wait says to stop using a grant that no longer fits, which stays until i
 
 test "a grant stops fitting when subjects become overdue, and fits again once they're heard from" {
   var planner = planner_for(10)
-  _ = planner.run_batch(300, 0, start - 24h)
+  _ = run_batch(edit planner, "web", 300, 0, start - 24h)
   expect planner.next_stage(start) == stage_of(1000)
   batch = planner.record_exposure("web", 100, start)
-  end = start + 24h
   expect not planner.outstanding(end - 1us).stop_exposing
   expect "{planner.next_stage(end)}"
     == "wait for the results of 1 batch, and for 900 granted in web: stop exposing and release the grants"
@@ -236,10 +217,7 @@ test "a grant stops fitting when subjects become overdue, and fits again once th
 }
 
 test "a wait says to stop using a grant that its segment no longer has the subjects for" {
-  var planner = Planner.new(Policy { allowance: 10, waiting_period: 24h }, [
-    Segment { name: "web" },
-    Segment { name: "phone" },
-  ])
+  var planner = planner_for(10, [web, phone])
 
   now = start + 24h
   expect "{planner.next_stage(now)}" == "stage: web +5, phone +5"
@@ -258,10 +236,7 @@ test "a wait says to stop using a grant that its segment no longer has the subje
 }
 
 test "a dropped segment's grant stays charged, and holds up no stage" {
-  var planner = Planner.new(Policy { allowance: 10, waiting_period: 24h }, [
-    Segment { name: "web" },
-    Segment { name: "phone" },
-  ])
+  var planner = planner_for(10, [web, phone])
 
   _ = planner.next_stage(start)
   planner.release("web")
@@ -274,7 +249,7 @@ test "a requested halt outlasts time and good news, until it's cleared" {
   var planner = planner_for(10)
   planner.halt("latency")
   planner.halt("errors")
-  _ = planner.run_batch(300, 0)
+  _ = run_batch(edit planner, "web", 300, 0)
   expect planner.next_stage(start + 1000h) == :halt(:requested("latency"))
   planner.clear_halt()
   expect planner.next_stage(start + 1000h) == :halt(:requested("errors"))
@@ -285,7 +260,7 @@ test "a requested halt outlasts time and good news, until it's cleared" {
 test "each reason is a halt of its own, and the oldest is shown" {
   var planner = planner_for(10)
   for reason in ["slow", "data loss", "slow"] { planner.halt(reason) }
-  planner = json.decode_saved<Planner>(json.encode(planner))
+  planner = restored(planner)
   expect planner.next_stage(start) == :halt(:requested("slow"))
   planner.clear_halt()
   expect planner.next_stage(start) == :halt(:requested("data loss"))
@@ -298,7 +273,7 @@ test "a new allowance ends only the requested halt that's shown" {
   var planner = planner_for(3)
   planner.halt("slow")
   planner.halt("data loss")
-  _ = planner.run_batch(0, 2)
+  _ = run_batch(edit planner, "web", 0, 2)
   expect planner.clear_halt(2) fails :allowance_still_spent
   expect planner.halted() == :requested("slow")
   planner.clear_halt(10)
@@ -311,7 +286,7 @@ test "a new allowance ends only the requested halt that's shown" {
 test "requested halts are cleared one by one, and only then a spent allowance" {
   var planner = planner_for(10), now = start + 24h
   for reason in ["slow", "errors"] { planner.halt(reason) }
-  _ = planner.run_batch(88, 12)
+  _ = run_batch(edit planner, "web", 88, 12)
   for reason in ["slow", "errors"] {
     expect planner.clear_halt(20) fails :allowance_spent_too
     expect planner.halted() == :requested(reason)
@@ -333,7 +308,7 @@ test "a halt takes no grant back, and what happens during it is recorded" {
   var planner = planner_for(10)
   _ = planner.next_stage(start)
   planner.halt("latency")
-  _ = planner.run_batch(3, 1)
+  _ = run_batch(edit planner, "web", 3, 1)
   planner.clear_halt()
   expect planner.outstanding(start).unused_grants == [Grant { segment: "web", headcount: 6 }]
   expect planner.status(start).segments[0].failures == 1
@@ -341,10 +316,10 @@ test "a halt takes no grant back, and what happens during it is recorded" {
 
 test "clearing a spent allowance takes a larger one, and the failures still count" {
   var planner = planner_for(2)
-  _ = planner.run_batch(0, 3)
+  _ = run_batch(edit planner, "web", 0, 3)
   planner.halt("looking into it")
   expect planner.clear_halt(each(3, 5)) fails :allowance_spent_too
-  expect planner.clear_halt(each(-1, max_count + 1)) fails :count_out_of_range(_)
+  expect planner.clear_halt(each(-1, trillion + 1)) fails :count_out_of_range(_)
   expect planner.halted() == :requested("looking into it")
   planner.clear_halt()
 
@@ -360,7 +335,7 @@ test "a caller who only tops up a spent allowance never ends a requested halt" {
   var planner = planner_for(2)
   is_requested_first = each(true, false)
   if is_requested_first { planner.halt("data loss") }
-  _ = planner.run_batch(0, 2)
+  _ = run_batch(edit planner, "web", 0, 2)
   if not is_requested_first { planner.halt("data loss") }
 
   if planner.next_stage(start) == :halt(:allowance_spent) { planner.clear_halt(new_allowance: 10) }
@@ -373,33 +348,30 @@ test "the allowance is fixed while there's no halt" {
 }
 
 test "a ramp can go on without a segment that went badly" {
-  var planner = Planner.new(Policy { allowance: 10, waiting_period: 24h }, [
-    Segment { name: "web" },
-    Segment { name: "phone" },
-  ])
+  var planner = planner_for(10, [web, phone])
 
-  _ = planner.run_batch(1, 4)
+  _ = run_batch(edit planner, "web", 1, 4)
   planner.set_population("web", 0)
-  expect planner.next_stage(start + 24h)
+  expect planner.next_stage(end)
     == :stage([Grant { segment: "web", headcount: 0 }, Grant { segment: "phone", headcount: 6 }])
   expect planner.set_population("web", -1) fails :count_out_of_range(-1)
 }
 
 // Makes each call that could disturb the policy, and leaves 1000 successes and no grant.
-fn Planner.use_every_call(edit self) {
-  _ = @next_stage(start)
-  @release("web")
-  @set_population("web", 50_000)
-  @halt("latency")
-  @clear_halt()
-  _ = @run_batch(1000, 0)
-  self = json.decode_saved<Planner>(json.encode(self))
+fn use_every_call(edit planner: Planner) {
+  _ = planner.next_stage(start)
+  planner.release("web")
+  planner.set_population("web", 50_000)
+  planner.halt("latency")
+  planner.clear_halt()
+  _ = run_batch(edit planner, "web", 1000, 0)
+  planner = restored(planner)
 }
 
 test "the waiting period is the one that was given, to the microsecond, after any call" {
   waiting_period = each(1us, 90m, 24h + 1us, 400 * 24h)
-  var planner = Planner.new(Policy { allowance: 3, waiting_period }, [Segment { name: "web" }])
-  planner.use_every_call()
+  var planner = Planner.new(Policy { allowance: 3, waiting_period }, [web])
+  use_every_call(edit planner)
   expect planner.preview(start + waiting_period - 1us) is :wait(_)
   expect planner.preview(start + waiting_period) == stage_of(1000)
 }
@@ -416,16 +388,16 @@ table headcount_after_1000_successes(confidence: Confidence) -> Int {
 test "the confidence is the one that was chosen, after any call" {
   confidence = each(Confidence.all)
   policy = Policy { allowance: 10, waiting_period: 0s, confidence }
-  var planner = Planner.new(policy, [Segment { name: "web" }])
-  planner.use_every_call()
+  var planner = Planner.new(policy, [web])
+  use_every_call(edit planner)
   expect planner.next_stage(start) == stage_of(headcount_after_1000_successes(confidence))
 }
 
 test "the status shows what's charged, and a batch reads back as it was reported" {
   var planner = planner_for(10)
-  _ = planner.run_batch(999, 1)
-  batch = planner.run_batch(2000, 0, start + 1h)
-  web = SegmentStatus {
+  _ = run_batch(edit planner, "web", 999, 1)
+  batch = run_batch(edit planner, "web", 2000, 0, start + 1h)
+  shown = SegmentStatus {
     name: "web",
     usual_per_million: 0,
     exposed: 3000,
@@ -437,7 +409,7 @@ test "the status shows what's charged, and a batch reads back as it was reported
     pessimistic_rate: 0.00645,
   }
 
-  expect planner.status(start + 24h) == Status { allowance: 10, remaining: -3.9, segments: [web] }
+  expect planner.status(end) == Status { allowance: 10, remaining: -3.9, segments: [shown] }
   expect planner.find_batch(batch)
     == Batch { exposed_at: start + 1h, size: 2000, successes: 2000, failures: 0 }
   expect planner.find_batch(BatchId { ..batch, number: 2 }) is none
@@ -445,11 +417,11 @@ test "the status shows what's charged, and a batch reads back as it was reported
 
 test "the status shows the rate that the next stage is sized by" {
   policy = Policy { allowance: 10, waiting_period: 0s, confidence: each(Confidence.all) }
-  var planner = Planner.new(policy, [Segment { name: "web" }])
-  _ = planner.run_batch(999, 1)
+  var planner = Planner.new(policy, [web])
+  _ = run_batch(edit planner, "web", 999, 1)
   status = planner.status(start)
   headcount = (status.remaining / status.segments[0].pessimistic_rate).floor()
-  expect planner.preview(start) == stage_of(headcount.to_int_clamped(0, max_count))
+  expect planner.preview(start) == stage_of(headcount.to_int_clamped(0, trillion))
 }
 
 const saved = `{"allowance":10,"waiting_period":86400,"confidence":"p95","ledgers":[`
@@ -458,9 +430,10 @@ const saved = `{"allowance":10,"waiting_period":86400,"confidence":"p95","ledger
   + `"stages_granted":1,"requested_halt":"latency"}`
 
 test "a saved planner keeps its grants, its results and its halt" {
-  var planner = planner_for(10, 500)
-  _ = planner.next_stage(start)
-  _ = planner.run_batch(6, 1, start + 1us)
+  var planner = planner_for(10, [Segment { ..web, population: 500 }])
+  now = Moment.from_seconds(1_800_000_000)
+  _ = planner.next_stage(now)
+  _ = run_batch(edit planner, "web", 6, 1, now + 1us)
   planner.halt("latency")
   expect json.encode(planner) == saved
   expect json.decode_saved<Planner>(saved) == planner
@@ -468,11 +441,11 @@ test "a saved planner keeps its grants, its results and its halt" {
 
 const saved_with_three_halts = saved.replace(`"latency"`, `"latency","later_halts":["a","b"]`)
 
-fn Planner.clear_every_halt(edit self) -> List<Text> {
+fn clear_every_halt(edit planner: Planner) -> List<Text> {
   var reasons = List<Text>()
-  while @halted() is some(:requested(reason)) {
+  while planner.halted() is some(:requested(reason)) {
     reasons.push(reason)
-    @clear_halt()
+    planner.clear_halt()
   }
 
   reasons
@@ -483,7 +456,7 @@ test "a saved planner keeps each halt once, in order" {
   for reason in ["a", "b", "a", "latency"] { planner.halt(reason) }
   expect json.encode(planner) == saved_with_three_halts
   planner = json.decode_saved<Planner>(saved_with_three_halts)
-  expect planner.clear_every_halt() == ["latency", "a", "b"]
+  expect clear_every_halt(edit planner) == ["latency", "a", "b"]
 }
 
 const earlier_save = `{"allowance":10,"waiting_period":86400,"confidence":"p95","ledgers":[`
@@ -531,7 +504,7 @@ test "no damaged byte in a save ends any of its halts" {
       var damaged = copy text.bytes
       damaged[at] = u8(byte)
       var planner = json.decode_saved<Planner>(damaged) catch _ { continue }
-      expect planner.clear_every_halt().size == halts
+      expect clear_every_halt(edit planner).size == halts
     }
   }
 }
@@ -571,12 +544,15 @@ test "a refusal says what was wrong" {
 
 test "an answer prints as a line for a log" {
   var planner = planner_for(10)
-  expect "{planner.next_stage(start)}" == "stage: web +10"
-  _ = planner.record_exposure("web", 3, start)
-  _ = planner.record_exposure("web", 3, start + 24h)
-  expect "{planner.preview(start + 24h)}"
+  now = Moment.from_seconds(1_800_000_000)
+  expect "{planner.next_stage(now)}" == "stage: web +10"
+  _ = planner.record_exposure("web", 3, now)
+  _ = planner.record_exposure("web", 3, now + 24h)
+  expect "{planner.preview(now + 24h)}"
     == "wait until 2027-01-17T08:00:00.000Z, and for the results of 1 batch, and for 4 granted in web"
   planner.halt("latency")
-  expect "{planner.preview(start)}" == "halt: latency"
-  expect "{planner_for(1, 0).preview(start)}" == "done"
+  expect "{planner.preview(now)}" == "halt: latency"
+
+  planner = planner_for(1, [Segment { ..web, population: 0 }])
+  expect "{planner.preview(now)}" == "done"
 }

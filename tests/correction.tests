@@ -1,28 +1,11 @@
 // Ramps whose usual rates are corrected along the way.
 
 import json
-import ramp { Grant, Planner, Policy, Results, Segment }
-
-const start = Moment.epoch()
-const end = start + 24h
-
-fn planner_for(allowance: Int, segments: [Segment]) -> Planner {
-  Planner.new(Policy { allowance, waiting_period: 24h }, segments)
-}
-
-fn run_batch(edit planner: Planner, segment: Str, successes: Int, failures: Int) {
-  batch = planner.record_exposure(segment, successes + failures, start)
-  planner.record_results(batch, Results { successes, failures })
-}
-
-fn restored(planner: Planner) -> Planner { json.decode_saved<Planner>(json.encode(planner)) }
-
-fn excesses(planner: Planner) -> List<Int> {
-  planner.status(end).segments.map(segment => segment.excess_failures)
-}
+import ramp { Grant, Planner, Segment }
+import ./helpers { end, excesses, phone, planner_for, restored, run_batch, web }
 
 test "a usual rate can be set, and taken back to 0" {
-  var planner = planner_for(10, [Segment { name: "web" }])
+  var planner = planner_for(10)
   expect "{planner.preview(end)}" == "stage: web +10"
   for (usual, answer) in [(100_000, "stage: web +11"), (0, "stage: web +10")] {
     planner.set_usual_rate("web", usual)
@@ -32,7 +15,7 @@ test "a usual rate can be set, and taken back to 0" {
 }
 
 test "an unknown segment is refused, and then a rate that's out of range" {
-  var planner = planner_for(10, [Segment { name: "web" }])
+  var planner = planner_for(10)
   before = planner
   usual = each(-1, 1_000_000)
   expect planner.set_usual_rate("web", usual) fails :usual_rate_out_of_range(refused)
@@ -42,9 +25,8 @@ test "an unknown segment is refused, and then a rate that's out of range" {
 }
 
 fn fifty_failed_in_ten_thousand() -> Planner {
-  web = Segment { name: "web", population: 500_000, usual_per_million: 5000 }
-  var planner = planner_for(50, [web])
-  run_batch(edit planner, "web", 9950, 50)
+  var planner = planner_for(50, [Segment { ..web, population: 500_000, usual_per_million: 5000 }])
+  _ = run_batch(edit planner, "web", 9950, 50)
   planner
 }
 
@@ -79,11 +61,10 @@ test "a correction covers a grant, which may then no longer fit" {
 }
 
 test "a correction leaves the other segments' rates and excess failures alone" {
-  var planner =
-    planner_for(20, [Segment { name: "web", population: 100_000 }, Segment { name: "phone" }])
+  var planner = planner_for(20, [Segment { ..web, population: 100_000 }, phone])
 
-  run_batch(edit planner, "web", 1990, 10)
-  run_batch(edit planner, "phone", 98, 2)
+  _ = run_batch(edit planner, "web", 1990, 10)
+  _ = run_batch(edit planner, "phone", 98, 2)
   expect planner.status(end).remaining == 8.0
   expect "{planner.preview(end)}" == "stage: web +385, phone +47"
 
@@ -136,8 +117,8 @@ test "a lower rate can spend the allowance, and a higher one ends no halt" {
 }
 
 test "a refusal to clear a halt asks for an allowance above the excess, and not the failures" {
-  var planner = planner_for(50, [Segment { name: "web", usual_per_million: 5000 }])
-  run_batch(edit planner, "web", 19_900, 100)
+  var planner = planner_for(50, [Segment { ..web, usual_per_million: 5000 }])
+  _ = run_batch(edit planner, "web", 19_900, 100)
   for usual in [500, 5000] { planner.set_usual_rate("web", usual) }
   expect planner.halted() == :allowance_spent and excesses(planner) == [0]
   expect planner.clear_halt(each(none, 0)) fails problem
@@ -162,7 +143,7 @@ test "a refusal names just the number that a new allowance has to be above" (
   names = ["web", "phone"]
   var planner = planner_for(0, names.map(name => Segment { name }))
   for at, (successes, failures, usual) in outcomes {
-    run_batch(edit planner, names[at], successes, failures)
+    _ = run_batch(edit planner, names[at], successes, failures)
     planner.set_usual_rate(names[at], usual)
   }
 
@@ -175,9 +156,9 @@ test "a refusal names just the number that a new allowance has to be above" (
 }
 
 test "a spent ramp whose rates go back to 0 is still spent, and is saved as if it never had any" {
-  var planner = planner_for(5, [Segment { name: "web" }, Segment { name: "phone" }])
-  run_batch(edit planner, "web", 997, 3)
-  run_batch(edit planner, "phone", 998, 2)
+  var planner = planner_for(5, [web, phone])
+  _ = run_batch(edit planner, "web", 997, 3)
+  _ = run_batch(edit planner, "phone", 998, 2)
   before = json.encode(planner)
   for (segment, usual) in [("web", 5000), ("phone", 5000), ("web", 0), ("phone", 0)] {
     planner.set_usual_rate(segment, usual)
@@ -189,9 +170,9 @@ test "a spent ramp whose rates go back to 0 is still spent, and is saved as if i
 }
 
 test "giving the rate that a segment has changes nothing, even in a save that's marked as spent" {
-  var planner = planner_for(2, [Segment { name: "web", usual_per_million: 5000 }])
-  run_batch(edit planner, "web", 0, 2)
-  run_batch(edit planner, "web", each(1, 1000), 0)
+  var planner = planner_for(2, [Segment { ..web, usual_per_million: 5000 }])
+  _ = run_batch(edit planner, "web", 0, 2)
+  _ = run_batch(edit planner, "web", each(1, 1000), 0)
   before = json.encode(planner)
   expect before.contains("stays_spent")
   planner.set_usual_rate("web", 5000)

@@ -1,7 +1,7 @@
 // The model follows each subject, so its ramps are small. This runs a wide one with huge counts.
 
-import json
 import ramp { Confidence, Planner, Policy, Results, Segment }
+import ./helpers { restored }
 
 const population = 1_000_000_000_000
 const waiting_period = 168h
@@ -30,7 +30,7 @@ test "a caller who does as it's told takes 40 segments of a trillion to the end"
       :halt(_) | :done => break
     }
 
-    planner = json.decode_saved<Planner>(json.encode(planner))
+    planner = restored(planner)
   }
 
   expect planner.preview(now) == :done

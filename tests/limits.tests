@@ -1,28 +1,20 @@
 // What the rules permit, and a user might not expect.
 
-import ramp { Planner, Policy, Results, Segment }
-
-const start = Moment.epoch()
-
-fn run_batch(edit planner: Planner, segment: Str, size: Int, results: Results, at: Moment) {
-  planner.record_results(planner.record_exposure(segment, size, at), results)
-}
+import ramp { Results, Segment }
+import ./helpers { end, planner_for, run_batch }
 
 // Asks until there's no stage, and returns each stage's total headcount.
 fn stages_after(risky: Results) -> List<Int> {
-  var planner = Planner.new(Policy { allowance: 3, waiting_period: 24h }, [
-    Segment { name: "risky" },
-    Segment { name: "safe" },
-  ])
+  var planner = planner_for(3, [Segment { name: "risky" }, Segment { name: "safe" }])
 
-  run_batch(edit planner, "risky", 12, risky, start)
-  run_batch(edit planner, "safe", 3000, Results { successes: 3000, failures: 0 }, start)
+  _ = run_batch(edit planner, "risky", risky.successes, risky.failures)
+  _ = run_batch(edit planner, "safe", 3000, 0)
   var totals = List<Int>()
-  while planner.next_stage(start + 24h) is :stage(grants) {
+  while planner.next_stage(end) is :stage(grants) {
     totals.push(grants.sum(grant => grant.headcount))
   }
 
-  expect planner.status(start + 24h).remaining >= 0.0
+  expect planner.status(end).remaining >= 0.0
   totals
 }
 

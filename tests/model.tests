@@ -3,8 +3,8 @@
 
 import json
 import ramp { Answer, BatchId, Confidence, Grant, Planner, Policy, Results, Segment, Status, Wait }
+import ./helpers { million, restored }
 
-const million = 1_000_000
 const billion = 1_000_000_000
 const start = Moment.from_seconds(1_800_000_000)
 
@@ -347,7 +347,7 @@ fn Pair.take_step(edit self, step: Step) {
       @model.reasons.push_unique(reason.words)
     }
     :clear(extra) => @clear(extra.map(more => @model.allowance + more))
-    :restart => @planner = json.decode_saved<Planner>(json.encode(@planner))
+    :restart => @planner = restored(@planner)
   }
 
   @compare()
@@ -360,7 +360,7 @@ fn Pair.correct(edit self, correction: Correction) {
   @planner.set_usual_rate(correction.area.name, correction.usual.per_million)
   @model.usuals[Int(correction.area)] = correction.usual.per_million
   @compare()
-  expect json.decode_saved<Planner>(json.encode(@planner)) == @planner
+  expect restored(@planner) == @planner
 }
 
 // Ends each call: the model sees whether its allowance is spent, and then the two have to agree.

@@ -1,22 +1,8 @@
 // Which segment leads a stage, where there's too little allowance for them all.
 
 import json
-import ramp { Grant, Planner, Policy, Results, Segment }
-
-const start = Moment.epoch()
-const end = start + 24h
-const million = 1_000_000
-
-fn planner_for(allowance: Int, segments: [Segment]) -> Planner {
-  Planner.new(Policy { allowance, waiting_period: 24h }, segments)
-}
-
-fn restored(planner: Planner) -> Planner { json.decode_saved<Planner>(json.encode(planner)) }
-
-fn run_batch(edit planner: Planner, segment: Str, successes: Int, at: Moment, failures: Int = 0) {
-  batch = planner.record_exposure(segment, successes + failures, at)
-  planner.record_results(batch, Results { successes, failures })
-}
+import ramp { Grant, Planner, Segment }
+import ./helpers { end, million, phone, planner_for, restored, run_batch, trillion, web }
 
 // Takes a stage if there is one, and returns the grants that aren't empty.
 fn take_stage(edit planner: Planner, now: Moment) -> List<Grant> {
@@ -31,7 +17,10 @@ fn words_for(grants: [Grant]) -> Text {
 // Exposes the whole of the next stage, and reports it all as successes.
 fn run_stage(edit planner: Planner, now: Moment) -> List<Grant> {
   grants = take_stage(edit planner, now)
-  for grant in grants { run_batch(edit planner, grant.segment, grant.headcount, now) }
+  for grant in grants {
+    _ = run_batch(edit planner, grant.segment, grant.headcount, 0, now)
+  }
+
   grants
 }
 
@@ -43,9 +32,9 @@ fn release_stage(edit planner: Planner) -> Text {
 
 test "a segment keeps its turn when another runs out of subjects" {
   var planner = planner_for(1, [
-    Segment { name: "web", population: 1000 },
+    Segment { ..web, population: 1000 },
     Segment { name: "staff", population: 1 },
-    Segment { name: "phone", population: 1000 },
+    Segment { ..phone, population: 1000 },
   ])
 
   for day, leader in ["web", "staff", "phone", "web", "phone"] {
@@ -70,8 +59,8 @@ test "segments whose subjects come and go each get their turns" {
 
 test "a turn isn't used up by what another segment left over" {
   var planner = planner_for(10, ["web", "phone"].map(name => Segment { name, population: million }))
-  run_batch(edit planner, "web", 3000, start)
-  run_batch(edit planner, "phone", 291, start, failures: 9)
+  _ = run_batch(edit planner, "web", 3000, 0)
+  _ = run_batch(edit planner, "phone", 291, 9)
   var days = List<Text>()
   while planner.status(end).segments[0].exposed < million and days.size < 200 {
     now = end + days.size * 24h
@@ -86,8 +75,8 @@ test "a turn isn't used up by what another segment left over" {
 
 // The web has had its turn, and 0.6 remains. That pays for 60 subjects in either segment.
 fn with_a_fraction_left() -> Planner {
-  var planner = planner_for(1, [Segment { name: "web" }, Segment { name: "phone" }])
-  for name in ["web", "phone"] { run_batch(edit planner, name, 300, start) }
+  var planner = planner_for(1, [web, phone])
+  for name in ["web", "phone"] { _ = run_batch(edit planner, name, 300, 0) }
   expect words_for(take_stage(edit planner, end)) == "web +100"
   _ = planner.record_exposure("web", 40, end)
   planner.release("web")
@@ -141,7 +130,7 @@ test "a save has a queue only if its count of stages doesn't imply it" {
   planner = json.decode_saved<Planner>(earlier_save)
   planner.set_population("phone", 0)
   expect release_stage(edit planner) == "tablet +1"
-  planner.set_population("phone", million * million)
+  planner.set_population("phone", trillion)
   expect json.encode(planner) == save_with_a_queue
   expect restored(planner) == planner
 }
@@ -174,7 +163,7 @@ test "while a segment has subjects left, no other finishes two turns before it f
 ) {
   names = ["a", "b", "c", "d"]
   var planner = planner_for(1, names.map(name => Segment { name })), now = end
-  for name in names { run_batch(edit planner, name, 300, start) }
+  for name in names { _ = run_batch(edit planner, name, 300, 0) }
 
   // What each has led with in this turn, in billionths, and who has finished a turn while it
   // waited.
@@ -183,7 +172,7 @@ test "while a segment has subjects left, no other finishes two turns before it f
     if round.starts_a_day { now += 24h }
     if round.restarts { planner = restored(planner) }
     for at, is_dropped in round.is_dropped {
-      planner.set_population(names[at], if is_dropped { 0 } else { million * million })
+      planner.set_population(names[at], if is_dropped { 0 } else { trillion })
       if is_dropped { passed_by[at].clear() }
     }
 
@@ -192,7 +181,8 @@ test "while a segment has subjects left, no other finishes two turns before it f
     if grants.is_empty() { continue }
     expect grants.size == 1
     grant = grants[0]
-    run_batch(edit planner, grant.segment, grant.headcount * round.percent_exposed / 100, now)
+    exposed = grant.headcount * round.percent_exposed / 100
+    _ = run_batch(edit planner, grant.segment, exposed, 0, now)
     planner.release(grant.segment)
 
     leader = names.find(grant.segment) else panic("a grant names a segment")

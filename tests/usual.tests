@@ -1,45 +1,31 @@
 // Ramps whose subjects sometimes fail with no change at all.
 
 import json
-import ramp { BatchId, Planner, Policy, Results, Segment, Wait }
-
-const start = Moment.epoch()
-const end = start + 24h
-
-fn planner_for(
-  allowance: Int,
-  usual_per_million: Int,
-  population: Int = 1_000_000_000_000,
-) -> Planner {
-  web = Segment { name: "web", population, usual_per_million }
-  Planner.new(Policy { allowance, waiting_period: 24h }, [web])
-}
-
-fn run_batch(edit planner: Planner, successes: Int, failures: Int) -> BatchId {
-  batch = planner.record_exposure("web", successes + failures, start)
-  planner.record_results(batch, Results { successes, failures })
-  batch
-}
+import ramp { Planner, Results, Segment, Wait }
+import ./helpers { end, excesses, phone, planner_for, restored, run_batch, start, web }
 
 test "an untried subject costs 1, less the usual rate" {
-  var planner = planner_for(10, 100_000)
+  var planner = planner_for(10, [Segment { ..web, usual_per_million: 100_000 }])
   expect "{planner.next_stage(end)}" == "stage: web +11"
   expect planner.status(end).remaining == 0.1
   expect "{planner.preview(end)}" == "wait for 11 granted in web"
-  expect "{planner_for(1, 999_999).preview(end)}" == "stage: web +1000000"
+
+  planner = planner_for(1, [Segment { ..web, usual_per_million: 999_999 }])
+  expect "{planner.preview(end)}" == "stage: web +1000000"
 }
 
 test "a usual rate is kept through a save, and one that's out of range is refused" {
-  text = json.encode(planner_for(10, 5000))
+  text = json.encode(planner_for(10, [Segment { ..web, usual_per_million: 5000 }]))
   expect json.decode_saved<Planner>(text).status(end).segments[0].usual_per_million == 5000
 
   usual = each(-1, 1_000_000)
-  expect planner_for(10, usual) fails :usual_rate_out_of_range(refused) and refused == usual
+  segment = Segment { ..web, usual_per_million: usual }
+  expect planner_for(10, [segment]) fails :usual_rate_out_of_range(refused) and refused == usual
   expect json.decode_saved<Planner>(text.replace("5000", "{usual}")) fails json.Error { .. }
 }
 
 test "only the failures above the usual rate use up the allowance" {
-  var planner = planner_for(50, 5000, 500_000)
+  var planner = planner_for(50, [Segment { ..web, population: 500_000, usual_per_million: 5000 }])
   batch = planner.record_exposure("web", 10_000, start)
   for (failures, rate, excess, remaining, answer) in [
     (40, 0.00585, 0, 50.0, "stage: web +70588"),
@@ -49,23 +35,23 @@ test "only the failures above the usual rate use up the allowance" {
   ] {
     planner.record_results(batch, Results { successes: 10_000 - failures, failures })
     status = planner.status(end)
-    web = status.segments[0]
-    expect web.failures == failures and web.pessimistic_rate == rate
-    expect web.excess_failures == excess and status.remaining == remaining
+    shown = status.segments[0]
+    expect shown.failures == failures and shown.pessimistic_rate == rate
+    expect shown.excess_failures == excess and status.remaining == remaining
     expect "{planner.preview(end)}" == answer
   }
 }
 
 test "the usual rate doesn't excuse subjects who are still in their waiting period" {
-  var planner = planner_for(50, 5000, 500_000)
-  _ = run_batch(edit planner, 9960, 40)
+  var planner = planner_for(50, [Segment { ..web, population: 500_000, usual_per_million: 5000 }])
+  _ = run_batch(edit planner, "web", 9960, 40)
   expect planner.status(end - 1us).remaining == -9900.0
   expect planner.preview(end - 1us) is :wait(wait) and wait.until == end
 }
 
 test "one more failure stops a grant that took all that remained" {
-  var planner = planner_for(50, 5000, 500_000)
-  batch = run_batch(edit planner, 9950, 50)
+  var planner = planner_for(50, [Segment { ..web, population: 500_000, usual_per_million: 5000 }])
+  batch = run_batch(edit planner, "web", 9950, 50)
   expect "{planner.next_stage(end)}" == "stage: web +24594"
   expect planner.preview(end) is :wait(wait) and not wait.stop_exposing
 
@@ -77,12 +63,10 @@ test "one more failure stops a grant that took all that remained" {
 }
 
 test "a segment that does better than usual gets everybody, but pays for no other's harm" {
-  var planner = Planner.new(Policy { allowance: 10, waiting_period: 24h }, [
-    Segment { name: "web", population: 100_000, usual_per_million: 10_000 },
-    Segment { name: "phone" },
-  ])
+  var planner =
+    planner_for(10, [Segment { ..web, population: 100_000, usual_per_million: 10_000 }, phone])
 
-  _ = run_batch(edit planner, 19_950, 50)  // That's 150 fewer than usual.
+  _ = run_batch(edit planner, "web", 19_950, 50)  // That's 150 fewer than usual.
   phones = planner.record_exposure("phone", 100, start)
   planner.record_results(phones, Results { successes: 88, failures: 0 })
   expect planner.status(end).segments[1].overdue == 12 and planner.status(end).remaining == -2.0
@@ -102,12 +86,12 @@ test "a segment that does better than usual gets everybody, but pays for no othe
 
 test "silence releases nobody where bad news would halt, and stops a grant" {
   (phone_usual, remaining) = each((0, 0.0), (50_000, 0.5))
-  var planner = Planner.new(Policy { allowance: 10, waiting_period: 24h }, [
-    Segment { name: "web", population: 700_000, usual_per_million: 5000 },
-    Segment { name: "phone", usual_per_million: phone_usual },
+  var planner = planner_for(10, [
+    Segment { ..web, population: 700_000, usual_per_million: 5000 },
+    Segment { ..phone, usual_per_million: phone_usual },
   ])
 
-  _ = run_batch(edit planner, 600, 0)
+  _ = run_batch(edit planner, "web", 600, 0)
   phones = planner.record_exposure("phone", 10, start)
   expect planner.status(end).remaining == remaining
   expect planner.next_stage(end) == :wait(Wait {
@@ -129,27 +113,25 @@ test "silence releases nobody where bad news would halt, and stops a grant" {
 
 test "silence that would halt is a wait, even if the usual failures' fractions leave 1 or more" {
   segments = ["web", "phone", "tablet"].map(name => Segment { name, usual_per_million: 500_000 })
-  var planner = Planner.new(Policy { allowance: 3, waiting_period: 24h }, segments)
+  var planner = planner_for(3, segments)
   batches = segments.map(segment => planner.record_exposure(segment.name, 1, start))
   expect planner.status(end).remaining == 1.5
   expect planner.preview(end) is :wait(wait) and wait.missing_results == batches
 }
 
-fn excess_of(planner: Planner) -> Int { planner.status(end).segments[0].excess_failures }
-
 test "a spent allowance stays spent when the excess falls, until an allowance is named" {
-  var planner = planner_for(5, 10_000)
-  batch = run_batch(edit planner, 145, 5)
-  expect excess_of(planner) == 4 and planner.status(end).remaining == 1.5
+  var planner = planner_for(5, [Segment { ..web, usual_per_million: 10_000 }])
+  batch = run_batch(edit planner, "web", 145, 5)
+  expect excesses(planner) == [4] and planner.status(end).remaining == 1.5
   expect "{planner.preview(end)}" == "stage: web +18"
   planner.record_results(batch, Results { successes: 144, failures: 6 })
-  expect excess_of(planner) == 5 and planner.preview(end) == :halt(:allowance_spent)
+  expect excesses(planner) == [5] and planner.preview(end) == :halt(:allowance_spent)
   expect planner.clear_halt(5) fails :allowance_still_spent
 
-  if each(false, true) { planner = json.decode_saved<Planner>(json.encode(planner)) }
-  _ = run_batch(edit planner, 1000, 0)
-  expect excess_of(planner) == 0 and planner.preview(end) == :halt(:allowance_spent)
-  planner = json.decode_saved<Planner>(json.encode(planner))
+  if each(false, true) { planner = restored(planner) }
+  _ = run_batch(edit planner, "web", 1000, 0)
+  expect excesses(planner) == [0] and planner.preview(end) == :halt(:allowance_spent)
+  planner = restored(planner)
   expect planner.preview(end) == :halt(:allowance_spent)
   expect planner.clear_halt() fails :allowance_still_spent
 
@@ -162,16 +144,16 @@ test "a spent allowance stays spent when the excess falls, until an allowance is
 }
 
 test "an allowance that was spent behind a requested halt is shown before it can be cleared" {
-  var planner = planner_for(5, 10_000)
+  var planner = planner_for(5, [Segment { ..web, usual_per_million: 10_000 }])
   planner.halt("slow")
-  _ = run_batch(edit planner, 144, 6)
-  _ = run_batch(edit planner, 1000, 0)
+  _ = run_batch(edit planner, "web", 144, 6)
+  _ = run_batch(edit planner, "web", 1000, 0)
   expect planner.preview(end) == :halt(:requested("slow"))
   expect planner.clear_halt(5) fails :allowance_spent_too
 
   planner.clear_halt()
   expect planner.preview(end) == :halt(:allowance_spent)
-  planner = json.decode_saved<Planner>(json.encode(planner))
+  planner = restored(planner)
   expect planner.preview(end) == :halt(:allowance_spent)
   expect planner.clear_halt() fails :allowance_still_spent
   planner.clear_halt(5)
@@ -179,17 +161,17 @@ test "an allowance that was spent behind a requested halt is shown before it can
 }
 
 test "overdue subjects and grants add nothing to the excess, and take nothing from it" {
-  var planner = planner_for(10, 5000)
+  var planner = planner_for(10, [Segment { ..web, usual_per_million: 5000 }])
   batch = planner.record_exposure("web", 2000, start)
   for (failures, overdue, excess) in [(0, 15, 0), (15, 0, 5)] {
     planner.record_results(batch, Results { successes: 1985, failures })
-    expect planner.status(end).segments[0].overdue == overdue and excess_of(planner) == excess
+    expect planner.status(end).segments[0].overdue == overdue and excesses(planner) == [excess]
     expect planner.status(end).remaining == 5.0
     expect "{planner.preview(end)}" == "stage: web +571"
   }
 
   _ = planner.next_stage(end)
-  expect excess_of(planner) == 5
+  expect excesses(planner) == [5]
 }
 
 const earlier_spent_save = `{"allowance":2,"waiting_period":86400,"confidence":"p95","ledgers":[`
@@ -218,9 +200,9 @@ const spent_save = `{"allowance":2,"waiting_period":86400,"confidence":"p95","le
   + `"stages_granted":0,"stays_spent":true}`
 
 test "a save says that the allowance stays spent, when its counts no longer show it" {
-  var planner = planner_for(2, 100_000, 500)
-  _ = run_batch(edit planner, 0, 2)
-  _ = run_batch(edit planner, 30, 0)
+  var planner = planner_for(2, [Segment { ..web, population: 500, usual_per_million: 100_000 }])
+  _ = run_batch(edit planner, "web", 0, 2)
+  _ = run_batch(edit planner, "web", 30, 0)
   expect json.encode(planner) == spent_save
   expect json.decode_saved<Planner>(spent_save) == planner
 }

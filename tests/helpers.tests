@@ -1,0 +1,43 @@
+// What the tests of the planner share.
+
+import json
+import ramp { Answer, BatchId, Grant, Planner, Policy, Results, Segment }
+
+pub const million = 1_000_000
+
+// This is the largest count, and the default population.
+pub const trillion = million * million
+
+// The waiting period of a batch that's exposed at `start` is over at `end`.
+pub const start = Moment.epoch()
+pub const end = start + 24h
+
+pub const web = Segment { name: "web" }
+pub const phone = Segment { name: "phone" }
+
+pub fn planner_for(allowance: Int, segments: [Segment] = [web]) -> Planner {
+  Planner.new(Policy { allowance, waiting_period: 24h }, segments)
+}
+
+// Exposes a batch, and reports all of its results at once.
+pub fn run_batch(
+  edit planner: Planner,
+  segment: Str,
+  successes: Int,
+  failures: Int,
+  at: Moment = start,
+) -> BatchId {
+  batch = planner.record_exposure(segment, successes + failures, at)
+  planner.record_results(batch, Results { successes, failures })
+  batch
+}
+
+pub fn restored(planner: Planner) -> Planner { json.decode_saved<Planner>(json.encode(planner)) }
+
+// A stage in a ramp whose only segment is the web.
+pub fn stage_of(headcount: Int) -> Answer { :stage([Grant { segment: "web", headcount }]) }
+
+// Each segment's excess failures, in the listed order.
+pub fn excesses(planner: Planner) -> List<Int> {
+  planner.status(end).segments.map(segment => segment.excess_failures)
+}
