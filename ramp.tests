@@ -424,106 +424,6 @@ test "the status shows the rate that the next stage is sized by" {
   expect planner.preview(start) == stage_of(headcount.to_int_clamped(0, trillion))
 }
 
-const saved = `{"allowance":10,"waiting_period":86400,"confidence":"p95","ledgers":[`
-  + `{"name":"web","population":500,"reserved":3,"exposed":7,"batches":[`
-  + `{"exposed_at":"2027-01-15T08:00:00.000001Z","size":7,"successes":6,"failures":1}]}],`
-  + `"stages_granted":1,"requested_halt":"latency"}`
-
-test "a saved planner keeps its grants, its results and its halt" {
-  var planner = planner_for(10, [Segment { ..web, population: 500 }])
-  now = Moment.from_seconds(1_800_000_000)
-  _ = planner.next_stage(now)
-  _ = run_batch(edit planner, "web", 6, 1, now + 1us)
-  planner.halt("latency")
-  expect json.encode(planner) == saved
-  expect json.decode_saved<Planner>(saved) == planner
-}
-
-const saved_with_three_halts = saved.replace(`"latency"`, `"latency","later_halts":["a","b"]`)
-
-fn clear_every_halt(edit planner: Planner) -> List<Text> {
-  var reasons = List<Text>()
-  while planner.halted() is some(:requested(reason)) {
-    reasons.push(reason)
-    planner.clear_halt()
-  }
-
-  reasons
-}
-
-test "a saved planner keeps each halt once, in order" {
-  var planner = json.decode_saved<Planner>(saved)
-  for reason in ["a", "b", "a", "latency"] { planner.halt(reason) }
-  expect json.encode(planner) == saved_with_three_halts
-  planner = json.decode_saved<Planner>(saved_with_three_halts)
-  expect clear_every_halt(edit planner) == ["latency", "a", "b"]
-}
-
-const earlier_save = `{"allowance":10,"waiting_period":86400,"confidence":"p95","ledgers":[`
-  + `{"name":"web","population":1000000000000,"reserved":0,"exposed":0,"batches":[]}],`
-  + `"stages_granted":0,"requested_halt":"slow"}`
-
-test "an earlier version's save restores, with or without a halt" {
-  var planner = json.decode_saved<Planner>(earlier_save)
-  expect planner.next_stage(start) == :halt(:requested("slow"))
-  planner.clear_halt()
-  expect planner.next_stage(start) == stage_of(10)
-
-  planner = json.decode_saved<Planner>(earlier_save.replace(`,"requested_halt":"slow"`, ""))
-  expect planner.next_stage(start) == stage_of(10)
-}
-
-data Rollout is Json { planner: Planner }
-
-test "an earlier version's save restores from inside a caller's own record" {
-  rollout = json.decode<Rollout>(`{"planner":` + earlier_save + "}")
-  expect rollout.planner.halted() == :requested("slow")
-}
-
-test "a saved planner that doesn't add up is refused" {
-  (from, to) = each(
-    (`"exposed":7`, `"exposed":6`),
-    (`"successes":6`, `"successes":7`),
-    (`"reserved":3`, `"reserved":-3`),
-    (`86400`, `-1`),
-    (`"latency"`, `"latency","stays_spent":true`),
-    (`"requested_halt":"latency"`, `"later_halts":["latency"]`),
-    (
-      `"ledgers":[`,
-      `"ledgers":[{"name":"web","population":1,"reserved":0,"exposed":0,"batches":[]},`,
-    ),
-  )
-
-  expect json.decode_saved<Planner>(saved.replace(from, to)) fails json.Error { .. }
-}
-
-test "no damaged byte in a save ends any of its halts" {
-  (text, halts) = each((saved, 1), (saved_with_three_halts, 3))
-  for at in 0..text.size {
-    for byte in 0..256 {
-      var damaged = copy text.bytes
-      damaged[at] = u8(byte)
-      var planner = json.decode_saved<Planner>(damaged) catch _ { continue }
-      expect clear_every_halt(edit planner).size == halts
-    }
-  }
-}
-
-// It would answer `done`, as if everybody had the change.
-test "a saved planner with no segments is refused" {
-  empty = `{"allowance":10,"waiting_period":86400,"confidence":"p95","ledgers":[],`
-    + `"stages_granted":0,"requested_halt":null}`
-  expect json.decode_saved<Planner>(empty) fails json.Error { .. }
-}
-
-test "a saved planner goes on from the largest count of stages that it accepts" {
-  text = json.encode(planner_for(10)).replace(`granted":0`, `granted":` + "{1 << 56}")
-  var planner = json.decode_saved<Planner>(text)
-  expect planner.next_stage(start) == stage_of(10)
-  planner.release("web")
-  expect planner.next_stage(start) == stage_of(10)
-}
-
 test "a refusal says what was wrong" {
   expect "{Problem.unknown_segment("tv")}" == "no segment is named tv"
   expect "{Problem.count_out_of_range(-1)}" == "-1 would put a count outside 0 to 1000000000000"

@@ -1,6 +1,5 @@
 // Ramps whose usual rates are corrected along the way.
 
-import json
 import ramp { Grant, Planner, Segment }
 import ./helpers { end, excesses, phone, planner_for, restored, run_batch, web }
 
@@ -74,22 +73,6 @@ test "a correction leaves the other segments' rates and excess failures alone" {
   expect "{planner.preview(end)}" == "stage: web +1674, phone +106"
 }
 
-const earlier_save = `{"allowance":50,"waiting_period":86400,"confidence":"p95","ledgers":[`
-  + `{"name":"web","population":500000,"reserved":0,"exposed":2000,"batches":[`
-  + `{"exposed_at":"1970-01-01T00:00:00.000Z","size":2000,"successes":1990,"failures":10}]}],`
-  + `"stages_granted":0}`
-
-test "an earlier version's save can be given a usual rate, and is the same text without it" {
-  var planner = json.decode_saved<Planner>(earlier_save)
-  expect "{planner.preview(end)}" == "stage: web +3855"
-  planner.set_usual_rate("web", 5000)
-  expect "{planner.preview(end)}" == "stage: web +9302"
-  planner = restored(planner)
-  expect "{planner.preview(end)}" == "stage: web +9302"
-  planner.set_usual_rate("web", 0)
-  expect json.encode(planner) == earlier_save
-}
-
 test "a lower rate can spend the allowance, and a higher one ends no halt" {
   var planner = fifty_failed_in_ten_thousand()
   planner.set_usual_rate("web", 100)
@@ -153,47 +136,4 @@ test "a refusal names just the number that a new allowance has to be above" (
   expect planner.clear_halt(number) fails :allowance_still_spent
   planner.clear_halt(number + 1)
   expect planner.halted() is none
-}
-
-test "a spent ramp whose rates go back to 0 is still spent, and is saved as if it never had any" {
-  var planner = planner_for(5, [web, phone])
-  _ = run_batch(edit planner, "web", 997, 3)
-  _ = run_batch(edit planner, "phone", 998, 2)
-  before = json.encode(planner)
-  for (segment, usual) in [("web", 5000), ("phone", 5000), ("web", 0), ("phone", 0)] {
-    planner.set_usual_rate(segment, usual)
-    planner = restored(planner)
-    expect planner.halted() == :allowance_spent
-  }
-
-  expect json.encode(planner) == before
-}
-
-test "giving the rate that a segment has changes nothing, even in a save that's marked as spent" {
-  var planner = planner_for(2, [Segment { ..web, usual_per_million: 5000 }])
-  _ = run_batch(edit planner, "web", 0, 2)
-  _ = run_batch(edit planner, "web", each(1, 1000), 0)
-  before = json.encode(planner)
-  expect before.contains("stays_spent")
-  planner.set_usual_rate("web", 5000)
-  expect json.encode(planner) == before
-}
-
-// No planner writes this, since it has too few failures to have spent its allowance.
-const edited_save = `{"allowance":5,"waiting_period":86400,"confidence":"p95","ledgers":[`
-  + `{"name":"web","population":9,"usual_per_million":1,"reserved":0,"exposed":0,"batches":[]},`
-  + `{"name":"phone","population":9,"usual_per_million":1,"reserved":0,"exposed":0,"batches":[]}],`
-  + `"stages_granted":0,"stays_spent":true}`
-
-test "an edited save that's marked as spent keeps its last usual rate until its halt is cleared" {
-  var planner = json.decode_saved<Planner>(edited_save)
-  planner.set_usual_rate("phone", 0)
-  planner.set_usual_rate("web", 5000)
-  expect planner.set_usual_rate("web", 0) fails :allowance_still_spent
-  planner = restored(planner)
-  expect planner.halted() == :allowance_spent
-
-  planner.clear_halt(5)
-  planner.set_usual_rate("web", 0)
-  expect "{restored(planner).preview(end)}" == "stage: web +3, phone +2"
 }

@@ -41,3 +41,20 @@ pub fn stage_of(headcount: Int) -> Answer { :stage([Grant { segment: "web", head
 pub fn excesses(planner: Planner) -> List<Int> {
   planner.status(end).segments.map(segment => segment.excess_failures)
 }
+
+// Takes a stage if there is one, and returns the grants that aren't empty.
+pub fn take_stage(edit planner: Planner, now: Moment) -> List<Grant> {
+  :stage(grants) = planner.next_stage(now) else return []
+  grants.filter(grant => grant.headcount > 0)
+}
+
+pub fn words_for(grants: [Grant]) -> Text {
+  grants.map(grant => "{grant.segment} +{grant.headcount}").join(", ")
+}
+
+// Takes a stage at `end`, gives it all back, and returns it in words.
+pub fn release_stage(edit planner: Planner) -> Text {
+  grants = take_stage(edit planner, end)
+  for grant in grants { planner.release(grant.segment) }
+  words_for(grants)
+}

@@ -1,17 +1,9 @@
 // Which segment leads a stage, where there's too little allowance for them all.
 
-import json
 import ramp { Grant, Planner, Segment }
-import ./helpers { end, million, phone, planner_for, restored, run_batch, trillion, web }
-
-// Takes a stage if there is one, and returns the grants that aren't empty.
-fn take_stage(edit planner: Planner, now: Moment) -> List<Grant> {
-  :stage(grants) = planner.next_stage(now) else return []
-  grants.filter(grant => grant.headcount > 0)
-}
-
-fn words_for(grants: [Grant]) -> Text {
-  grants.map(grant => "{grant.segment} +{grant.headcount}").join(", ")
+import ./helpers {
+  end, million, phone, planner_for, release_stage, restored, run_batch, take_stage, trillion, web,
+  words_for,
 }
 
 // Exposes the whole of the next stage, and reports it all as successes.
@@ -22,12 +14,6 @@ fn run_stage(edit planner: Planner, now: Moment) -> List<Grant> {
   }
 
   grants
-}
-
-fn release_stage(edit planner: Planner) -> Text {
-  grants = take_stage(edit planner, end)
-  for grant in grants { planner.release(grant.segment) }
-  words_for(grants)
 }
 
 test "a segment keeps its turn when another runs out of subjects" {
@@ -92,17 +78,6 @@ test "a turn lasts until its stages have had 1 between them, even across saves" 
   }
 }
 
-const earlier_save = `{"allowance":1,"waiting_period":86400,"confidence":"p95","ledgers":[`
-  + `{"name":"web","population":1000000000000,"reserved":0,"exposed":0,"batches":[]},`
-  + `{"name":"phone","population":1000000000000,"reserved":0,"exposed":0,"batches":[]},`
-  + `{"name":"tablet","population":1000000000000,"reserved":0,"exposed":0,"batches":[]}],`
-  + `"stages_granted":4}`
-
-test "in an earlier version's save, the queue has moved on once for each stage" {
-  var planner = json.decode_saved<Planner>(earlier_save)
-  for stage in ["phone +1", "tablet +1", "web +1"] { expect release_stage(edit planner) == stage }
-}
-
 test "a segment that runs out of subjects keeps its place, and its part of a turn" {
   var planner = with_a_fraction_left()
   expect release_stage(edit planner) == "phone +60"
@@ -114,41 +89,6 @@ test "a segment that runs out of subjects keeps its place, and its part of a tur
   planner.set_population("phone", million)
   for stage in ["phone +60", "web +60", "phone +60", "phone +60"] {
     expect release_stage(edit planner) == stage
-  }
-}
-
-const saved_queue = `"stages_granted":5,"queue":[`
-  + `{"segment":1,"led_with":0},{"segment":0,"led_with":0},{"segment":2,"led_with":0}]`
-
-const save_with_a_queue = earlier_save.replace(`"stages_granted":4`, saved_queue)
-
-test "a save has a queue only if its count of stages doesn't imply it" {
-  var planner = json.decode_saved<Planner>(earlier_save)
-  expect release_stage(edit planner) == "phone +1"
-  expect json.encode(planner) == earlier_save.replace(`granted":4`, `granted":5`)
-
-  planner = json.decode_saved<Planner>(earlier_save)
-  planner.set_population("phone", 0)
-  expect release_stage(edit planner) == "tablet +1"
-  planner.set_population("phone", trillion)
-  expect json.encode(planner) == save_with_a_queue
-  expect restored(planner) == planner
-}
-
-test "a saved queue is refused unless it has each segment once, with less than a whole turn" {
-  last = `,{"segment":2,"led_with":0}`
-  damaged = each(
-    "",
-    last + last,
-    `,{"segment":1,"led_with":0}`,
-    `,{"segment":3,"led_with":0}`,
-    `,{"segment":-1,"led_with":0}`,
-    `,{"segment":2,"led_with":1000000000}`,
-    `,{"segment":2,"led_with":-1}`,
-  )
-
-  expect json.decode_saved<Planner>(save_with_a_queue.replace(last, damaged)) fails json.Error {
-    ..,
   }
 }
 

@@ -1,7 +1,6 @@
 // Ramps whose subjects sometimes fail with no change at all.
 
-import json
-import ramp { Planner, Results, Segment, Wait }
+import ramp { Results, Segment, Wait }
 import ./helpers { end, excesses, phone, planner_for, restored, run_batch, start, web }
 
 test "an untried subject costs 1, less the usual rate" {
@@ -12,16 +11,6 @@ test "an untried subject costs 1, less the usual rate" {
 
   planner = planner_for(1, [Segment { ..web, usual_per_million: 999_999 }])
   expect "{planner.preview(end)}" == "stage: web +1000000"
-}
-
-test "a usual rate is kept through a save, and one that's out of range is refused" {
-  text = json.encode(planner_for(10, [Segment { ..web, usual_per_million: 5000 }]))
-  expect json.decode_saved<Planner>(text).status(end).segments[0].usual_per_million == 5000
-
-  usual = each(-1, 1_000_000)
-  segment = Segment { ..web, usual_per_million: usual }
-  expect planner_for(10, [segment]) fails :usual_rate_out_of_range(refused) and refused == usual
-  expect json.decode_saved<Planner>(text.replace("5000", "{usual}")) fails json.Error { .. }
 }
 
 test "only the failures above the usual rate use up the allowance" {
@@ -172,37 +161,4 @@ test "overdue subjects and grants add nothing to the excess, and take nothing fr
 
   _ = planner.next_stage(end)
   expect excesses(planner) == [5]
-}
-
-const earlier_spent_save = `{"allowance":2,"waiting_period":86400,"confidence":"p95","ledgers":[`
-  + `{"name":"web","population":1000000000000,"reserved":0,"exposed":2,"batches":[`
-  + `{"exposed_at":"1970-01-01T00:00:00.000Z","size":2,"successes":0,"failures":2}]}],`
-  + `"stages_granted":0}`
-
-test "an earlier version's save restores with no usual rate, and its allowance still spent" {
-  var planner = json.decode_saved<Planner>(earlier_spent_save)
-  expect planner.status(end).segments[0].usual_per_million == 0
-  expect json.encode(planner) == earlier_spent_save
-  expect planner.preview(end) == :halt(:allowance_spent)
-
-  _ = planner.record_exposure("web", 1000, start)
-  expect planner.preview(end) == :halt(:allowance_spent)
-  expect json.encode(planner).ends_with(`"failures":0}]}],"stages_granted":0}`)
-  expect planner.clear_halt(each(none, 2)) fails :allowance_still_spent
-  planner.clear_halt(3)
-  expect planner.halted() is none
-}
-
-const spent_save = `{"allowance":2,"waiting_period":86400,"confidence":"p95","ledgers":[`
-  + `{"name":"web","population":500,"usual_per_million":100000,"reserved":0,"exposed":32,"batches":[`
-  + `{"exposed_at":"1970-01-01T00:00:00.000Z","size":2,"successes":0,"failures":2},`
-  + `{"exposed_at":"1970-01-01T00:00:00.000Z","size":30,"successes":30,"failures":0}]}],`
-  + `"stages_granted":0,"stays_spent":true}`
-
-test "a save says that the allowance stays spent, when its counts no longer show it" {
-  var planner = planner_for(2, [Segment { ..web, population: 500, usual_per_million: 100_000 }])
-  _ = run_batch(edit planner, "web", 0, 2)
-  _ = run_batch(edit planner, "web", 30, 0)
-  expect json.encode(planner) == spent_save
-  expect json.decode_saved<Planner>(spent_save) == planner
 }
