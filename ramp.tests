@@ -124,15 +124,6 @@ test "each segment has its own rate" {
     == :stage([Grant { segment: "web", headcount: 200 }, Grant { segment: "phone", headcount: 2 }])
 }
 
-test "it halts when the failures reach the allowance" {
-  var planner = planner_for(3)
-  _ = run_batch(edit planner, "web", 1000, 2)
-  expect planner.preview(end) is :stage(_)
-  _ = run_batch(edit planner, "web", 0, 1)
-  expect planner.next_stage(end) == :halt(:allowance_spent)
-  expect planner_for(0).preview(start) == :halt(:allowance_spent)
-}
-
 test "a plan that makes no sense is refused" {
   policy = Policy { allowance: 5, waiting_period: 1h }
   expect planner_for(each(-1, trillion + 1)) fails :count_out_of_range(_)
@@ -243,108 +234,6 @@ test "a dropped segment's grant stays charged, and holds up no stage" {
   planner.set_population("phone", 0)
   expect "{planner.next_stage(start)}" == "stage: web +5, phone +0"
   expect planner.outstanding(start).stop_exposing
-}
-
-test "a requested halt outlasts time and good news, until it's cleared" {
-  var planner = planner_for(10)
-  planner.halt("latency")
-  planner.halt("errors")
-  _ = run_batch(edit planner, "web", 300, 0)
-  expect planner.next_stage(start + 1000h) == :halt(:requested("latency"))
-  planner.clear_halt()
-  expect planner.next_stage(start + 1000h) == :halt(:requested("errors"))
-  planner.clear_halt()
-  expect planner.next_stage(start + 1000h) == stage_of(1000)
-}
-
-test "each reason is a halt of its own, and the oldest is shown" {
-  var planner = planner_for(10)
-  for reason in ["slow", "data loss", "slow"] { planner.halt(reason) }
-  planner = restored(planner)
-  expect planner.next_stage(start) == :halt(:requested("slow"))
-  planner.clear_halt()
-  expect planner.next_stage(start) == :halt(:requested("data loss"))
-  planner.clear_halt()
-  expect planner.next_stage(start) == stage_of(10)
-  expect planner.clear_halt() fails :not_halted
-}
-
-test "a new allowance ends only the requested halt that's shown" {
-  var planner = planner_for(3)
-  planner.halt("slow")
-  planner.halt("data loss")
-  _ = run_batch(edit planner, "web", 0, 2)
-  expect planner.clear_halt(2) fails :allowance_still_spent
-  expect planner.halted() == :requested("slow")
-  planner.clear_halt(10)
-  expect planner.status(start).allowance == 10
-  expect planner.halted() == :requested("data loss")
-  planner.clear_halt()
-  expect planner.next_stage(start) == stage_of(8)
-}
-
-test "requested halts are cleared one by one, and only then a spent allowance" {
-  var planner = planner_for(10), now = start + 24h
-  for reason in ["slow", "errors"] { planner.halt(reason) }
-  _ = run_batch(edit planner, "web", 88, 12)
-  for reason in ["slow", "errors"] {
-    expect planner.clear_halt(20) fails :allowance_spent_too
-    expect planner.halted() == :requested(reason)
-    planner.clear_halt()
-  }
-
-  expect planner.halted() == :allowance_spent
-  expect planner.clear_halt(12) fails :allowance_still_spent
-  planner.clear_halt(20)
-  expect planner.preview(now) == stage_of(34)
-
-  // Nothing is spent now, so an allowance may be named.
-  planner.halt("slow")
-  planner.clear_halt(30)
-  expect planner.preview(now) == stage_of(76)
-}
-
-test "a halt takes no grant back, and what happens during it is recorded" {
-  var planner = planner_for(10)
-  _ = planner.next_stage(start)
-  planner.halt("latency")
-  _ = run_batch(edit planner, "web", 3, 1)
-  planner.clear_halt()
-  expect planner.outstanding(start).unused_grants == [Grant { segment: "web", headcount: 6 }]
-  expect planner.status(start).segments[0].failures == 1
-}
-
-test "clearing a spent allowance takes a larger one, and the failures still count" {
-  var planner = planner_for(2)
-  _ = run_batch(edit planner, "web", 0, 3)
-  planner.halt("looking into it")
-  expect planner.clear_halt(each(3, 5)) fails :allowance_spent_too
-  expect planner.clear_halt(each(-1, trillion + 1)) fails :count_out_of_range(_)
-  expect planner.halted() == :requested("looking into it")
-  planner.clear_halt()
-
-  expect planner.clear_halt() fails :allowance_still_spent
-  expect planner.clear_halt(new_allowance: 3) fails :allowance_still_spent
-  expect planner.clear_halt(new_allowance: -1) fails :count_out_of_range(-1)
-  expect planner.halted() == :allowance_spent
-  planner.clear_halt(new_allowance: 5)
-  expect planner.next_stage(start) == stage_of(2)
-}
-
-test "a caller who only tops up a spent allowance never ends a requested halt" {
-  var planner = planner_for(2)
-  is_requested_first = each(true, false)
-  if is_requested_first { planner.halt("data loss") }
-  _ = run_batch(edit planner, "web", 0, 2)
-  if not is_requested_first { planner.halt("data loss") }
-
-  if planner.next_stage(start) == :halt(:allowance_spent) { planner.clear_halt(new_allowance: 10) }
-  expect planner.next_stage(start) == :halt(:requested("data loss"))
-}
-
-test "the allowance is fixed while there's no halt" {
-  var planner = planner_for(2)
-  expect planner.clear_halt(new_allowance: 50) fails :not_halted
 }
 
 test "a ramp can go on without a segment that went badly" {

@@ -58,3 +58,10 @@ pub fn release_stage(edit planner: Planner) -> Text {
   for grant in grants { planner.release(grant.segment) }
   words_for(grants)
 }
+
+// All 50 are usual, so the whole allowance of 50 remains.
+pub fn fifty_failed_in_ten_thousand() -> Planner {
+  var planner = planner_for(50, [Segment { ..web, population: 500_000, usual_per_million: 5000 }])
+  _ = run_batch(edit planner, "web", 9950, 50)
+  planner
+}

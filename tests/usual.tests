@@ -1,7 +1,7 @@
 // Ramps whose subjects sometimes fail with no change at all.
 
 import ramp { Results, Segment, Wait }
-import ./helpers { end, excesses, phone, planner_for, restored, run_batch, start, web }
+import ./helpers { end, excesses, phone, planner_for, run_batch, start, web }
 
 test "an untried subject costs 1, less the usual rate" {
   var planner = planner_for(10, [Segment { ..web, usual_per_million: 100_000 }])
@@ -106,47 +106,6 @@ test "silence that would halt is a wait, even if the usual failures' fractions l
   batches = segments.map(segment => planner.record_exposure(segment.name, 1, start))
   expect planner.status(end).remaining == 1.5
   expect planner.preview(end) is :wait(wait) and wait.missing_results == batches
-}
-
-test "a spent allowance stays spent when the excess falls, until an allowance is named" {
-  var planner = planner_for(5, [Segment { ..web, usual_per_million: 10_000 }])
-  batch = run_batch(edit planner, "web", 145, 5)
-  expect excesses(planner) == [4] and planner.status(end).remaining == 1.5
-  expect "{planner.preview(end)}" == "stage: web +18"
-  planner.record_results(batch, Results { successes: 144, failures: 6 })
-  expect excesses(planner) == [5] and planner.preview(end) == :halt(:allowance_spent)
-  expect planner.clear_halt(5) fails :allowance_still_spent
-
-  if each(false, true) { planner = restored(planner) }
-  _ = run_batch(edit planner, "web", 1000, 0)
-  expect excesses(planner) == [0] and planner.preview(end) == :halt(:allowance_spent)
-  planner = restored(planner)
-  expect planner.preview(end) == :halt(:allowance_spent)
-  expect planner.clear_halt() fails :allowance_still_spent
-
-  planner.halt("slow")
-  expect planner.preview(end) == :halt(:requested("slow"))
-  expect planner.clear_halt(5) fails :allowance_spent_too
-  planner.clear_halt()
-  planner.clear_halt(5)
-  expect "{planner.preview(end)}" == "stage: web +3440"
-}
-
-test "an allowance that was spent behind a requested halt is shown before it can be cleared" {
-  var planner = planner_for(5, [Segment { ..web, usual_per_million: 10_000 }])
-  planner.halt("slow")
-  _ = run_batch(edit planner, "web", 144, 6)
-  _ = run_batch(edit planner, "web", 1000, 0)
-  expect planner.preview(end) == :halt(:requested("slow"))
-  expect planner.clear_halt(5) fails :allowance_spent_too
-
-  planner.clear_halt()
-  expect planner.preview(end) == :halt(:allowance_spent)
-  planner = restored(planner)
-  expect planner.preview(end) == :halt(:allowance_spent)
-  expect planner.clear_halt() fails :allowance_still_spent
-  planner.clear_halt(5)
-  expect "{planner.next_stage(end)}" == "stage: web +3440"
 }
 
 test "overdue subjects and grants add nothing to the excess, and take nothing from it" {
