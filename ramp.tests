@@ -1,81 +1,7 @@
-import ./tests/helpers {
-  end, phone, planner_for, restored, run_batch, stage_of, start, trillion, web,
-}
+// The policy that a planner is given, and the words that it prints. The other tests are in tests/,
+// by subject.
 
-test "a subject is overdue from the end of its waiting period, until it has a result" {
-  var planner = planner_for(20, [Segment { ..web, population: 1_000_000 }])
-  batch = planner.record_exposure("web", 20, start)
-  planner.record_results(batch, Results { successes: 4, failures: 0 })
-  expect planner.preview(end - 1us) is :wait(wait) and wait.until == end
-  expect planner.status(end - 1us).segments[0] is SegmentStatus { overdue: 0, unsettled: 20, .. }
-
-  late = planner.status(end)
-  expect late.segments[0] is SegmentStatus { overdue: 16, failures: 0, unsettled: 0, .. }
-  expect late.segments[0].pessimistic_rate == 1.0 and late.remaining == 4.0
-  expect planner.preview(end) == stage_of(4)
-
-  planner.record_results(batch, Results { successes: 20, failures: 0 })
-  heard = planner.status(end).segments[0]
-  expect heard.overdue == 0 and heard.pessimistic_rate == 0.15
-  expect planner.next_stage(end) == stage_of(133)
-}
-
-test "overdue subjects hold up every segment as failures would, but cause no halt" {
-  var planner = planner_for(10, [web, phone])
-
-  batch = planner.record_exposure("web", 300, start)
-  planner.record_results(batch, Results { successes: 288, failures: 0 })
-  late = planner.status(end)
-  expect late.segments[0].overdue == 12 and late.segments[0].pessimistic_rate == 0.0783
-  expect late.remaining == -2.0
-  expect planner.next_stage(end) == :wait(Wait {
-    until: none,
-    missing_results: [batch],
-    unused_grants: [],
-    stop_exposing: false,
-  })
-
-  expect planner.halted() is none
-  expect planner.clear_halt() fails :not_halted
-
-  for failures in [0, 2] {
-    planner.record_results(batch, Results { successes: 298, failures })
-    expect planner.status(end).remaining == 8.0
-    expect "{planner.preview(end)}" == "stage: web +141, phone +4"
-  }
-}
-
-test "overdue subjects don't keep a halt from being cleared, but do keep a ramp from being done" {
-  var planner = planner_for(2, [Segment { ..web, population: 5 }])
-  batch = planner.record_exposure("web", 5, start)
-  planner.halt("latency")
-  planner.clear_halt()
-  expect planner.next_stage(end) is :wait(wait) and wait.missing_results == [batch]
-  planner.record_results(batch, Results { successes: 4, failures: 1 })
-  expect planner.next_stage(end) == :done
-}
-
-// Asks once a day. This share of each batch succeeds, and the rest is never heard from.
-fn exposed_in_a_month(percent_heard: Int) -> Int {
-  var planner = planner_for(20, [Segment { ..web, population: 1_000_000 }])
-  for day in 0..30 {
-    now = start + day * 24h
-    answer = planner.next_stage(now)
-    expect answer is not :halt(_)
-    :stage(grants) = answer else continue
-    size = grants[0].headcount
-    batch = planner.record_exposure("web", size, now)
-    successes = (size * percent_heard).ceil_div(100)
-    planner.record_results(batch, Results { successes, failures: 0 })
-  }
-
-  planner.status(start).segments[0].exposed
-}
-
-test "silence stalls a ramp with no halt, even if one subject in five reports a success" {
-  expect exposed_in_a_month(0) == 20
-  expect exposed_in_a_month(20) == 52
-}
+import ./tests/helpers { planner_for, restored, run_batch, stage_of, start, trillion, web }
 
 test "a plan that makes no sense is refused" {
   policy = Policy { allowance: 5, waiting_period: 1h }
@@ -86,15 +12,6 @@ test "a plan that makes no sense is refused" {
   ]) fails :negative_waiting_period
   expect Planner.new(policy, []) fails :no_segments
   expect Planner.new(policy, [web, web]) fails :duplicate_segment("web")
-}
-
-test "a report about an unknown segment is refused" {
-  var planner = planner_for(5)
-  expect planner.record_exposure("Web", 1, start) fails :unknown_segment("Web")
-  expect planner.record_results(
-    BatchId { segment: "tv", number: 0 },
-    Results { successes: 0, failures: 1 },
-  ) fails :unknown_segment("tv")
 }
 
 // Makes each call that could disturb the policy, and leaves 1000 successes and no grant.
@@ -131,37 +48,6 @@ test "the confidence is the one that was chosen, after any call" {
   var planner = Planner.new(policy, [web])
   use_every_call(edit planner)
   expect planner.next_stage(start) == stage_of(headcount_after_1000_successes(confidence))
-}
-
-test "the status shows what's charged, and a batch reads back as it was reported" {
-  var planner = planner_for(10)
-  _ = run_batch(edit planner, "web", 999, 1)
-  batch = run_batch(edit planner, "web", 2000, 0, start + 1h)
-  shown = SegmentStatus {
-    name: "web",
-    usual_per_million: 0,
-    exposed: 3000,
-    matured_successes: 999,
-    failures: 1,
-    excess_failures: 1,
-    overdue: 0,
-    unsettled: 2000,
-    pessimistic_rate: 0.00645,
-  }
-
-  expect planner.status(end) == Status { allowance: 10, remaining: -3.9, segments: [shown] }
-  expect planner.find_batch(batch)
-    == Batch { exposed_at: start + 1h, size: 2000, successes: 2000, failures: 0 }
-  expect planner.find_batch(BatchId { ..batch, number: 2 }) is none
-}
-
-test "the status shows the rate that the next stage is sized by" {
-  policy = Policy { allowance: 10, waiting_period: 0s, confidence: each(Confidence.all) }
-  var planner = Planner.new(policy, [web])
-  _ = run_batch(edit planner, "web", 999, 1)
-  status = planner.status(start)
-  headcount = (status.remaining / status.segments[0].pessimistic_rate).floor()
-  expect planner.preview(start) == stage_of(headcount.to_int_clamped(0, trillion))
 }
 
 test "a refusal says what was wrong" {

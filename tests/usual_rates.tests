@@ -1,7 +1,9 @@
 // Ramps whose subjects sometimes fail with no change at all.
 
-import ramp { Results, Segment, Wait }
-import ./helpers { end, excesses, phone, planner_for, run_batch, start, web }
+import ramp { Grant, Results, Segment }
+import ./helpers {
+  end, excesses, fifty_failed_in_ten_thousand, phone, planner_for, run_batch, start, web,
+}
 
 test "an untried subject costs 1, less the usual rate" {
   var planner = planner_for(10, [Segment { ..web, usual_per_million: 100_000 }])
@@ -73,51 +75,68 @@ test "a segment that does better than usual gets everybody, but pays for no othe
   }
 }
 
-test "silence releases nobody where bad news would halt, and stops a grant" {
-  (phone_usual, remaining) = each((0, 0.0), (50_000, 0.5))
-  var planner = planner_for(10, [
-    Segment { ..web, population: 700_000, usual_per_million: 5000 },
-    Segment { ..phone, usual_per_million: phone_usual },
-  ])
+// Correcting a usual rate.
 
-  _ = run_batch(edit planner, "web", 600, 0)
-  phones = planner.record_exposure("phone", 10, start)
-  expect planner.status(end).remaining == remaining
-  expect planner.next_stage(end) == :wait(Wait {
-    until: none,
-    missing_results: [phones],
-    unused_grants: [],
-    stop_exposing: false,
-  })
-
-  planner.record_results(phones, Results { successes: 1, failures: 0 })
-  expect "{planner.next_stage(end)}" == "stage: web +699400, phone +0"
-  expect not planner.outstanding(end).stop_exposing
-
-  planner.record_results(phones, Results { successes: 0, failures: 0 })
-  expect planner.status(end).remaining == remaining
-  expect planner.preview(end) is :wait(wait) and wait.stop_exposing
-  expect planner.halted() is none
-}
-
-test "silence that would halt is a wait, even if the usual failures' fractions leave 1 or more" {
-  segments = ["web", "phone", "tablet"].map(name => Segment { name, usual_per_million: 500_000 })
-  var planner = planner_for(3, segments)
-  batches = segments.map(segment => planner.record_exposure(segment.name, 1, start))
-  expect planner.status(end).remaining == 1.5
-  expect planner.preview(end) is :wait(wait) and wait.missing_results == batches
-}
-
-test "overdue subjects and grants add nothing to the excess, and take nothing from it" {
-  var planner = planner_for(10, [Segment { ..web, usual_per_million: 5000 }])
-  batch = planner.record_exposure("web", 2000, start)
-  for (failures, overdue, excess) in [(0, 15, 0), (15, 0, 5)] {
-    planner.record_results(batch, Results { successes: 1985, failures })
-    expect planner.status(end).segments[0].overdue == overdue and excesses(planner) == [excess]
-    expect planner.status(end).remaining == 5.0
-    expect "{planner.preview(end)}" == "stage: web +571"
+test "a usual rate can be set, and taken back to 0" {
+  var planner = planner_for(10)
+  expect "{planner.preview(end)}" == "stage: web +10"
+  for (usual, answer) in [(100_000, "stage: web +11"), (0, "stage: web +10")] {
+    planner.set_usual_rate("web", usual)
+    expect planner.status(end).segments[0].usual_per_million == usual
+    expect "{planner.preview(end)}" == answer
   }
+}
 
-  _ = planner.next_stage(end)
-  expect excesses(planner) == [5]
+test "an unknown segment is refused, and then a rate that's out of range" {
+  var planner = planner_for(10)
+  before = planner
+  usual = each(-1, 1_000_000)
+  expect planner.set_usual_rate("web", usual) fails :usual_rate_out_of_range(refused)
+    and refused == usual
+  expect planner.set_usual_rate("tablet", each(5000, -1)) fails :unknown_segment("tablet")
+  expect planner == before
+}
+
+test "a correction covers the subjects who already have the change" {
+  var planner = fifty_failed_in_ten_thousand()
+  for (usual, excess, remaining, answer) in [
+    (4000, 10, 40.0, "stage: web +13188"),
+    (6000, 0, 50.0, "stage: web +58083"),
+    (5000, 0, 50.0, "stage: web +24594"),
+  ] {
+    planner.set_usual_rate("web", usual)
+    status = planner.status(end)
+    expect status.segments[0].pessimistic_rate == 0.007033
+    expect excesses(planner) == [excess] and status.remaining == remaining
+    expect "{planner.preview(end)}" == answer
+  }
+}
+
+test "a correction covers a grant, which may then no longer fit" {
+  var planner = fifty_failed_in_ten_thousand()
+  expect "{planner.next_stage(end)}" == "stage: web +24594"
+
+  planner.set_usual_rate("web", 4000)
+  expect planner.status(end).remaining == -34.593602
+  expect planner.preview(end) is :wait(wait)
+    and wait.unused_grants == [Grant { segment: "web", headcount: 24_594 }]
+    and wait.stop_exposing
+
+  planner.set_usual_rate("web", 6000)
+  expect planner.status(end).remaining == 34.594398
+  expect "{planner.preview(end)}" == "stage: web +33489"
+}
+
+test "a correction leaves the other segments' rates and excess failures alone" {
+  var planner = planner_for(20, [Segment { ..web, population: 100_000 }, phone])
+
+  _ = run_batch(edit planner, "web", 1990, 10)
+  _ = run_batch(edit planner, "phone", 98, 2)
+  expect planner.status(end).remaining == 8.0
+  expect "{planner.preview(end)}" == "stage: web +385, phone +47"
+
+  planner.set_usual_rate("web", 5000)
+  expect planner.status(end).segments.map(segment => segment.usual_per_million) == [5000, 0]
+  expect excesses(planner) == [0, 2] and planner.status(end).remaining == 18.0
+  expect "{planner.preview(end)}" == "stage: web +1674, phone +106"
 }
