@@ -2,8 +2,8 @@
 
 import ramp { Grant, Planner, Results, Segment }
 import ./helpers {
-  end, excesses, fifty_failed_in_ten_thousand, planner_for, restored, run_batch, stage_of, start,
-  trillion, web,
+  end, excesses, fifty_failed_in_ten_thousand, phone, planner_for, restored, run_batch, stage_of,
+  start, trillion, web,
 }
 
 // A spent allowance.
@@ -67,6 +67,22 @@ test "a lower rate can spend the allowance, and a higher one ends no halt" {
   expect "{planner.preview(end)}" == "stage: web +24594"
 }
 
+test "the order of two corrections decides whether the allowance is spent" {
+  var planner = planner_for(10, [Segment { ..web, usual_per_million: 10_000 }, phone])
+  _ = run_batch(edit planner, "web", 990, 10)
+  _ = run_batch(edit planner, "phone", 994, 6)
+  lower = ("web", 5000)
+  higher = ("phone", 6000)
+  (corrections, answer) = each(
+    ([lower, higher], "halt: the allowance is spent"),
+    ([higher, lower], "stage: web +190, phone +221"),
+  )
+
+  for (segment, usual) in corrections { planner.set_usual_rate(segment, usual) }
+  expect excesses(planner) == [5, 0] and planner.status(end).remaining == 5.0
+  expect "{planner.next_stage(end)}" == answer
+}
+
 // Requested halts.
 
 test "a requested halt outlasts time and good news, until it's cleared" {
@@ -91,6 +107,19 @@ test "each reason is a halt of its own, and the oldest is shown" {
   planner.clear_halt()
   expect planner.next_stage(start) == stage_of(10)
   expect planner.clear_halt() fails :not_halted
+}
+
+test "a reason that's requested again after it was cleared is the newest" {
+  var planner = planner_for(10)
+  for reason in ["slow", "errors"] { planner.halt(reason) }
+  planner.clear_halt()
+  planner.halt("slow")
+  for reason in ["errors", "slow"] {
+    expect planner.next_stage(end) == :halt(:requested(reason))
+    planner.clear_halt()
+  }
+
+  expect planner.next_stage(end) == stage_of(10)
 }
 
 test "a halt takes no grant back, and what happens during it is recorded" {

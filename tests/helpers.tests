@@ -1,7 +1,7 @@
 // What the tests of the planner share.
 
 import json
-import ramp { Answer, BatchId, Grant, Planner, Policy, Results, Segment }
+import ramp { Answer, BatchId, Grant, Planner, Policy, Results, Segment, Wait }
 
 pub const million = 1_000_000
 
@@ -36,6 +36,11 @@ pub fn restored(planner: Planner) -> Planner { json.decode_saved<Planner>(json.e
 
 // A stage in a ramp whose only segment is the web.
 pub fn stage_of(headcount: Int) -> Answer { :stage([Grant { segment: "web", headcount }]) }
+
+// A wait for these batches' results, and for nothing else.
+pub fn wait_for_results(missing_results: [BatchId]) -> Answer {
+  :wait(Wait { until: none, missing_results, unused_grants: [], stop_exposing: false })
+}
 
 // Each segment's excess failures, in the listed order.
 pub fn excesses(planner: Planner) -> List<Int> {

@@ -1,7 +1,9 @@
 // Subjects whose waiting period has ended with no result.
 
-import ramp { Results, Segment, SegmentStatus, Wait }
-import ./helpers { end, excesses, phone, planner_for, run_batch, stage_of, start, web }
+import ramp { Results, Segment, SegmentStatus }
+import ./helpers {
+  end, excesses, phone, planner_for, run_batch, stage_of, start, wait_for_results, web,
+}
 
 test "a subject is overdue from the end of its waiting period, until it has a result" {
   var planner = planner_for(20, [Segment { ..web, population: 1_000_000 }])
@@ -29,12 +31,7 @@ test "overdue subjects hold up every segment as failures would, but cause no hal
   late = planner.status(end)
   expect late.segments[0].overdue == 12 and late.segments[0].pessimistic_rate == 0.0783
   expect late.remaining == -2.0
-  expect planner.next_stage(end) == :wait(Wait {
-    until: none,
-    missing_results: [batch],
-    unused_grants: [],
-    stop_exposing: false,
-  })
+  expect planner.next_stage(end) == wait_for_results([batch])
 
   expect planner.halted() is none
   expect planner.clear_halt() fails :not_halted
@@ -88,12 +85,7 @@ test "silence releases nobody where bad news would halt, and stops a grant" {
   _ = run_batch(edit planner, "web", 600, 0)
   phones = planner.record_exposure("phone", 10, start)
   expect planner.status(end).remaining == remaining
-  expect planner.next_stage(end) == :wait(Wait {
-    until: none,
-    missing_results: [phones],
-    unused_grants: [],
-    stop_exposing: false,
-  })
+  expect planner.next_stage(end) == wait_for_results([phones])
 
   planner.record_results(phones, Results { successes: 1, failures: 0 })
   expect "{planner.next_stage(end)}" == "stage: web +699400, phone +0"

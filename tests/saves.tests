@@ -1,9 +1,10 @@
 // Saving and restoring a planner.
 
 import json { Json }
-import ramp { Planner, Segment }
+import ramp { Planner, Results, Segment }
 import ./helpers {
-  end, phone, planner_for, release_stage, restored, run_batch, stage_of, start, trillion, web,
+  end, excesses, phone, planner_for, release_stage, restored, run_batch, stage_of, start, trillion,
+  web,
 }
 
 // What a save holds.
@@ -89,6 +90,34 @@ test "giving the rate that a segment has changes nothing, even in a save that's 
   expect before.contains("stays_spent")
   planner.set_usual_rate("web", 5000)
   expect json.encode(planner) == before
+}
+
+const save_with_every_field = `{"allowance":1,"waiting_period":86400,"confidence":"p95","ledgers":[`
+  + `{"name":"web","population":300,"usual_per_million":100000,"reserved":0,"exposed":310,`
+  + `"batches":[{"exposed_at":"1970-01-01T00:00:00.000Z","size":300,"successes":269,"failures":31},`
+  + `{"exposed_at":"1970-01-01T00:00:00.000Z","size":10,"successes":0,"failures":0}]},`
+  + `{"name":"phone","population":1000000000000,"reserved":60,"exposed":340,`
+  + `"batches":[{"exposed_at":"1970-01-01T00:00:00.000Z","size":300,"successes":300,"failures":0},`
+  + `{"exposed_at":"1970-01-02T00:00:00.000Z","size":40,"successes":0,"failures":0}]}],`
+  + `"stages_granted":1,"requested_halt":"slow","later_halts":["errors"],"stays_spent":true,`
+  + `"queue":[{"segment":0,"led_with":0},{"segment":1,"led_with":600000000}]}`
+
+test "a save holds a usual rate, a grant, two halts, a spent allowance and a queue at once" {
+  var planner =
+    planner_for(1, [Segment { ..web, population: 300, usual_per_million: 100_000 }, phone])
+
+  batch = run_batch(edit planner, "web", 300, 0)
+  _ = run_batch(edit planner, "phone", 300, 0)
+  _ = planner.record_exposure("phone", 40, end)
+  expect "{planner.next_stage(end)}" == "stage: web +0, phone +60"
+  planner.record_results(batch, Results { successes: 269, failures: 31 })
+  _ = planner.record_exposure("web", 10, start)
+  for reason in ["slow", "errors"] { planner.halt(reason) }
+  expect json.encode(planner) == save_with_every_field
+
+  planner = json.decode_saved<Planner>(save_with_every_field)
+  expect clear_every_halt(edit planner) == ["slow", "errors"]
+  expect planner.next_stage(end) == :halt(:allowance_spent) and excesses(planner) == [0, 0]
 }
 
 // Earlier versions' saves, and the queue that they imply.

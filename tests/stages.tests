@@ -79,3 +79,19 @@ test "a ramp can go on without a segment that went badly" {
     == :stage([Grant { segment: "web", headcount: 0 }, Grant { segment: "phone", headcount: 6 }])
   expect planner.set_population("web", -1) fails :count_out_of_range(-1)
 }
+
+test "a ramp that's done goes on if its population grows, and halts on late failures" {
+  var planner = planner_for(10, [Segment { ..web, population: 300 }])
+  batch = planner.record_exposure("web", 300, start)
+  for successes in [100, 300, 100, 300] {
+    planner.record_results(batch, Results { successes, failures: 0 })
+  }
+
+  expect planner.next_stage(end) == :done
+  planner.set_population("web", 2000)
+  expect planner.preview(end) == stage_of(1000)
+
+  planner.set_population("web", 300)
+  planner.record_results(batch, Results { successes: 290, failures: 10 })
+  expect planner.next_stage(end) == :halt(:allowance_spent)
+}

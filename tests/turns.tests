@@ -78,6 +78,22 @@ test "a turn lasts until its stages have had 1 between them, even across saves" 
   }
 }
 
+test "a stage counts toward its leader's turn, even if the leader is granted nobody" {
+  var planner = planner_for(1, [
+    web,
+    Segment { name: "tablet" },
+    Segment { ..phone, population: 1000, usual_per_million: 10_000 },
+  ])
+
+  for name in ["tablet", "phone"] { _ = run_batch(edit planner, name, 300, 0) }
+  _ = planner.record_exposure("tablet", 40, end)
+  expect planner.status(end).remaining == 0.6
+  for tablets in [0, 0, 60] {
+    expect "{planner.next_stage(end)}" == "stage: web +0, tablet +{tablets}, phone +700"
+    planner.release("phone")
+  }
+}
+
 test "a segment that runs out of subjects keeps its place, and its part of a turn" {
   var planner = with_a_fraction_left()
   expect release_stage(edit planner) == "phone +60"
