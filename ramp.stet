@@ -16,7 +16,8 @@ import ./core/problem { checked_count, checked_usual }
 import ./core/sizing { Tally }
 import ./core/turns { Place }
 
-part planner/saving
+part planner/halts, planner/turns, planner/saving
+part terms/halts, terms/turns
 part terms, laws, proofs/ramp
 
 // How sure each segment's bound is to be at or above its true failure rate: :p80, :p90, :p95, :p99
@@ -98,19 +99,6 @@ pub Wait is Shown {
 
     waiting = parts.join(", and ")
     if @stop_exposing { "{waiting}: stop exposing and release the grants" } else { waiting }
-  }
-}
-
-pub type Halt =
-  | allowance_spent          // The excess failures have reached the allowance.
-  | requested(reason: Text)  // The caller called `halt`.
-
-pub Halt is Shown {
-  fn text(self) -> Text {
-    match self {
-      :allowance_spent => "the allowance is spent"
-      :requested(reason) => reason
-    }
   }
 }
 
@@ -581,78 +569,6 @@ pub fn Planner.outstanding(self, now: Moment) -> Wait {
   wait
 }
 
-// Returns why the ramp is halted, if it is. Requested halts come first, oldest first, and a spent
-// allowance waits behind them.
-pub fn Planner.halted(self) -> Halt? {
-  claim (result is not none) == (@standing_reasons().size > 0 or @has_spent_allowance())
-  claim if result is some(halt) {
-    halt == (@standing_reasons().first().map(why => Halt.requested(why)) else Halt.allowance_spent)
-  }
-
-  if @requested_halt is some(reason) { return :requested(reason) }
-  if @is_spent() { :allowance_spent } else { none }
-}
-
-// Halts the ramp for a reason of the caller's own. Each reason is a halt of its own, and one that
-// already stands changes nothing.
-pub fn Planner.halt(edit self, reason: Str) {
-  claim @halted() is not none
-  claim @standing_reasons().has(reason)
-
-  spec before = (old self).standing_reasons()
-  claim @standing_reasons() == if before.has(reason) { before } else { before + [reason] }
-
-  if @requested_halt is none {
-    @requested_halt = reason
-  } else if @requested_halt != reason {
-    @later_halts.push_unique(reason)
-  }
-}
-
-// Clears the halt that's shown, and no other. It forgets no failures, so a spent allowance needs a
-// `new_allowance`, which is the total for the whole ramp and has to exceed the excess failures as
-// they are now. It may be the same as the old one. While the spent allowance is behind a requested
-// halt, naming one is refused.
-pub fn Planner.clear_halt(edit self, new_allowance: Int? = none) fails Problem {
-  spec before = (old self).standing_reasons()
-  spec hides_a_spent_allowance = before.size > 0 and (old self).has_spent_allowance()
-  claim if succeeds {
-    @standing_reasons() == before[min(1, before.size)..]
-      and (@halted() is none) == (before.size <= 1 and not hides_a_spent_allowance)
-  } else {
-    identical(self, old self)
-  }
-
-  // Any halt can be cleared, and the allowance is then exactly what the caller asked for.
-  claim succeeds
-    == if new_allowance is some(wanted) {
-      (old self).halted() is not none
-        and not hides_a_spent_allowance
-        and is_count(wanted)
-        and wanted > (old self).excess()
-    } else {
-      before.size > 0
-    }
-
-  claim if succeeds {
-    @allowance == (new_allowance else old @allowance)
-      and @has_spent_allowance() == hides_a_spent_allowance
-  }
-
-  shown = @halted() else fail Problem.not_halted
-  if new_allowance is some(named) {
-    allowance = checked_count(named)
-    if shown is :requested(_) and @is_spent() { fail Problem.allowance_spent_too }
-    if @excess_failures() >= allowance { fail Problem.allowance_still_spent }
-    @allowance = allowance
-    @stays_spent = false
-  } else if shown == :allowance_spent {
-    fail Problem.allowance_still_spent
-  }
-
-  @requested_halt = if @later_halts.is_empty() { none } else { @later_halts.remove(0) }
-}
-
 // Changes how many subjects a segment has. With 0, it's granted no more, and its exposures and
 // failures still count. So does its grant, and if that no longer fits, a wait says to stop.
 pub fn Planner.set_population(edit self, segment: Str, population: Int) fails Problem {
@@ -790,34 +706,6 @@ fn Planner.tallies(self, now: Moment) -> List<Tally> {
   @ledgers.map(ledger => ledger.tally(now, @waiting_period))
 }
 
-fn Planner.queue(self) -> List<Place> {
-  claim turns.has_each_once(result, @ledgers.size)
-
-  @explicit_queue else turns.rotated(@ledgers.size, @stages_granted)
-}
-
-// Returns the first place in the queue whose segment has subjects left.
-fn Planner.leading_place(self) -> Size? {
-  claim (result is none) == @ledgers.all(ledger => room_in(ledger) == 0)
-  claim if result is some(at) { @is_leading(at) }
-
-  proof pigeonhole_in_range(@queue(), place => place.segment, 0, @ledgers.size)
-  @queue().find_where(place => @ledgers[place.segment].has_room())
-}
-
-// Moves the queue on for a stage that's about to be granted, with this much of the allowance left.
-fn Planner.record_lead(edit self, remaining: sizing.Harm) {
-  proved require @leading_place() is not none
-
-  var queue = @queue()
-  turns.lead(edit queue, @leading_place() else never, remaining)
-
-  // The count only stands for a queue, so it can start again.
-  @stages_granted = Size.of(@stages_granted + 1) else 0
-  is_implied = queue == turns.rotated(@ledgers.size, @stages_granted)
-  @explicit_queue = if is_implied { none } else { queue }
-}
-
 fn Planner.must_stop_exposing(self, now: Moment) -> Bool {
   claim result
     == (@halted() is not none
@@ -831,20 +719,3 @@ fn Planner.must_stop_exposing(self, now: Moment) -> Bool {
   proof bad_news_is_the_presumed_excess(self, now)
   sizing.remaining(tallies, @allowance, @confidence) < 0 or @bad_news_would_halt(tallies)
 }
-
-// Whether the allowance would be spent if every overdue subject were reported as a failure.
-fn Planner.bad_news_would_halt(self, tallies: [Tally]) -> Bool {
-  require tallies.size == @ledgers.size
-
-  excesses =
-    List.filled_by(tallies.size, at => @ledgers[at].excess_of(tallies[at].presumed_failures()))
-  excesses.sum(excess => i128(excess)) >= @allowance
-}
-
-fn Planner.excess_failures(self) -> i128 {
-  claim result == @excess()
-
-  @ledgers.sum(ledger => i128(ledger.excess_failures()))
-}
-
-fn Planner.is_spent(self) -> Bool { @stays_spent or @excess_failures() >= @allowance }

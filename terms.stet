@@ -71,34 +71,6 @@ spec fn failures_in(ledger: Ledger) -> Int { ledger.batches.sum(batch => batch.f
 
 spec fn Planner.failures(self) -> Int { @ledgers.sum(ledger => failures_in(ledger)) }
 
-// The usual failures are rounded down, and take no account of grants or of time.
-spec fn usual_failures_in(ledger: Ledger) -> Int {
-  ledger.batches.sum(batch => batch.size) * ledger.usual_per_million / 1_000_000
-}
-
-spec fn failures_above_usual_in(ledger: Ledger) -> Int {
-  failures_in(ledger) - usual_failures_in(ledger)
-}
-
-spec fn excess_in(ledger: Ledger) -> Int { max(failures_above_usual_in(ledger), 0) }
-
-spec fn Planner.excess(self) -> Int { @ledgers.sum(ledger => excess_in(ledger)) }
-
-// What the excess failures would be, if every overdue subject were reported as a failure.
-spec fn Planner.presumed_excess(self, now: Moment) -> Int {
-  @ledgers.sum(ledger => @presumed_excess_in(ledger, now))
-}
-
-spec fn Planner.presumed_excess_in(self, ledger: Ledger, now: Moment) -> Int {
-  max(@presumed_failures_in(ledger, now) - usual_failures_in(ledger), 0)
-}
-
-// Whether the excess failures have reached the allowance, at any time since it was last named.
-spec fn Planner.has_spent_allowance(self) -> Bool { @stays_spent or @excess() >= @allowance }
-
-// Whether it has failures enough to have spent its allowance, if it's marked as staying spent.
-spec fn Planner.has_earned_its_mark(self) -> Bool { not @stays_spent or @failures() >= @allowance }
-
 spec fn Planner.matured_successes_in(self, ledger: Ledger, now: Moment) -> Int {
   ledger.batches.sum(batch => if @has_waited_for(batch, now) { batch.successes } else { 0 })
 }
@@ -135,59 +107,6 @@ spec fn Planner.has_failed_the_overdue_of(self, silent: Planner, now: Moment) ->
 // A subject is overdue from the end of its waiting period, for as long as it has no result.
 spec fn Planner.overdue_of(self, batch: Batch, now: Moment) -> Int {
   if @has_waited_for(batch, now) { batch.size - batch.successes - batch.failures } else { 0 }
-}
-
-// The reasons of the requested halts that haven't been cleared, oldest first.
-spec fn Planner.standing_reasons(self) -> [Text] {
-  if @requested_halt is some(reason) { [reason] + @later_halts } else { @later_halts }
-}
-
-// The segment in this place leads if it has subjects left, and none that's ahead of it has any.
-spec fn Planner.is_leading(self, at: Int) -> Bool {
-  0 <= at < @queue().size
-    and room_in(@ledgers[@queue()[at].segment]) > 0
-    and every ahead in 0..at { room_in(@ledgers[@queue()[ahead].segment]) == 0 }
-}
-
-// What the segment in this place would have led with in this turn, if it led a stage now.
-spec fn Planner.turn_total(self, at: Int, now: Moment) -> Int {
-  if not (0 <= at < @queue().size) { return 0 }
-  @queue()[at].led_with + @allowance * one - @pessimistic_harm(now)
-}
-
-// Whether `after` has the queue that follows a stage which the segment in this place leads now.
-spec fn Planner.is_led_from(self, at: Int, after: Planner, now: Moment) -> Bool {
-  if not @is_leading(at) or after.queue().size != @queue().size { return false }
-  segment = @queue()[at].segment
-  if @turn_total(at, now) >= one {
-    after.queue() == @queue().without(at) + [Place { segment, led_with: 0 }]
-  } else {
-    after.queue()[at].segment == segment
-      and after.queue()[at].led_with == @turn_total(at, now)
-      and every other, place in @queue() { other == at or after.queue()[other] == place }
-  }
-}
-
-// Whether `after` can be this planner one call later, as far as its queue goes. `stage` is the time
-// of the stage that the call granted, if it granted one.
-spec fn Planner.can_become(self, after: Planner, stage: Moment?) -> Bool {
-  after.ledgers.size == @ledgers.size
-    and if stage is some(now) {
-      any at in 0..@ledgers.size { @is_led_from(at, after, now) }
-    } else {
-      after.queue() == @queue()
-    }
-}
-
-// Whether that stage ends the turn of the segment at this position in the listed order.
-spec fn Planner.ends_the_turn_of(self, segment: Int, stage: Moment?) -> Bool {
-  stage is some(now) and any at, place in @queue() {
-    place.segment == segment and @is_leading(at) and @turn_total(at, now) >= one
-  }
-}
-
-spec fn Planner.has_subjects_left_in(self, segment: Int) -> Bool {
-  0 <= segment < @ledgers.size and room_in(@ledgers[segment]) > 0
 }
 
 spec fn is_count(number: Int) -> Bool { 0 <= number <= 1_000_000_000_000 }
