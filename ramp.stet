@@ -16,8 +16,8 @@ import ./core/problem { checked_count, checked_usual }
 import ./core/sizing { Tally }
 import ./core/turns { Place }
 
-part planner/stages, planner/halts, planner/turns, planner/saving
-part terms/stages, terms/halts, terms/turns
+part planner/stages, planner/waits, planner/halts, planner/turns, planner/status, planner/saving
+part terms/stages, terms/waits, terms/halts, terms/turns
 part terms, laws, proofs/ramp
 
 // How sure each segment's bound is to be at or above its true failure rate: :p80, :p90, :p95, :p99
@@ -50,67 +50,12 @@ pub data Segment {
   usual_per_million: Int = 0,
 }
 
-// What's holding up the next stage. At least one of the first three is there.
-pub data Wait {
-  // When the next waiting period ends, if one is running.
-  until: Moment?,
-  // Batches whose waiting period has ended, and that still need `record_results`.
-  missing_results: List<BatchId>,
-  // Grants that still need `record_exposure` or `release`.
-  unused_grants: List<Grant>,
-  // Whether those grants should be released and not used. That's so if the ramp is halted, or
-  // would be if its overdue subjects had failed, if its pessimistic harm exceeds the allowance, or
-  // if some segment no longer has the subjects for its grant.
-  stop_exposing: Bool,
-}
-
-pub Wait is Shown {
-  fn text(self) -> Text {
-    var parts = List<Text>()
-    if @until is some(end) { parts.push("until {end}") }
-    if not @missing_results.is_empty() {
-      parts.push("for the results of {@missing_results.size.with_noun("batch", "batches")}")
-    }
-
-    for grant in @unused_grants {
-      parts.push("for {grant.headcount} granted in {grant.segment}")
-    }
-
-    waiting = parts.join(", and ")
-    if @stop_exposing { "{waiting}: stop exposing and release the grants" } else { waiting }
-  }
-}
-
 // Names a batch. Each segment numbers its batches from 0.
 pub data BatchId { segment: Text, number: Int }
 
 // A batch's totals so far. Subjects who are in neither count are overdue once its waiting period
 // has ended, and the estimate then takes them for failures.
 pub data Results { successes: Int, failures: Int }
-
-// The numbers behind an answer, for showing. The planner itself works in whole numbers.
-pub data Status {
-  allowance: Int,
-  // The allowance, less each segment's charge. It's negative if those exceed it.
-  remaining: F64,
-  segments: List<SegmentStatus>,
-}
-
-pub data SegmentStatus {
-  name: Text,
-  usual_per_million: Int,
-  exposed: Int,
-  matured_successes: Int,
-  failures: Int,
-  // The failures beyond those that are usual among the exposed. These are what spend the allowance.
-  excess_failures: Int,
-  // Subjects whose waiting period has ended with no result. The estimate takes each for a failure.
-  overdue: Int,
-  // Subjects who were granted or given the change and are none of those. Each is expected to fail
-  // at the pessimistic rate.
-  unsettled: Int,
-  pessimistic_rate: F64,
-}
 
 pub type Planner {
   allowance: Count,
@@ -335,57 +280,6 @@ pub fn Planner.record_results(edit self, batch: BatchId, results: Results) fails
   @ledgers[index].report(batch.number, results.successes, results.failures)
 }
 
-// Returns what the planner has yet to hear or to see mature, even if a stage could be granted.
-pub fn Planner.outstanding(self, now: Moment) -> Wait {
-  // It lists each unused grant and each batch that lacks a result, and no others.
-  claim result.unused_grants == unused_grants_in(@ledgers)
-  claim every ledger in @ledgers { @lists_missing(result, ledger, ledger.batches.size, now) }
-  claim every id in result.missing_results { @is_missing(id, now) }
-
-  // Unless it says to stop, every grant can be used in full without exceeding a population.
-  claim result.stop_exposing or @ledgers.all(ledger => has_subjects_for_its_grant(ledger))
-
-  // Nor does it list a grant without saying to stop, if the ramp is halted or over its allowance,
-  // or if bad news would halt it. It says so for no other reason.
-  claim result.stop_exposing
-    == (result.unused_grants.size > 0
-      and (@halted() is not none
-        or @pessimistic_harm(now) > @allowance * one
-        or @presumed_excess(now) >= @allowance
-        or not @ledgers.all(ledger => has_subjects_for_its_grant(ledger))))
-
-  // It names the earliest end of a waiting period that's running, if there is one.
-  claim every ledger in @ledgers { @is_no_later(result, ledger.batches, now) }
-  claim if result.until is some(end) { @ends_a_period(end, now) }
-
-  var wait = Wait { until: none, missing_results: [], unused_grants: [], stop_exposing: false }
-  for at, ledger in @ledgers {
-    if ledger.reserved > 0 {
-      wait.unused_grants.push(Grant { segment: ledger.name, headcount: ledger.reserved })
-    }
-
-    for number, batch in ledger.batches {
-      invariant every done in @ledgers[..at] { @lists_missing(wait, done, done.batches.size, now) }
-
-      // What's missing is listed for this segment's batches so far, as for the earlier segments.
-      invariant @lists_missing(wait, ledger, number, now)
-      invariant every done in @ledgers[..at] { @is_no_later(wait, done.batches, now) }
-
-      if batch.has_matured(now, @waiting_period) {
-        if batch.unreported() > 0 {
-          wait.missing_results.push(BatchId { segment: ledger.name, number })
-        }
-      } else if batch.failures < batch.size {
-        end = batch.exposed_at + @waiting_period
-        wait.until = min(wait.until else end, end)
-      }
-    }
-  }
-
-  wait.stop_exposing = not wait.unused_grants.is_empty() and @must_stop_exposing(now)
-  wait
-}
-
 // Changes how many subjects a segment has. With 0, it's granted no more, and its exposures and
 // failures still count. So does its grant, and if that no longer fits, a wait says to stop.
 pub fn Planner.set_population(edit self, segment: Str, population: Int) fails Problem {
@@ -468,58 +362,6 @@ pub fn Planner.find_batch(self, id: BatchId) -> Batch? {
   try @ledgers[index].batches.get(id.number)
 }
 
-pub fn Planner.status(self, now: Moment) -> Status {
-  // It shows the totals, the rates and the remainder that `next_stage` is held to.
-  claim result.allowance == @allowance
-  claim identical(result.remaining, as_float(@allowance * one - @pessimistic_harm(now))) by {
-    harm_is_what_is_charged(self, now)
-  }
-
-  claim result.segments.size == @ledgers.size
-  claim every at, shown in result.segments {
-    shown.name == @ledgers[at].name
-      and shown.usual_per_million == @ledgers[at].usual_per_million
-      and shown.exposed == @ledgers[at].exposed
-      and shown.matured_successes == @matured_successes_in(@ledgers[at], now)
-      and shown.failures == failures_in(@ledgers[at])
-      and shown.excess_failures == excess_in(@ledgers[at])
-      and shown.overdue == @overdue_in(@ledgers[at], now)
-      and shown.unsettled == @unsettled_in(@ledgers[at], now)
-      and identical(shown.pessimistic_rate, as_float(@rate_in(@ledgers[at], now)))
-  }
-
-  tallies = @tallies(now)
-  Status {
-    allowance: @allowance,
-    remaining: F64(sizing.remaining(tallies, @allowance, @confidence)) / F64(one),
-    segments: List.filled_by(tallies.size, at => SegmentStatus {
-      name: @ledgers[at].name,
-      usual_per_million: @ledgers[at].usual_per_million,
-      exposed: @ledgers[at].exposed,
-      matured_successes: tallies[at].successes,
-      failures: tallies[at].failures,
-      excess_failures: @ledgers[at].excess_failures(),
-      overdue: tallies[at].overdue,
-      unsettled: tallies[at].unsettled(),
-      pessimistic_rate: F64(tallies[at].rate(@confidence)) / F64(one),
-    }),
-  }
-}
-
 fn Planner.index_of(self, segment: Str) -> Size {
   @ledgers.find_where(ledger => ledger.name == segment) else fail Problem.unknown_segment(segment)
-}
-
-fn Planner.must_stop_exposing(self, now: Moment) -> Bool {
-  claim result
-    == (@halted() is not none
-      or @pessimistic_harm(now) > @allowance * one
-      or @presumed_excess(now) >= @allowance
-      or not @ledgers.all(ledger => has_subjects_for_its_grant(ledger)))
-
-  if @halted() is not none or @ledgers.any(ledger => ledger.is_overgranted()) { return true }
-  tallies = @tallies(now)
-  proof harm_is_what_is_charged(self, now)
-  proof bad_news_is_the_presumed_excess(self, now)
-  sizing.remaining(tallies, @allowance, @confidence) < 0 or @bad_news_would_halt(tallies)
 }
