@@ -152,7 +152,7 @@ Records:
 - **Each valid call is accepted,** a refused one changes nothing, and none panics.
 - **A planner reads back from its JSON unchanged.**
 
-The proofs take what you tell the planner as true: your counts, your usual rates, each exposure's time and `now`. They don't cover using two copies of a planner, or restoring a stale or edited save. The claims are in ramp.stet and core/, and terms.stet defines their terms.
+The proofs take what you tell the planner as true: your counts, your usual rates, each exposure's time and `now`. They don't cover using two copies of a planner, or restoring a stale or edited save. The claims are in ramp.stet, laws.stet, planner/ and core/, and terms/ defines their terms.
 
 ## What's only tested
 - That the formula is a true confidence bound, and that `L` is right for each confidence. The rate is compared with the exact binomial bound, for up to 20,000 failures.

@@ -16,9 +16,23 @@ import ./core/problem { checked_count, checked_usual }
 import ./core/sizing { Tally }
 import ./core/turns { Place }
 
-part planner/stages, planner/waits, planner/halts, planner/turns, planner/status, planner/saving
-part terms/stages, terms/waits, terms/halts, terms/turns
-part terms, laws, proofs/ramp
+// This file has the planner's state, and the rules that every call keeps. Each subject's types and
+// calls are in a part.
+part planner/stages    // next_stage, preview and release
+part planner/waits     // outstanding
+part planner/halts     // halted, halt and clear_halt
+part planner/turns     // Which segment leads a stage
+part planner/records   // record_exposure, record_results and find_batch
+part planner/segments  // set_population and set_usual_rate
+part planner/status    // status
+part planner/saving    // The planner as JSON
+
+// The terms that the claims are written in. None of them is built. They're kept apart from the code
+// that they judge, so that one slip can't change both.
+part terms/stages, terms/waits, terms/halts, terms/turns, terms/records, terms/segments
+
+// The rules about several calls, and the lemmas that the proofs use.
+part laws, proofs/ramp
 
 // How sure each segment's bound is to be at or above its true failure rate: :p80, :p90, :p95, :p99
 // or :p999.
@@ -49,13 +63,6 @@ pub data Segment {
   // true, so one that's too high hides real harm.
   usual_per_million: Int = 0,
 }
-
-// Names a batch. Each segment numbers its batches from 0.
-pub data BatchId { segment: Text, number: Int }
-
-// A batch's totals so far. Subjects who are in neither count are overdue once its waiting period
-// has ended, and the estimate then takes them for failures.
-pub data Results { successes: Int, failures: Int }
 
 pub type Planner {
   allowance: Count,
@@ -198,170 +205,4 @@ pub fn Planner.new(policy: Policy, segments: [Segment]) -> Planner fails Problem
     stages_granted: 0,
     requested_halt: none,
   }
-}
-
-// Records that `count` more subjects got the change. Their waiting period starts at `at`, so if
-// they got it over some time, pass the end of that time.
-pub fn Planner.record_exposure(edit self, segment: Str, count: Int, at: Moment) -> BatchId
-    fails Problem {
-  // Only a bad name or count is refused, and never an exposure that wasn't granted or is halted.
-  claim succeeds
-    == (count >= 0
-      and (old @ledgers).any(before => before.name == segment and is_count(before.exposed + count)))
-  claim if fails { identical(self, old self) }
-  claim if succeeds {
-    @find_batch(result) is some(batch)
-      and batch.exposed_at == at
-      and batch.size == count
-      and batch.successes == 0
-      and batch.failures == 0
-  }
-
-  // It adds that one batch, and uses up no more than its size of that segment's grant.
-  claim if succeeds {
-    result.segment == segment and every i, before in old @ledgers {
-      if before.name == segment {
-        result.number == before.batches.size
-          and @ledgers[i].batches.size == before.batches.size + 1
-          and @ledgers[i].batches[..result.number] == before.batches
-          and @ledgers[i].reserved == max(before.reserved - count, 0)
-      } else {
-        identical(@ledgers[i], before)
-      }
-    }
-  }
-
-  index = @index_of(segment)
-  must_stay_spent = @ledgers[index].usual_per_million > 0 and @is_spent()
-  number = @ledgers[index].expose(count, at)
-  if must_stay_spent { @stays_spent = true }
-  BatchId { segment, number }
-}
-
-// Sets a batch's totals, so a report is safe to repeat. A failure counts at once, and a success
-// once the batch's waiting period has ended. A later report may turn successes into failures.
-pub fn Planner.record_results(edit self, batch: BatchId, results: Results) fails Problem {
-  claim succeeds
-    == ((old self).find_batch(batch) is some(before)
-      and results.successes >= 0
-      and results.failures >= before.failures
-      and results.successes + results.failures <= before.size)
-  claim if fails { identical(self, old self) }
-  claim if succeeds {
-    @find_batch(batch) is some(after)
-      and after.successes == results.successes
-      and after.failures == results.failures
-  }
-
-  // No other batch is changed, and none is added.
-  claim every at, before in old @ledgers {
-    @ledgers[at].batches.size == before.batches.size and every number, other in before.batches {
-      (before.name == batch.segment and number == batch.number)
-        or @ledgers[at].batches[number] == other
-    }
-  }
-
-  // Only a new success that has matured can make a stage larger. A failure can't, nor an early
-  // success.
-  claim every now: Moment {
-    if not (old self).gains_a_success(batch, results, now) {
-      every at in 0..@ledgers.size {
-        headcount_in(@preview(now), at) <= headcount_in((old self).preview(now), at)
-      }
-    }
-  } by {
-    if not (old self).gains_a_success(batch, results, now) {
-      prove @excess() >= (old self).excess()
-      no_better_no_larger(old self, self, now)
-    }
-  }
-
-  index = @index_of(batch.segment)
-  @ledgers[index].report(batch.number, results.successes, results.failures)
-}
-
-// Changes how many subjects a segment has. With 0, it's granted no more, and its exposures and
-// failures still count. So does its grant, and if that no longer fits, a wait says to stop.
-pub fn Planner.set_population(edit self, segment: Str, population: Int) fails Problem {
-  claim succeeds == ((old self).has_segment(segment) and is_count(population))
-  claim if succeeds {
-    every at, before in old @ledgers {
-      @ledgers[at].population == if before.name == segment { population } else { before.population }
-    }
-  }
-
-  index = @index_of(segment)
-  @ledgers[index].set_population(checked_count(population))
-}
-
-// Corrects a segment's usual rate, for all of its subjects, including those who already have the
-// change. A lower rate may spend the allowance at once, and a higher one ends no halt.
-pub fn Planner.set_usual_rate(edit self, segment: Str, per_million: Int) fails Problem {
-  spec is_valid = (old self).has_segment(segment) and 0 <= per_million <= 999_999
-
-  // A valid call is accepted, unless it gives a rate of 0 in an edited save.
-  claim if succeeds { is_valid }
-  claim if fails and is_valid { per_million == 0 and not (old self).has_earned_its_mark() }
-  claim if succeeds {
-    every at, before in old @ledgers {
-      @ledgers[at].usual_per_million
-        == if before.name == segment { per_million } else { before.usual_per_million }
-    }
-  }
-
-  // Giving the rate that the segment has changes nothing.
-  claim every before in old @ledgers {
-    if before.name == segment and before.usual_per_million == per_million {
-      identical(self, old self)
-    }
-  }
-
-  // Lowering a rate never hides a failure or any harm, and raising one never starts or ends a halt.
-  spec is_no_higher = every before in old @ledgers {
-    if before.name == segment { per_million <= before.usual_per_million }
-  }
-
-  claim if is_no_higher { @excess() >= (old self).excess() }
-  claim every now: Moment {
-    if is_no_higher { @pessimistic_harm(now) >= (old self).pessimistic_harm(now) }
-  } by {
-    if is_no_higher { lower_usual_rates_hide_no_harm(old self, self, now) }
-  }
-
-  claim if not is_no_higher { @halted() == (old self).halted() }
-
-  index = @index_of(segment)
-  usual = checked_usual(per_million)
-  if usual == @ledgers[index].usual_per_million { return }
-
-  // With no usual rates, only the failures can show that the allowance is spent. They fall short
-  // only in an edited save, whose halt would then be lost.
-  leaves_no_rate =
-    usual == 0 and @ledgers.all(ledger => ledger.name == segment or ledger.usual_per_million == 0)
-  if leaves_no_rate
-      and @stays_spent
-      and @ledgers.sum(ledger => i128(ledger.failures)) < @allowance {
-    fail Problem.allowance_still_spent
-  }
-
-  // The mark is kept only if the counts no longer show it, so a ramp with no usual rates has none.
-  was_spent = @is_spent()
-  @stays_spent = false
-  @ledgers[index].set_usual_rate(usual)
-  @stays_spent = was_spent and @excess_failures() < @allowance
-}
-
-// Returns a batch as it was last reported, whether or not it has matured.
-pub fn Planner.find_batch(self, id: BatchId) -> Batch? {
-  claim if not @has_segment(id.segment) { result is none }
-  claim every ledger in @ledgers {
-    if ledger.name == id.segment { result == ledger.batches.get(id.number) }
-  }
-
-  index = try @ledgers.find_where(ledger => ledger.name == id.segment)
-  try @ledgers[index].batches.get(id.number)
-}
-
-fn Planner.index_of(self, segment: Str) -> Size {
-  @ledgers.find_where(ledger => ledger.name == segment) else fail Problem.unknown_segment(segment)
 }
