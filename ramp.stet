@@ -10,7 +10,7 @@ must not panic
 
 import json { Json }
 import time
-import ./core/bound { max_count, one }
+import ./core/bound { UsualPerMillion, max_count, one }
 import ./core/ledger { Ledger }
 import ./core/problem { checked_count, checked_usual }
 import ./core/sizing { Tally }
@@ -75,7 +75,8 @@ pub type Planner {
   requested_halt: Text?,
   later_halts: List<Text> = [],
   // Whether an exposure or a correction may have brought the excess failures back below a spent
-  // allowance. That takes a usual rate, so a ramp with none never has this set, or saves it.
+  // allowance. That takes a usual rate, so a ramp with none never has this set, or saves it. Only
+  // planner/halts.stet writes it. Read it with `is_spent()`.
   stays_spent: Bool = false,
   // The queue for the lead, unless it's the one that `stages_granted` implies. That's how earlier
   // versions' saves are read, which have only the count. Read it with `queue()`.
@@ -114,9 +115,9 @@ pub type Planner {
   claim every pub method {
     if @has_spent_allowance() { (old self).has_spent_allowance() or @excess() >= @allowance }
   }
-  // So only an edited save can be marked as staying spent with too few failures for that.
+  // Only an edited save can have `stays_spent` with too few failures to have spent its allowance.
   claim every pub method {
-    if (old self).has_earned_its_mark() { @has_earned_its_mark() }
+    if (old self).failures_explain_stays_spent() { @failures_explain_stays_spent() }
   }
   // A requested halt never ends unseen: it was the one that the planner was showing.
   claim every pub method {
@@ -175,7 +176,7 @@ pub fn Planner.new(policy: Policy, segments: [Segment]) -> Planner fails Problem
       and result.confidence == policy.confidence
       and result.standing_reasons().size == 0
       and result.has_spent_allowance() == (policy.allowance == 0)
-      and result.has_earned_its_mark()
+      and result.failures_explain_stays_spent()
       and result.ledgers.size == segments.size
       and every at, segment in segments { is_untouched(result.ledgers[at], segment) }
   }

@@ -77,22 +77,12 @@ pub fn Planner.clear_halt(edit self, new_allowance: Int? = none) fails Problem {
   if new_allowance is some(named) {
     allowance = checked_count(named)
     if shown is :requested(_) and @is_spent() { fail Problem.allowance_spent_too }
-    if @excess_failures() >= allowance { fail Problem.allowance_still_spent }
-    @allowance = allowance
-    @stays_spent = false
+    @renew_allowance(allowance)
   } else if shown == :allowance_spent {
     fail Problem.allowance_still_spent
   }
 
   @requested_halt = if @later_halts.is_empty() { none } else { @later_halts.remove(0) }
-}
-
-fn Planner.is_spent(self) -> Bool { @stays_spent or @excess_failures() >= @allowance }
-
-fn Planner.excess_failures(self) -> i128 {
-  claim result == @excess()
-
-  @ledgers.sum(ledger => i128(ledger.excess_failures()))
 }
 
 // Whether the allowance would be spent if every overdue subject were reported as a failure.
@@ -102,4 +92,56 @@ fn Planner.bad_news_would_halt(self, tallies: [Tally]) -> Bool {
   excesses =
     List.filled_by(tallies.size, at => @ledgers[at].excess_of(tallies[at].presumed_failures()))
   excesses.sum(excess => i128(excess)) >= @allowance
+}
+
+// The allowance is spent once the excess failures reach it, and stays spent until it's renewed. An
+// exposure or a correction can bring the excess back down, so both go through this file, and leave
+// `stays_spent` set where they might. Nothing but the three methods after this one writes it.
+fn Planner.is_spent(self) -> Bool { @stays_spent or total_excess(@ledgers) >= @allowance }
+
+// Adds a batch to the segment at `index`, and returns its number. With a usual rate, a spent ramp
+// gets `stays_spent` whether or not the excess really falls. A correction is stricter, but saves
+// show both rules, so they can't be made one.
+fn Planner.expose_keeping_spent(edit self, index: Size, count: Int, at: Moment) -> Int {
+  proved require index < @ledgers.size
+
+  must_stay_spent = @ledgers[index].usual_per_million > 0 and @is_spent()
+  number = @ledgers[index].expose(count, at)
+  if must_stay_spent { @stays_spent = true }
+  number
+}
+
+// Changes the usual rate of the segment at `index`. A spent ramp then has `stays_spent` only if its
+// excess is below the allowance, so one whose rates are all back at 0 saves as if it never had any.
+fn Planner.correct_keeping_spent(edit self, index: Size, usual: UsualPerMillion) {
+  proved require index < @ledgers.size
+
+  if usual == 0 and @halt_needs_the_rate_of(@ledgers[index].name) {
+    fail Problem.allowance_still_spent
+  }
+
+  was_spent = @is_spent()
+  @ledgers[index].set_usual_rate(usual)
+  @stays_spent = was_spent and total_excess(@ledgers) < @allowance
+}
+
+// Replaces the allowance with one that isn't spent.
+fn Planner.renew_allowance(edit self, allowance: Count) {
+  if total_excess(@ledgers) >= allowance { fail Problem.allowance_still_spent }
+  @allowance = allowance
+  @stays_spent = false
+}
+
+// Whether the halt would be lost if this segment had no usual rate. A ramp with none can't have
+// `stays_spent`, so only its failures can keep it spent. They fall short only in an edited save.
+fn Planner.halt_needs_the_rate_of(self, segment: Str) -> Bool {
+  @stays_spent
+    and @ledgers.all(ledger => ledger.name == segment or ledger.usual_per_million == 0)
+    and @ledgers.sum(ledger => i128(ledger.failures)) < @allowance
+}
+
+fn total_excess(ledgers: [Ledger]) -> i128 {
+  claim result == ledgers.sum(ledger => excess_in(ledger))
+
+  ledgers.sum(ledger => i128(ledger.excess_failures()))
 }

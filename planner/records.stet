@@ -41,9 +41,7 @@ pub fn Planner.record_exposure(edit self, segment: Str, count: Int, at: Moment) 
   }
 
   index = @index_of(segment)
-  must_stay_spent = @ledgers[index].usual_per_million > 0 and @is_spent()
-  number = @ledgers[index].expose(count, at)
-  if must_stay_spent { @stays_spent = true }
+  number = @expose_keeping_spent(index, count, at)
   BatchId { segment, number }
 }
 

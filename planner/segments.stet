@@ -23,7 +23,10 @@ pub fn Planner.set_usual_rate(edit self, segment: Str, per_million: Int) fails P
 
   // A valid call is accepted, unless it gives a rate of 0 in an edited save.
   claim if succeeds { is_valid }
-  claim if fails and is_valid { per_million == 0 and not (old self).has_earned_its_mark() }
+  claim if fails and is_valid {
+    per_million == 0 and not (old self).failures_explain_stays_spent()
+  }
+
   claim if succeeds {
     every at, before in old @ledgers {
       @ledgers[at].usual_per_million
@@ -54,23 +57,7 @@ pub fn Planner.set_usual_rate(edit self, segment: Str, per_million: Int) fails P
 
   index = @index_of(segment)
   usual = checked_usual(per_million)
-  if usual == @ledgers[index].usual_per_million { return }
-
-  // With no usual rates, only the failures can show that the allowance is spent. They fall short
-  // only in an edited save, whose halt would then be lost.
-  leaves_no_rate =
-    usual == 0 and @ledgers.all(ledger => ledger.name == segment or ledger.usual_per_million == 0)
-  if leaves_no_rate
-      and @stays_spent
-      and @ledgers.sum(ledger => i128(ledger.failures)) < @allowance {
-    fail Problem.allowance_still_spent
-  }
-
-  // The mark is kept only if the counts no longer show it, so a ramp with no usual rates has none.
-  was_spent = @is_spent()
-  @stays_spent = false
-  @ledgers[index].set_usual_rate(usual)
-  @stays_spent = was_spent and @excess_failures() < @allowance
+  if usual != @ledgers[index].usual_per_million { @correct_keeping_spent(index, usual) }
 }
 
 fn Planner.index_of(self, segment: Str) -> Size {

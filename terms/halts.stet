@@ -10,8 +10,10 @@ spec fn Planner.standing_reasons(self) -> [Text] {
 // Whether the excess failures have reached the allowance, at any time since it was last named.
 spec fn Planner.has_spent_allowance(self) -> Bool { @stays_spent or @excess() >= @allowance }
 
-// Whether it has failures enough to have spent its allowance, if it's marked as staying spent.
-spec fn Planner.has_earned_its_mark(self) -> Bool { not @stays_spent or @failures() >= @allowance }
+// Whether it has failures enough to have spent its allowance, if `stays_spent` is set.
+spec fn Planner.failures_explain_stays_spent(self) -> Bool {
+  not @stays_spent or @failures() >= @allowance
+}
 
 spec fn Planner.excess(self) -> Int { @ledgers.sum(ledger => excess_in(ledger)) }
 

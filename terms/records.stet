@@ -46,6 +46,7 @@ spec fn Planner.is_settled(self, ledger: Ledger, now: Moment) -> Bool {
 
 // Whether each of the earlier planner's batches is still in its segment, with the same time and
 // size, and no fewer failures.
+// allow(unread): Planner's claims use it, which check misses while its methods are all in parts.
 spec fn Planner.remembers(self, earlier: Planner) -> Bool {
   @ledgers.size == earlier.ledgers.size and every at, before in earlier.ledgers {
     @ledgers[at].name == before.name

@@ -82,7 +82,7 @@ test "a spent ramp whose rates go back to 0 is still spent, and is saved as if i
   expect json.encode(planner) == before
 }
 
-test "giving the rate that a segment has changes nothing, even in a save that's marked as spent" {
+test "giving the rate that a segment has changes nothing, even in a save that has stays_spent" {
   var planner = planner_for(2, [Segment { ..web, usual_per_million: 5000 }])
   _ = run_batch(edit planner, "web", 0, 2)
   _ = run_batch(edit planner, "web", each(1, 1000), 0)
@@ -90,6 +90,16 @@ test "giving the rate that a segment has changes nothing, even in a save that's 
   expect before.contains("stays_spent")
   planner.set_usual_rate("web", 5000)
   expect json.encode(planner) == before
+}
+
+test "while the excess is still too high, an exposure sets stays_spent and a correction drops it" {
+  var planner = planner_for(2, [Segment { ..web, usual_per_million: 5000 }])
+  _ = run_batch(edit planner, "web", 0, 2)
+  expect not json.encode(planner).contains("stays_spent")
+  _ = planner.record_exposure("web", 1, start)
+  expect excesses(planner) == [2] and json.encode(planner).contains("stays_spent")
+  planner.set_usual_rate("web", 6000)
+  expect planner.halted() == :allowance_spent and not json.encode(planner).contains("stays_spent")
 }
 
 const save_with_every_field = `{"allowance":1,"waiting_period":86400,"confidence":"p95","ledgers":[`
@@ -278,7 +288,7 @@ const edited_save = `{"allowance":5,"waiting_period":86400,"confidence":"p95","l
   + `{"name":"phone","population":9,"usual_per_million":1,"reserved":0,"exposed":0,"batches":[]}],`
   + `"stages_granted":0,"stays_spent":true}`
 
-test "an edited save that's marked as spent keeps its last usual rate until its halt is cleared" {
+test "an edited save that has stays_spent keeps its last usual rate until its halt is cleared" {
   var planner = json.decode_saved<Planner>(edited_save)
   planner.set_usual_rate("phone", 0)
   planner.set_usual_rate("web", 5000)
