@@ -33,7 +33,7 @@ pub proof fn no_segment_is_passed_twice(
 
   require planners.size == stages.size + 1, last > 0
   require every call, stage in stages {
-    planners[call].can_become(planners[call + 1], stage)
+    planners[call].queue_can_become(planners[call + 1], stage)
       and planners[call].has_subjects_left_in(waiting)
   }
 

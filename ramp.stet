@@ -78,8 +78,8 @@ pub type Planner {
   // allowance. That takes a usual rate, so a ramp with none never has this set, or saves it. Only
   // planner/halts.stet writes it. Read it with `is_spent()`.
   stays_spent: Bool = false,
-  // The queue for the lead, unless it's the one that `stages_granted` implies. That's how earlier
-  // versions' saves are read, which have only the count. Read it with `queue()`.
+  // The queue for the lead, unless it's the one that `stages_granted` implies. Only
+  // planner/turns.stet uses either of those. Read the queue with `queue()`.
   explicit_queue: List<Place>? = none,
 }
   claim @waiting_period >= 0s, "has a negative waiting period"
@@ -151,7 +151,7 @@ pub type Planner {
   }
   // The segments' turns only move on with a stage.
   claim every pub method except [next_stage] {
-    @stages_granted == old @stages_granted and (old self).can_become(self, none)
+    @stages_granted == old @stages_granted and (old self).queue_can_become(self, none)
   }
   // A call that's refused changes nothing.
   claim every pub method {

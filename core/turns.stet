@@ -21,7 +21,8 @@ pub fn rotated(segments: Size, moves: Size) -> List<Place> {
   })
 }
 
-// Records that the segment in this place led a stage, and sends it to the back if its turn is over.
+// Records that the segment at this position in the queue led a stage, and sends it to the back if
+// its turn is over.
 pub fn lead(edit queue: List<Place>, at: Size, remaining: Harm) {
   require at < queue.size
 

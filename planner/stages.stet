@@ -43,13 +43,10 @@ pub fn Planner.next_stage(edit self, now: Moment) -> Answer {
   // The first in the queue that has subjects left leads a stage, and goes to the back once it has
   // led with 1 or more. Any other answer leaves the queue alone.
   claim if result is :stage(_) {
-    (old self).can_become(self, now)
+    (old self).queue_can_become(self, now) and @has_counted_a_stage_since(old self)
   } else {
     identical(self, old self)
   }
-
-  spec stages = old @stages_granted + (if result is :stage(_) { 1 } else { 0 })
-  claim @stages_granted == if stages <= 1 << 56 { stages } else { 0 }
 
   if @halted() is some(halt) { return :halt(halt) }
 
@@ -137,10 +134,9 @@ pub fn Planner.preview(self, now: Moment) -> Answer {
   }
 
   // This ties the answer to `sizing`, whose lemma compares two stages.
-  claim if may_grant and @leading_place() is some(place) {
+  claim if may_grant and @leader() is some(leader) {
     every at in 0..@ledgers.size {
-      headcount_in(result, at)
-        == sizing.headcounts(totals, @allowance, @confidence, @queue()[place].segment)[at]
+      headcount_in(result, at) == sizing.headcounts(totals, @allowance, @confidence, leader)[at]
     }
   }
 
@@ -164,8 +160,8 @@ fn Planner.answer_for(self, tallies: [Tally], now: Moment) -> Answer {
   proved require tallies == @tallies(now), @halted() is none
 
   proof bad_news_is_the_presumed_excess(self, now)
-  if @leading_place() is some(place) and not @bad_news_would_halt(tallies) {
-    headcounts = sizing.headcounts(tallies, @allowance, @confidence, @queue()[place].segment)
+  if @leader() is some(leader) and not @bad_news_would_halt(tallies) {
+    headcounts = sizing.headcounts(tallies, @allowance, @confidence, leader)
     if headcounts.any(headcount => headcount > 0) {
       grants = List.filled_by(@ledgers.size, at => Grant {
         segment: @ledgers[at].name,

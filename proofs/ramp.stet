@@ -182,14 +182,10 @@ proof fn no_better_no_larger(planner: Planner, worse: Planner, now: Moment) {
   }
 
   prove worse.presumed_excess(now) >= planner.presumed_excess(now)
-  prove worse.leading_place() == planner.leading_place()
-  if planner.leading_place() is some(place) {
+  prove worse.leader() == planner.leader()
+  if planner.leader() is some(leader) {
     sizing.worse_tallies_never_enlarge_a_stage(
-      tallies,
-      worse_tallies,
-      planner.allowance,
-      planner.confidence,
-      planner.queue()[place].segment,
+      tallies, worse_tallies, planner.allowance, planner.confidence, leader,
     )
   }
 }
@@ -237,7 +233,7 @@ proof fn a_waiting_segment_stays_ahead(
 ) {
   require planners.size == stages.size + 1, 1 <= calls <= stages.size
   require every call, stage in stages {
-    planners[call].can_become(planners[call + 1], stage)
+    planners[call].queue_can_become(planners[call + 1], stage)
       and not planners[call].ends_the_turn_of(waiting, stage)
   }
 
