@@ -82,6 +82,7 @@ pub type Planner {
   // planner/turns.stet uses either of those. Read the queue with `queue()`.
   explicit_queue: List<Place>? = none,
 }
+  // Saves: one is refused if it breaks any of these, with the words of the first that it breaks.
   claim @waiting_period >= 0s, "has a negative waiting period"
   claim @ledgers.size > 0, "has no segments"
   // allow(slow-guard): segments are named by hand, so there are few of them.
@@ -95,67 +96,85 @@ pub type Planner {
   // allow(slow-guard): segments are named by hand, so there are few of them.
   claim if @explicit_queue is some(queue) { turns.has_each_once(queue, @ledgers.size) },
     "has a queue that doesn't hold each segment once"
-  // The waiting period and the confidence stay as they were chosen, even when a halt is cleared.
+
+  // Refusals: a call that's refused changes nothing.
+  claim every pub method {
+    if fails { identical(self, old self) }
+  }
+
+  // Settings: the waiting period and the confidence stay as they were chosen.
   claim every pub method {
     @waiting_period == old @waiting_period and @confidence == old @confidence
   }
-  // So do the usual rates, until the caller corrects one.
+  // A usual rate only changes when the caller corrects it.
   claim every pub method except [set_usual_rate] {
     every at, before in old @ledgers { @ledgers[at].usual_per_million == before.usual_per_million }
   }
-  // A halt holds, and the allowance is fixed, until the caller clears it.
+  // A population only changes when the caller sets it.
+  claim every pub method except [set_population] {
+    every at, before in old @ledgers { @ledgers[at].population == before.population }
+  }
+
+  // Halts: a halt holds, and the allowance is fixed, until the caller clears it.
   claim every pub method except [clear_halt] {
     @allowance == old @allowance and if (old self).halted() is not none { @halted() is not none }
   }
-  // So does a spent allowance, even behind a requested halt, and whatever is reported meanwhile.
-  claim every pub method except [clear_halt] {
-    if (old self).has_spent_allowance() { @has_spent_allowance() }
+  // Requested halts keep their reasons and their order, and only the caller requests one.
+  claim every pub method except [halt, clear_halt] {
+    @standing_reasons() == (old self).standing_reasons()
   }
-  // Nothing spends the allowance but the excess failures reaching it.
-  claim every pub method {
-    if @has_spent_allowance() { (old self).has_spent_allowance() or @excess() >= @allowance }
-  }
-  // Only an edited save can have `stays_spent` with too few failures to have spent its allowance.
-  claim every pub method {
-    if (old self).failures_explain_stays_spent() { @failures_explain_stays_spent() }
-  }
-  // A requested halt never ends unseen: it was the one that the planner was showing.
+  // A requested halt only ends if the planner was showing it.
   claim every pub method {
     every reason in (old self).standing_reasons() {
       @standing_reasons().has(reason) or (old self).halted() == :requested(reason)
     }
   }
-  // Nor does a spent allowance.
+
+  // The allowance: nothing spends it but the excess failures reaching it.
+  claim every pub method {
+    if @has_spent_allowance() { (old self).has_spent_allowance() or @excess() >= @allowance }
+  }
+  // A spent allowance stays spent until it's cleared, even behind a requested halt.
+  claim every pub method except [clear_halt] {
+    if (old self).has_spent_allowance() { @has_spent_allowance() }
+  }
+  // A spent allowance only ends if the planner was showing it.
   claim every pub method {
     if (old self).has_spent_allowance() {
       @has_spent_allowance() or (old self).halted() == :allowance_spent
     }
   }
-  // No failure is forgotten.
+  // Only an edited save can have `stays_spent` with too few failures to have spent its allowance.
+  claim every pub method {
+    if (old self).failures_explain_stays_spent() { @failures_explain_stays_spent() }
+  }
+
+  // Records: no failure is forgotten.
   claim every pub method { @failures() >= (old self).failures() }
-  // Nor is any segment or batch, and a batch's waiting period is never moved.
-  claim every pub method { @remembers(old self) }
-  // A success, a grant or a population can only be changed by the calls that are meant for it.
+  // Every segment keeps its batches, each with the same time and size, and no fewer failures.
+  claim every pub method {
+    @ledgers.size == old @ledgers.size and every at, before in old @ledgers {
+      @ledgers[at].name == before.name
+        and @ledgers[at].batches.size >= before.batches.size
+        and every number, batch in before.batches {
+          @ledgers[at].batches[number].exposed_at == batch.exposed_at
+            and @ledgers[at].batches[number].size == batch.size
+            and @ledgers[at].batches[number].failures >= batch.failures
+        }
+    }
+  }
+  // Only an exposure or a report changes the batches.
   claim every pub method except [record_exposure, record_results] {
     every at, before in old @ledgers { @ledgers[at].batches == before.batches }
   }
+
+  // Stages: only a stage, an exposure or a release changes a grant.
   claim every pub method except [next_stage, record_exposure, release] {
     every at, before in old @ledgers { @ledgers[at].reserved == before.reserved }
-  }
-  claim every pub method except [set_population] {
-    every at, before in old @ledgers { @ledgers[at].population == before.population }
-  }
-  // Halts keep their reasons and their order, and none is requested but by the caller.
-  claim every pub method except [halt, clear_halt] {
-    @standing_reasons() == (old self).standing_reasons()
   }
   // The segments' turns only move on with a stage.
   claim every pub method except [next_stage] {
     @stages_granted == old @stages_granted and (old self).queue_can_become(self, none)
-  }
-  // A call that's refused changes nothing.
-  claim every pub method {
-    if fails { identical(self, old self) }
   }
 
 pub fn Planner.new(policy: Policy, segments: [Segment]) -> Planner fails Problem {

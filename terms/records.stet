@@ -44,21 +44,6 @@ spec fn Planner.is_settled(self, ledger: Ledger, now: Moment) -> Bool {
   subjects_in(ledger) == @matured_successes_in(ledger, now) + failures_in(ledger)
 }
 
-// Whether each of the earlier planner's batches is still in its segment, with the same time and
-// size, and no fewer failures.
-// allow(unread): Planner's claims use it, which check misses while its methods are all in parts.
-spec fn Planner.remembers(self, earlier: Planner) -> Bool {
-  @ledgers.size == earlier.ledgers.size and every at, before in earlier.ledgers {
-    @ledgers[at].name == before.name
-      and @ledgers[at].batches.size >= before.batches.size
-      and every number, batch in before.batches {
-        @ledgers[at].batches[number].exposed_at == batch.exposed_at
-          and @ledgers[at].batches[number].size == batch.size
-          and @ledgers[at].batches[number].failures >= batch.failures
-      }
-  }
-}
-
 // Whether these results add a success to a batch whose waiting period has ended.
 spec fn Planner.gains_a_success(self, id: BatchId, results: Results, now: Moment) -> Bool {
   @find_batch(id) is some(batch)
