@@ -37,7 +37,7 @@ pub fn failure_rate(successes: Count, failures: Count, confidence: Confidence) -
   // It's never below the formula, unless that's over 100%.
   claim result == one or covers(result, successes + failures, failures, confidence.caution)
 
-  // Nor is it above it by more than rounding: a billionth, and under two hundredths of a failure.
+  // It only exceeds the formula by rounding: a billionth, and under two hundredths of a failure.
   claim not exceeds_by_a_hundredth(result - 1, successes + failures, failures, confidence.caution)
 
   results = 100 * (successes + failures)

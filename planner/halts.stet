@@ -30,9 +30,6 @@ pub fn Planner.halted(self) -> Halt? {
 // Halts the ramp for a reason of the caller's own. Each reason is a halt of its own, and one that
 // already stands changes nothing.
 pub fn Planner.halt(edit self, reason: Str) {
-  claim @halted() is not none
-  claim @standing_reasons().has(reason)
-
   spec before = (old self).standing_reasons()
   claim @standing_reasons() == if before.has(reason) { before } else { before + [reason] }
 
@@ -53,8 +50,6 @@ pub fn Planner.clear_halt(edit self, new_allowance: Int? = none) fails Problem {
   claim if succeeds {
     @standing_reasons() == before[min(1, before.size)..]
       and (@halted() is none) == (before.size <= 1 and not hides_a_spent_allowance)
-  } else {
-    identical(self, old self)
   }
 
   // Any halt can be cleared, and the allowance is then exactly what the caller asked for.

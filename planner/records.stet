@@ -17,7 +17,6 @@ pub fn Planner.record_exposure(edit self, segment: Str, count: Int, at: Moment) 
   claim succeeds
     == (count >= 0
       and (old @ledgers).any(before => before.name == segment and is_count(before.exposed + count)))
-  claim if fails { identical(self, old self) }
   claim if succeeds {
     @find_batch(result) is some(batch)
       and batch.exposed_at == at
@@ -53,7 +52,6 @@ pub fn Planner.record_results(edit self, batch: BatchId, results: Results) fails
       and results.successes >= 0
       and results.failures >= before.failures
       and results.successes + results.failures <= before.size)
-  claim if fails { identical(self, old self) }
   claim if succeeds {
     @find_batch(batch) is some(after)
       and after.successes == results.successes

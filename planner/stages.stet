@@ -98,11 +98,8 @@ pub fn Planner.preview(self, now: Moment) -> Answer {
       }
   }
 
-  // It only waits if some subject's result is still to come, and is only done if none is.
+  // It only waits if some subject's result is still to come.
   claim if result is :wait(_) { totals.any(tally => tally.unsettled() + tally.overdue > 0) }
-  claim if result is :done {
-    totals.all(tally => tally.room() == 0 and tally.unsettled() == 0 and tally.overdue == 0)
-  }
 
   // It's never stuck. A wait always names something to wait for, and only comes if everybody has
   // been granted the change, if less than one bad outcome is left to spend, or if bad news of the

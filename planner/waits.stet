@@ -40,11 +40,8 @@ pub fn Planner.outstanding(self, now: Moment) -> Wait {
   claim every ledger in @ledgers { @lists_missing(result, ledger, ledger.batches.size, now) }
   claim every id in result.missing_results { @is_missing(id, now) }
 
-  // Unless it says to stop, every grant can be used in full without exceeding a population.
-  claim result.stop_exposing or @ledgers.all(ledger => has_subjects_for_its_grant(ledger))
-
-  // Nor does it list a grant without saying to stop, if the ramp is halted or over its allowance,
-  // or if bad news would halt it. It says so for no other reason.
+  // It says to stop exactly when it lists a grant, and the ramp is halted or over its allowance,
+  // bad news would halt it, or some grant would take its segment past its population.
   claim result.stop_exposing
     == (result.unused_grants.size > 0
       and (@halted() is not none
