@@ -67,7 +67,7 @@ pub Ledger is StandIn {
   }
 }
 
-pub fn Ledger.new(name: Str, population: Count, usual_per_million: UsualPerMillion = 0) -> Ledger {
+pub fn Ledger.new(name: Str, population: Count, usual_per_million: UsualPerMillion) -> Ledger {
   Ledger { name, population, usual_per_million, reserved: 0, exposed: 0, failures: 0, batches: [] }
 }
 

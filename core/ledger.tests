@@ -1,7 +1,7 @@
 const start = Moment.from_seconds(1_800_000_000)
 
 fn ten_exposed() -> Ledger {
-  var ledger = Ledger.new("staff", 100)
+  var ledger = Ledger.new("staff", 100, 0)
   _ = ledger.expose(10, start)
   ledger
 }
@@ -9,14 +9,28 @@ fn ten_exposed() -> Ledger {
 test "a success counts from the instant that its waiting period ends" {
   var ledger = ten_exposed()
   ledger.report(0, 9, 1)
-  early = Tally { population: 100, committed: 10, successes: 0, failures: 1, overdue: 0 }
+  early = Tally {
+    population: 100,
+    usual_per_million: 0,
+    committed: 10,
+    successes: 0,
+    failures: 1,
+    overdue: 0,
+  }
+
   expect ledger.tally(each(start - 48h, start, start + 24h - 1us), 24h) == early
   expect ledger.tally(start + 24h, 24h) == Tally { ..early, successes: 9 }
 }
 
 test "an exposure with no result never becomes a success" {
-  expect ten_exposed().tally(start + 1000h, 24h)
-    == Tally { population: 100, committed: 10, successes: 0, failures: 0, overdue: 10 }
+  expect ten_exposed().tally(start + 1000h, 24h) == Tally {
+    population: 100,
+    usual_per_million: 0,
+    committed: 10,
+    successes: 0,
+    failures: 0,
+    overdue: 10,
+  }
 }
 
 test "a batch at the end of time doesn't mature early" {
@@ -43,7 +57,7 @@ test "a report that can't be right is refused" {
 }
 
 test "an exposure uses up a grant, and is recorded even if it's larger" {
-  var ledger = Ledger.new("staff", 8)
+  var ledger = Ledger.new("staff", 8, 0)
   ledger.reserve(5)
   expect ledger.expose(3, start) == 0
   expect ledger.reserved == 2

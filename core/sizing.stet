@@ -15,7 +15,7 @@ pub type Harm = i128 where 0 <= it <= max_count * one
 // `overdue` have no result.
 pub data Tally {
   population: Count,
-  usual_per_million: UsualPerMillion = 0,
+  usual_per_million: UsualPerMillion,
   committed: Count,
   successes: Count,
   failures: Count,

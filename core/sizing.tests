@@ -1,11 +1,11 @@
 import ./bound { max_count }
 
 fn untried(population: Count = max_count) -> Tally {
-  Tally { population, committed: 0, successes: 0, failures: 0, overdue: 0 }
+  Tally { population, usual_per_million: 0, committed: 0, successes: 0, failures: 0, overdue: 0 }
 }
 
 fn settled(successes: Count, failures: Count = 0) -> Tally {
-  Tally { population: max_count, committed: successes + failures, successes, failures, overdue: 0 }
+  Tally { ..untried(), committed: successes + failures, successes, failures }
 }
 
 test "with no results, the stage is as large as the allowance" {

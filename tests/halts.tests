@@ -1,6 +1,6 @@
 // How a halt starts, how long it holds, and how it is cleared.
 
-import ramp { Grant, Planner, Results, Segment }
+import ramp { Grant, Results, Segment }
 import ./helpers {
   end, excesses, fifty_failed_in_ten_thousand, phone, planner_for, restored, run_batch, stage_of,
   start, trillion, web,
@@ -174,7 +174,7 @@ test "requested halts are cleared one by one, and only then a spent allowance" {
   expect planner.preview(now) == stage_of(76)
 }
 
-test "clearing a spent allowance takes a larger one, and the failures still count" {
+test "clearing a spent allowance takes one above the excess failures, which still count" {
   var planner = planner_for(2)
   _ = run_batch(edit planner, "web", 0, 3)
   planner.halt("looking into it")
@@ -233,13 +233,6 @@ test "a refusal to clear a halt asks for an allowance above the excess, and not 
 
 type Usual = Int where 0 <= it <= 999_999
 
-// Reads a refusal as its user would, and looks up the number that it says to go above.
-fn number_named_in(refusal: Str, planner: Planner) -> Int {
-  if refusal.contains("above the excess failures") { return excesses(planner).sum() }
-  expect refusal.contains("above the failures")
-  planner.status(end).segments.sum(segment => segment.failures)
-}
-
 test "a refusal names just the number that a new allowance has to be above" (
   outcomes: [(u8, u8, Usual); 2],
 ) {
@@ -252,8 +245,9 @@ test "a refusal names just the number that a new allowance has to be above" (
 
   var refusal = ""
   planner.clear_halt() catch problem { refusal = "{problem}" }
-  number = number_named_in(refusal, planner)
-  expect planner.clear_halt(number) fails :allowance_still_spent
-  planner.clear_halt(number + 1)
+  expect refusal.contains("above the excess failures")
+  excess = excesses(planner).sum()
+  expect planner.clear_halt(excess) fails :allowance_still_spent
+  planner.clear_halt(excess + 1)
   expect planner.halted() is none
 }
