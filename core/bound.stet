@@ -1,9 +1,6 @@
 // Turns results into a pessimistic failure rate.
 
-// The most subjects or outcomes in one count. It keeps all of the arithmetic exact.
-pub const max_count = 1_000_000_000_000
-
-pub type Count = Int where 0 <= it <= max_count
+part counts  // The ranges of counts and of usual rates
 
 // Rates and harm are whole numbers of billionths, so rounding is exact and always errs toward
 // caution. This is one bad outcome, and also the rate of a change that always fails.
@@ -11,11 +8,6 @@ pub const one = 1_000_000_000
 
 // A rate is never zero, since no number of successes rules out a failure.
 pub type Rate = Int where 1 <= it <= one
-
-pub const million = 1_000_000
-
-// How many of a million subjects fail with no change at all.
-pub type UsualPerMillion = Int where 0 <= it < million
 
 // How sure the bound is to be at or above the true rate. `caution` is ln(1 / (1 - confidence)) in
 // hundredths, rounded up.
