@@ -2,7 +2,8 @@
 
 part of ramp
 
-// Names a batch. Each segment numbers its batches from 0.
+// Names a batch. Each segment numbers its batches from 0. It doesn't name its ramp, so another
+// planner that has such a batch accepts it.
 pub data BatchId { segment: Text, number: Int }
 
 // A batch's totals so far. Subjects who are in neither count are overdue once its waiting period
@@ -10,7 +11,8 @@ pub data BatchId { segment: Text, number: Int }
 pub data Results { successes: Int, failures: Int }
 
 // Records that `count` more subjects got the change. Their waiting period starts at `at`, so if
-// they got it over some time, pass the end of that time.
+// they got it over some time, pass the end of that time. Each call adds a batch, so it's never safe
+// to repeat.
 pub fn Planner.record_exposure(edit self, segment: Str, count: Int, at: Moment) -> BatchId
     fails Problem {
   // Only a bad name or count is refused, and never an exposure that wasn't granted or is halted.
@@ -44,8 +46,9 @@ pub fn Planner.record_exposure(edit self, segment: Str, count: Int, at: Moment) 
   BatchId { segment, number }
 }
 
-// Sets a batch's totals, so a report is safe to repeat. A failure counts at once, and a success
-// once the batch's waiting period has ended. A later report may turn successes into failures.
+// Sets a batch's totals. A failure counts at once, and a success once the batch's waiting period
+// has ended. A later report may turn successes into failures. Only the latest report is safe to
+// repeat, since an older one with as many failures takes back the successes that came after it.
 pub fn Planner.record_results(edit self, batch: BatchId, results: Results) fails Problem {
   claim succeeds
     == ((old self).find_batch(batch) is some(before)

@@ -38,7 +38,7 @@ fn Planner.find_leader_in(self, queue: [Place]) -> Size? {
 
 // The queue is stored in one of two shapes, and only the methods below know which. Earlier versions
 // saved just `stages_granted`, which implies a queue. `explicit_queue` is only set when the real
-// one differs, so any save that those versions could read stays as they wrote it.
+// one differs, so a ramp that doesn't need it is saved as they saved it.
 fn Planner.queue(self) -> List<Place> {
   claim turns.has_each_once(result, @ledgers.size)
 
